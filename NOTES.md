@@ -1,0 +1,26 @@
+# Notes
+
+## Open questions
+SPEC.md is a brief, so these were decided here. The owner may want another answer.
+
+- **What is a correction?** One more use can never make the cheapest cover cheaper, so a late record
+  never leaves the customer with a net refund. Here a late use is *charged* what it would have cost
+  had it come on time, and the *correction* is the change in what the uses after it should have cost.
+  That is usually a refund, but it can be a further charge. The two together stay within the late
+  use's single rate.
+- **Where do single rates come from?** Each use carries its own, so that peak fares and metered
+  amounts need no table here. The tariff holds only the passes.
+- **Does a use have a length?** No, it's one instant. A hire or a stay that's charged by the hour is
+  one use for each hour.
+- **What if a record is delivered twice?** It's two uses, since two real ones can look the same.
+  The caller has to drop repeats.
+
+## Rules that must always hold
+1. What I've been charged, with its corrections, adds up to the cheapest way to pay for my uses: no
+   mix of passes and single rates would have cost less.
+2. The order in which my uses were reported makes no difference to that total.
+3. A new use never costs me more than its single rate, even with the correction that it causes.
+4. Each of my uses is paid singly, or lies within the period and coverage of an assumed pass.
+5. The passes assumed are ones that I could really have bought, and they and the single rates add up
+   to exactly what I was charged.
+6. A record that's refused changes nothing.
