@@ -1,0 +1,68 @@
+// The windows of time for which a pass can be bought.
+
+// A stretch of time that includes its start, but not its end.
+pub data Window { start: Moment, end: Moment }
+
+pub fn Window.has(self, moment: Moment) -> Bool {
+  claim result == (@start <= moment < @end)
+
+  @start <= moment and moment < @end
+}
+
+// A list of windows that can be searched by time, since none of them lies inside another.
+pub type Timetable { windows: List<Window> }
+  claim in_order(@windows)
+
+spec fn in_order(windows: [Window]) -> Bool {
+  every j in 0..windows.size {
+    every i in 0..j {
+      windows[i].start <= windows[j].start and windows[i].end <= windows[j].end
+    }
+  }
+}
+
+// Takes windows in any order. One that lies inside another is left out, since the same price buys
+// the longer one.
+pub fn Timetable.new(windows: [Window]) -> Timetable {
+  var kept = List<Window>()
+  for window in windows.sorted_by(window => (window.start, -window.end.micros())) {
+    if kept.last() is some(last) and (window.start < last.start or window.end <= last.end) {
+      continue
+    }
+
+    kept.push(window)
+  }
+
+  Timetable { windows: kept }
+}
+
+pub type Schedule = any_time(Duration) | listed(Timetable)
+
+// Whether a pass can be bought for just this window.
+pub spec fn Schedule.sells(self, window: Window) -> Bool {
+  match self {
+    :any_time(length) => window.end == window.start + length
+    :listed(timetable) => timetable.windows.has(window)
+  }
+}
+
+// Returns the window that starts latest, of those that are sold and have both moments.
+pub fn Schedule.window_over(self, first: Moment, last: Moment) -> Window? {
+  require first <= last
+  claim if result is some(window) { @sells(window) and window.has(first) and window.has(last) }
+  claim if result is none {
+    every window: Window {
+      not (@sells(window) and window.has(first) and window.has(last))
+    }
+  }
+
+  latest = match self {
+    :any_time(length) => Window { start: first, end: first + length }
+    :listed(timetable) => {
+      started = timetable.windows.partition_point(window => window.start <= first)
+      try timetable.windows[..started].last()
+    }
+  }
+
+  if latest.has(last) { latest } else { none }
+}
