@@ -1,0 +1,75 @@
+// The table of passes.
+
+import ./calendar { Calendar, Period }
+import ./cover { Amount, AssumedPass, Level }
+import ./schedule { Schedule, Window }
+
+pub data Pass { name: Text, price: Amount, level: Level = 0, period: Period }
+
+// The cases that hold a text name the pass that's at fault.
+pub type TariffError =
+  | no_dates
+  | dates_out_of_range
+  | empty_period(Text)
+  | period_out_of_range(Text)
+
+TariffError is Shown {
+  fn text(self) -> Text {
+    match self {
+      :no_dates => "the calendar's last date is before its first"
+      :dates_out_of_range => "the calendar has to end before 9999-12-31"
+      :empty_period(name) => "the pass \"{name}\" has a period that lasts for no time"
+      :period_out_of_range(name) => "the pass \"{name}\" reaches outside the years 0 to 9999"
+    }
+  }
+}
+
+// A pass, with the windows for which it's sold.
+pub data Offer { name: Text, price: Amount, level: Level, schedule: Schedule }
+
+pub fn Offer.bought_for(self, window: Window) -> AssumedPass {
+  AssumedPass { name: @name, price: @price, level: @level, window }
+}
+
+pub spec fn Offer.sells(self, pass: AssumedPass) -> Bool {
+  pass.name == @name
+    and pass.price == @price
+    and pass.level == @level
+    and @schedule.sells(pass.window)
+}
+
+// Copying a tariff is cheap, so any number of accounts can share one.
+pub type Tariff {
+  // The time for which the tariff is in force.
+  pub readonly term: Window,
+  internal readonly offers: Frozen<List<Offer>>,
+}
+
+pub fn Tariff.new(calendar: Calendar, passes: [Pass]) -> Tariff fails TariffError {
+  // Each pass is offered under its own name, at its own price and level.
+  claim if succeeds {
+    result.offers.size == passes.size and every i, pass in passes {
+      offer = result.offers[i]
+      offer.name == pass.name and offer.price == pass.price and offer.level == pass.level
+    }
+  }
+
+  if calendar.last < calendar.first { fail :no_dates }
+  term = calendar.term() else fail :dates_out_of_range
+
+  var offers = List<Offer>()
+  for pass in passes {
+    if pass.period.is_empty() { fail :empty_period(pass.name) }
+    schedule = calendar.schedule(pass.period) else fail :period_out_of_range(pass.name)
+    offers.push(Offer { name: pass.name, price: pass.price, level: pass.level, schedule })
+  }
+
+  Tariff { term, offers: Frozen.of(offers) }
+}
+
+// Whether every one of these passes could really have been bought.
+pub spec fn Tariff.sells(self, passes: [AssumedPass]) -> Bool {
+  every pass in passes {
+    any offer in @offers.value { offer.sells(pass) }
+  }
+}
