@@ -43,6 +43,8 @@ pub type Tariff {
   // The time for which the tariff is in force.
   pub readonly term: Window,
   internal readonly offers: Frozen<List<Offer>>,
+  // The levels that have a pass, each listed once.
+  internal readonly levels: List<Level>,
 }
 
 pub fn Tariff.new(calendar: Calendar, passes: [Pass]) -> Tariff fails TariffError {
@@ -57,14 +59,15 @@ pub fn Tariff.new(calendar: Calendar, passes: [Pass]) -> Tariff fails TariffErro
   if calendar.last < calendar.first { fail :no_dates }
   term = calendar.term() else fail :dates_out_of_range
 
-  var offers = List<Offer>()
+  var offers = List<Offer>(), levels = List<Level>()
   for pass in passes {
     if pass.period.is_empty() { fail :empty_period(pass.name) }
     schedule = calendar.schedule(pass.period) else fail :period_out_of_range(pass.name)
     offers.push(Offer { name: pass.name, price: pass.price, level: pass.level, schedule })
+    levels.push_unique(pass.level)
   }
 
-  Tariff { term, offers: Frozen.of(offers) }
+  Tariff { term, offers: Frozen.of(offers), levels }
 }
 
 // Whether every one of these passes could really have been bought.

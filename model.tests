@@ -1,0 +1,120 @@
+// A small world, and a slow way to find its cheapest cover that's written from the words of
+// SPEC.md. It counts in ticks of six hours, and shares no logic with the package.
+
+import random
+import ./calendar { Calendar, Period }
+import ./cover { AssumedPass, Use }
+import ./helpers { date, utc }
+import ./schedule { Window }
+import ./tariff { Pass, Tariff }
+
+pub type Tick = Int where 0 <= it < 16
+pub type Ticks = Int where 1 <= it <= 12
+pub type SmallLevel = Int where 0 <= it <= 3
+pub type SmallAmount = Int where 0 <= it <= 12
+
+pub type SmallPeriod = day | two_days | rolling(Ticks) | fixed(List<(Tick, Ticks)>)
+
+pub data SmallPass { price: SmallAmount, level: SmallLevel, period: SmallPeriod }
+pub data SmallUse { tick: Tick, level: SmallLevel, rate: SmallAmount }
+
+fn moment(tick: Int) -> Moment { utc("2027-01-01 00:00") + 6h * tick }
+
+fn window(start: Int, length: Int) -> Window {
+  Window { start: moment(start), end: moment(start + length) }
+}
+
+pub fn SmallUse.real(self) -> Use { Use { at: moment(@tick), level: @level, rate: @rate } }
+
+pub fn tariff_of(passes: [SmallPass]) -> Tariff {
+  calendar = Calendar { first: date("2027-01-01"), last: date("2027-01-04") }
+  Tariff(calendar, passes.map(pass => {
+    period: Period = match pass.period {
+      :day => :calendar_day
+      :two_days => :rolling_days(2)
+      :rolling(length) => :rolling(6h * length)
+      :fixed(spans) => :fixed(spans.map(((start, length)) => window(start, length)))
+    }
+
+    Pass { name: "pass", price: pass.price, level: pass.level, period }
+  }))
+}
+
+// Every pass that anyone could buy.
+pub fn on_sale(passes: [SmallPass]) -> List<AssumedPass> {
+  passes.flat_map(pass => {
+    windows = match pass.period {
+      :day => List.filled_by(4, day => window(4 * day, 4))
+      :two_days => List.filled_by(4, day => window(4 * day, 8))
+      :rolling(length) => List.filled_by(28, i => window(i - 12, length))
+      :fixed(spans) => spans.map(((start, length)) => window(start, length))
+    }
+
+    windows.map(each => AssumedPass {
+      name: "pass",
+      price: pass.price,
+      level: pass.level,
+      window: each,
+    })
+  })
+}
+
+pub fn is_within(use: Use, pass: AssumedPass) -> Bool {
+  pass.window.start <= use.at and use.at < pass.window.end and use.level <= pass.level
+}
+
+// What these passes cost, with the single rate of each use that they leave out.
+pub fn cost_with(passes: [AssumedPass], uses: [Use]) -> Int {
+  unpaid = uses.filter(use => not passes.any(pass => is_within(use, pass)))
+  passes.sum(pass => pass.price) + unpaid.sum(use => use.rate)
+}
+
+// Solves it as a general set cover, which knows nothing of time or levels. `costs[set]` is the
+// least that pays for the uses whose bits are in the set.
+pub fn least_cost(passes: [SmallPass], uses: [Use]) -> Int {
+  var purchases = Set<(Int, Int)>()
+  for i, use in uses { purchases.add((1 << i, use.rate)) }
+  for pass in on_sale(passes) {
+    var covered = 0
+    for i, use in uses {
+      if is_within(use, pass) { covered |= 1 << i }
+    }
+
+    purchases.add((covered, pass.price))
+  }
+
+  var costs = List.filled(1 << uses.size, Int.max_value())
+  costs[0] = 0
+  for set in 1..costs.size {
+    for (covered, price) in purchases {
+      if (set & covered) != 0 { costs[set] = min(costs[set], price + costs[set & ~covered]) }
+    }
+  }
+
+  costs[costs.size - 1]
+}
+
+// A busy case that a seed repeats. Its passes cost more as they get longer and wider, so that the
+// cheapest cover often mixes several.
+pub fn sample(seed: Int) -> (List<SmallPass>, List<Use>) {
+  var rng = random.new(seed)
+  passes = List.filled_by(2 + rng.below(4), _ => {
+    level = rng.below(4)
+    length = 1 + rng.below(12 - 2 * level)
+    period: SmallPeriod = match rng.below(6) {
+      0 => :day
+      1 => :two_days
+      2 => :fixed(List.filled_by(3, _ => (rng.below(16), length)))
+      else => :rolling(length)
+    }
+
+    SmallPass { price: 1 + level + length / 3 + rng.below(4), level, period }
+  })
+
+  uses = List.filled_by(10, _ => {
+    level = min(rng.below(4), rng.below(4))
+    SmallUse { tick: rng.below(16), level, rate: 1 + level + rng.below(5) }.real()
+  })
+
+  (passes, uses)
+}
