@@ -32,7 +32,7 @@ pub type Period =
   | rolling_months(Int)
 
 // Whether the period, or any one of its windows, lasts for no time.
-pub fn Period.is_empty(self) -> Bool {
+internal fn Period.is_empty(self) -> Bool {
   match self {
     :calendar_day | :calendar_week | :calendar_month | :calendar_year => false
     :fixed(windows) => windows.any(window => window.end <= window.start)
@@ -42,10 +42,10 @@ pub fn Period.is_empty(self) -> Bool {
 }
 
 // The time for which the calendar is in force, or none if its last day has no day after it.
-pub fn Calendar.term(self) -> Window? { @days_from(@first, try @last.plus_days(1)) }
+internal fn Calendar.term(self) -> Window? { @days_from(@first, try @last.plus_days(1)) }
 
 // Returns none if one of the windows would reach outside the years 0 to 9999.
-pub fn Calendar.schedule(self, period: Period) -> Schedule? {
+internal fn Calendar.schedule(self, period: Period) -> Schedule? {
   :listed(match period {
     :rolling(length) => return :any_time(length)
     :fixed(windows) => Timetable(windows)

@@ -32,12 +32,17 @@ pub fn Search.cheapest(self, count: Size) -> Payment {
   @columns[count].cheapest
 }
 
-// Adds a use that's no earlier than the others. The single rates have to add up to an Int.
-pub fn Search.push(edit self, use: Use) {
-  require @uses.last() is not some(last) or last.at <= use.at
+// Adds a use after all those that are no later, and returns its position. The columns from there on
+// are worked out again. The single rates have to add up to an Int.
+pub fn Search.insert(edit self, use: Use) -> Size {
+  position = @uses.partition_point(other => other.at <= use.at)
+  @uses.insert(position, use)
+  @columns.truncate(position + 1)
+  for last in position..@uses.size {
+    @columns.push(next_column(@tariff, @uses[..last + 1], @columns))
+  }
 
-  @uses.push(use)
-  @columns.push(next_column(@tariff, @uses, @columns))
+  position
 }
 
 // `uses` ends with the new use, which has no column yet.

@@ -2,7 +2,7 @@ import ./model { SmallPass, SmallUse }
 
 fn search_of(passes: [SmallPass], uses: [Use]) -> Search {
   var search = Search(model.tariff_of(passes))
-  for use in uses.sorted_by(use => use.at) { search.push(use) }
+  for use in uses { _ = search.insert(use) }
   search
 }
 

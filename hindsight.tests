@@ -1,0 +1,108 @@
+import ./helpers { between, date, utc }
+import ./model
+
+fn account_with(passes: [Pass]) -> Account {
+  Account(Tariff(Calendar { first: date("2027-01-01"), last: date("2027-12-31") }, passes))
+}
+
+fn day_pass() -> Pass { Pass { name: "Day", price: 700, period: :calendar_day } }
+
+// Returns the charge and the correction.
+fn ride(edit account: Account, at: Str, rate: Amount = 300, level: Level = 0) -> (Int, Int) {
+  receipt = account.record(Use { at: utc(at), level, rate })
+  (receipt.charge, receipt.correction)
+}
+
+test "single rates are charged until a pass would have been cheaper" {
+  var account = account_with([day_pass()])
+  expect ride(edit account, "2027-01-04 08:00") == (300, 0)
+  expect ride(edit account, "2027-01-04 12:00") == (300, 0)
+  expect account.passes().is_empty()
+  expect ride(edit account, "2027-01-04 18:00") == (100, 0)
+  expect ride(edit account, "2027-01-04 23:59") == (0, 0)
+  expect ride(edit account, "2027-01-05 00:00") == (300, 0)
+
+  window = between("2027-01-04 00:00", "2027-01-05 00:00")
+  expect account.passes() == [AssumedPass { name: "Day", price: 700, level: 0, window }]
+  expect account.total() == 1000 and account.single_total == 1500
+}
+
+test "a week pass replaces day passes, but an earlier receipt keeps its own" {
+  var account =
+    account_with([day_pass(), Pass { name: "Week", price: 1000, period: :calendar_week }])
+  monday = account.record(Use { at: utc("2027-01-04 08:00"), rate: 900 })
+  sunday = account.record(Use { at: utc("2027-01-10 08:00"), rate: 900 })
+  expect monday.charge == 700 and monday.passes().map(pass => pass.name) == ["Day"]
+  expect sunday.charge == 300 and sunday.passes().map(pass => pass.name) == ["Week"]
+}
+
+test "a use above every pass is paid singly" {
+  var account = account_with([day_pass()])
+  expect ride(edit account, "2027-01-04 08:00", 900) == (700, 0)
+  expect ride(edit account, "2027-01-04 09:00", 2500, Int.max_value()) == (2500, 0)
+  expect ride(edit account, "2027-01-04 10:00") == (0, 0)
+}
+
+test "a late record is charged as if on time, and the uses after it are refunded" {
+  var account = account_with([day_pass()])
+  _ = ride(edit account, "2027-01-04 12:00")
+  _ = ride(edit account, "2027-01-04 18:00")
+  expect ride(edit account, "2027-01-04 08:00") == (300, -200)
+}
+
+test "a correction can be a further charge, within the late use's rate" {
+  var account = account_with([
+    Pass { ..day_pass(), level: 1 },
+    Pass { name: "Week", price: 1000, level: 0, period: :calendar_week },
+  ])
+
+  _ = ride(edit account, "2027-01-04 08:00", 900)
+  _ = ride(edit account, "2027-01-05 08:00", 900)
+
+  // On Monday, this would have been free with the day pass, but the week pass doesn't cover it.
+  expect ride(edit account, "2027-01-04 09:00", 250, 1) == (0, 250)
+}
+
+test "uses at the same moment are all charged, and none of them is late" {
+  var account = account_with([day_pass()])
+  for charge in [300, 300, 100, 0] { expect ride(edit account, "2027-01-04 08:00") == (charge, 0) }
+}
+
+test "a use outside the tariff's dates is refused, and changes nothing" {
+  var account = account_with([day_pass()])
+  _ = ride(edit account, "2027-01-01 00:00")
+  at = each(utc("2027-01-01 00:00") - 1us, utc("2028-01-01 00:00"), Moment.epoch())
+  expect account.record(Use { at, rate: 300 }) fails :outside_tariff(_)
+  expect account.total() == 300 and account.single_total == 300 and account.uses().size == 1
+}
+
+test "amounts may fill an Int, and a use that would overflow one is refused" {
+  most = Int.max_value()
+  var account = account_with([
+    Pass { name: "Near", price: most, period: :rolling(Duration.from_seconds(most)) },
+    Pass { name: "Far", price: most - 2, level: 1, period: :calendar_day },
+  ])
+
+  expect ride(edit account, "2027-01-04 08:00", most - 1, 1) == (most - 2, 0)
+  expect ride(edit account, "2027-01-03 08:00", 1, 1) == (1, 0)
+  expect ride(edit account, "2027-01-05 08:00", 1) fails :total_too_large
+  expect account.total() == most - 1 and account.uses().size == 2
+}
+
+test "every receipt keeps the rules, in whatever order the uses arrive" {
+  for seed in 0..300 {
+    (passes, uses) = model.sample(seed)
+    var account = Account(model.tariff_of(passes)), billed = 0
+    for i, use in uses {
+      receipt = account.record(use)
+      billed += receipt.charge + receipt.correction
+      expect billed == model.least_cost(passes, uses[..i + 1]) and receipt.total == billed
+      expect billed == model.cost_with(receipt.passes(), uses[..i + 1])
+      expect 0 <= receipt.charge + receipt.correction <= use.rate
+
+      earlier = uses[..i].filter(other => other.at <= use.at)
+      expect receipt.charge
+        == model.least_cost(passes, earlier + [use]) - model.least_cost(passes, earlier)
+    }
+  }
+}
