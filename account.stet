@@ -22,6 +22,15 @@ pub type Receipt {
   plan: Plan,
 }
 
+// One use in a statement.
+pub data Line {
+  use: Use,
+  // What the use adds to the cheapest cover of those before it, after all corrections.
+  charge: Amount,
+  // An assumed pass that covers the use, or none if it's paid singly.
+  pass: AssumedPass?,
+}
+
 pub type RecordError = outside_tariff(Moment) | total_too_large
 
 RecordError is Shown {
@@ -35,6 +44,13 @@ RecordError is Shown {
 
 pub fn Account.new(take tariff: Tariff) -> Account {
   Account { search: Search(tariff), single_total: 0 }
+}
+
+// Rebuilds an account from uses that have already been billed, in any order.
+pub fn Account.resume(take tariff: Tariff, uses: [Use]) -> Account fails RecordError {
+  var account = Account(tariff)
+  for use in uses.sorted_by(use => use.at) { _ = account.record(use) }
+  account
 }
 
 // Records a use, which may be earlier than some that are already recorded.
@@ -64,6 +80,22 @@ pub fn Account.uses(self) -> [Use] { @search.uses }
 // The passes of the cheapest cover, in order of their start.
 pub fn Account.passes(self) -> List<AssumedPass> {
   by_start(@search.cheapest(@search.uses.size).plan)
+}
+
+// Each use in order of time, with its charge and how it's paid for.
+pub fn Account.statement(self) -> List<Line> {
+  uses = @uses()
+  var lines =
+    List.filled_by(uses.size, i => Line { use: uses[i], charge: @charge_at(i), pass: none })
+  for pass in @passes() {
+    first = uses.partition_point(use => use.at < pass.window.start)
+    end = uses.partition_point(use => use.at < pass.window.end)
+    for i in first..end {
+      if lines[i].pass is none and pass.covers(uses[i]) { lines[i].pass = pass }
+    }
+  }
+
+  lines
 }
 
 // The account's passes when this receipt was issued. They replace those of any earlier receipt.

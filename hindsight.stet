@@ -28,4 +28,5 @@ pub type AssumedPass = cover.AssumedPass
 
 pub type Account = account.Account
 pub type Receipt = account.Receipt
+pub type Line = account.Line
 pub type RecordError = account.RecordError

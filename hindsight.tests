@@ -106,3 +106,49 @@ test "every receipt keeps the rules, in whatever order the uses arrive" {
     }
   }
 }
+
+test "a statement gives each use its corrected charge, and the pass that covers it" {
+  var account = account_with([day_pass()])
+  for time in ["18:00", "12:00", "08:00"] { _ = ride(edit account, "2027-01-04 {time}") }
+  _ = ride(edit account, "2027-01-04 09:00", 500, 1)
+  expect account.statement().map(line => (Int(line.charge), line.pass is not none))
+    == [(300, true), (500, false), (300, true), (100, true)]
+}
+
+test "a statement adds up to the total, both by its charges and by what's paid for" {
+  for seed in 0..300 {
+    (passes, uses) = model.sample(seed)
+    account = Account.resume(model.tariff_of(passes), uses)
+    lines = account.statement()
+    singles = lines.filter(line => line.pass is none).sum(line => line.use.rate)
+    expect lines.map(line => line.use) == uses.sorted_by(use => use.at)
+    expect lines.sum(line => line.charge) == account.total()
+    expect singles + account.passes().sum(pass => pass.price) == account.total()
+    for line in lines {
+      if line.pass is some(pass) {
+        expect account.passes().has(pass) and model.is_within(line.use, pass)
+      }
+    }
+  }
+}
+
+test "a resumed account carries on just as the one that was saved" {
+  for seed in 0..300 {
+    (passes, uses) = model.sample(seed)
+    tariff = model.tariff_of(passes)
+    var saved = Account(tariff)
+    for use in uses[..7] { _ = saved.record(use) }
+
+    var resumed = Account.resume(tariff, saved.uses())
+    for use in uses[7..] {
+      (a, b) = (saved.record(use), resumed.record(use))
+      expect a.charge == b.charge and a.correction == b.correction and a.passes() == b.passes()
+    }
+  }
+}
+
+test "resuming refuses a use that the tariff doesn't reach" {
+  expect Account.resume(model.tariff_of([]), [
+    Use { at: Moment.epoch(), rate: 1 },
+  ]) fails :outside_tariff(_)
+}
