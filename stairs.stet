@@ -19,6 +19,11 @@ pub fn Payment.plus(self, other: Payment) -> Payment {
   Payment { cost: @cost + other.cost, plan: plan.join(@plan, other.plan) }
 }
 
+// Whether this step reaches back as far as `from`, for no more than `cost`.
+pub fn Step.beats(self, from: Size, cost: Amount) -> Bool {
+  @from <= from and @payment.cost <= cost
+}
+
 // Merges the `steps` into the `stairs`, with the `extra` payment added to each. Reaching back past
 // the `horizon` is worth nothing, so a step that does is cut short there.
 pub fn merged(stairs: [Step], steps: [Step], extra: Payment, horizon: Size) -> Stairs {
@@ -47,5 +52,5 @@ fn keep(edit kept: Stairs, step: Step) {
 }
 
 fn is_beaten(kept: [Step], from: Size, cost: Amount) -> Bool {
-  kept.last() is some(last) and last.from <= from and last.payment.cost <= cost
+  kept.last() is some(last) and last.beats(from, cost)
 }
