@@ -2,7 +2,7 @@
 // so the ways that are worth keeping form a staircase.
 
 import ./cover { Amount }
-import ./plan { Plan }
+import ./plan { Plan, contents }
 
 // Some passes, and what they cost together with the single rates that they leave to pay.
 pub data Payment { cost: Amount, plan: Plan }
@@ -27,13 +27,30 @@ pub fn Step.beats(self, from: Size, cost: Amount) -> Bool {
 // Merges the `steps` into the `stairs`, with the `extra` payment added to each. Reaching back past
 // the `horizon` is worth nothing, so a step that does is cut short there.
 pub fn merged(stairs: [Step], steps: [Step], extra: Payment, horizon: Size) -> Stairs {
+  // Nothing is made up.
+  claim every step in result { is_from(step, stairs, steps, extra, horizon) }
+
+  // A step is only left out if another is as good, or its cost overflows.
+  claim every step in stairs { reaches(result, step.from, step.payment.cost) }
+  claim every step in steps { is_merged(result, step, extra, horizon) }
+
   var kept = Stairs(), next: Size = 0
-  for step in steps {
+  for i, step in steps {
+    invariant next <= stairs.size
+    invariant every each in kept { is_from(each, stairs, steps, extra, horizon) }
+    invariant every each in stairs[..next] { reaches(kept, each.from, each.payment.cost) }
+    invariant every each in steps[..i] { is_merged(kept, each, extra, horizon) }
+
     // An account's total fits in an Int, so a step that doesn't can't be part of its cheapest
     // cover.
     cost = step.payment.cost.checked_add(extra.cost) else continue
     from = max(step.from, horizon)
     while next < stairs.size and (stairs[next].payment.cost, stairs[next].from) <= (cost, from) {
+      invariant next <= stairs.size
+      invariant every each in kept { is_from(each, stairs, steps, extra, horizon) }
+      invariant every each in stairs[..next] { reaches(kept, each.from, each.payment.cost) }
+      invariant every each in steps[..i] { is_merged(kept, each, extra, horizon) }
+
       keep(edit kept, stairs[next])
       next += 1
     }
@@ -53,4 +70,29 @@ fn keep(edit kept: Stairs, step: Step) {
 
 fn is_beaten(kept: [Step], from: Size, cost: Amount) -> Bool {
   kept.last() is some(last) and last.beats(from, cost)
+}
+
+pub spec fn reaches(stairs: [Step], from: Int, cost: Int) -> Bool {
+  any step in stairs { step.from <= from and step.payment.cost <= cost }
+}
+
+pub spec fn is_merged(stairs: [Step], step: Step, extra: Payment, horizon: Int) -> Bool {
+  cost = step.payment.cost + extra.cost
+  cost > Int.max_value() or reaches(stairs, max(step.from, horizon), cost)
+}
+
+pub spec fn is_from(
+  new: Step,
+  stairs: [Step],
+  steps: [Step],
+  extra: Payment,
+  horizon: Int,
+) -> Bool {
+  stairs.has(new) or any step in steps {
+    new.from == max(step.from, horizon) and is_sum(new.payment, step.payment, extra)
+  }
+}
+
+pub spec fn is_sum(sum: Payment, a: Payment, b: Payment) -> Bool {
+  sum.cost == a.cost + b.cost and contents(sum.plan) == contents(a.plan) + contents(b.plan)
 }

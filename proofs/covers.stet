@@ -1,0 +1,193 @@
+// Facts about covers in general, which don't depend on how the search finds one.
+
+import ../cover { AssumedPass, Use, bill, left_to_pay }
+
+pub spec fn in_time_order(uses: [Use]) -> Bool {
+  every j in 0..uses.size {
+    every i in 0..j { uses[i].at <= uses[j].at }
+  }
+}
+
+pub spec fn price(passes: [AssumedPass]) -> Int {
+  claim result >= 0
+
+  passes.sum(pass => pass.price)
+}
+
+// Every use is above this level.
+pub const all_levels = -1
+
+pub spec fn share(passes: [AssumedPass], use: Use, level: Int) -> Int {
+  if use.level > level { left_to_pay(passes, use) } else { 0 }
+}
+
+// The single rates that the passes leave to pay, for the uses above `level` in the first `count`.
+pub spec fn owed(passes: [AssumedPass], uses: [Use], level: Int, count: Int) -> Int {
+  claim result >= 0
+
+  if not (0 < count <= uses.size) { return 0 }
+  owed(passes, uses, level, count - 1) + share(passes, uses[count - 1], level)
+}
+
+// Like `bill`, but only for the uses above `level` at the positions `from..to`.
+pub spec fn part_bill(passes: [AssumedPass], uses: [Use], level: Int, from: Int, to: Int) -> Int {
+  price(passes) + owed(passes, uses, level, to) - owed(passes, uses, level, from)
+}
+
+pub proof fn owed_grows(passes: [AssumedPass], uses: [Use], level: Int, from: Int, to: Int) {
+  require 0 <= from <= to <= uses.size
+  claim owed(passes, uses, level, from) <= owed(passes, uses, level, to)
+}
+
+pub proof fn owes_no_more(
+  a: [AssumedPass],
+  a_level: Int,
+  b: [AssumedPass],
+  b_level: Int,
+  uses: [Use],
+  from: Int,
+  to: Int,
+) {
+  require 0 <= from <= to <= uses.size
+  require every i in from..to { share(a, uses[i], a_level) <= share(b, uses[i], b_level) }
+  claim owed(a, uses, a_level, to) - owed(a, uses, a_level, from)
+    <= owed(b, uses, b_level, to) - owed(b, uses, b_level, from)
+}
+
+pub proof fn owed_is_bill(passes: [AssumedPass], uses: [Use], count: Int) {
+  require 0 <= count <= uses.size
+  claim part_bill(passes, uses, all_levels, 0, count) == bill(passes, uses[..count])
+}
+
+// Whether a pass above `level` is in force at both moments.
+spec fn is_bridged(passes: [AssumedPass], level: Int, a: Moment, b: Moment) -> Bool {
+  any pass in passes {
+    pass.level > level and pass.window.has(a) and pass.window.has(b)
+  }
+}
+
+// Finds where the ending that `last` gives starts: at the first use in its window that no higher
+// pass ties to the use before.
+spec fn cut(passes: [AssumedPass], last: AssumedPass, uses: [Use], from: Int, at: Int) -> Int {
+  require 0 <= from <= at < uses.size
+  decreases uses.size - at
+  claim at <= result < uses.size
+  claim result == uses.size - 1 or is_cut(passes, last, uses, from, result)
+  claim every i in at..result { not is_cut(passes, last, uses, from, i) }
+
+  if at == uses.size - 1 or is_cut(passes, last, uses, from, at) { return at }
+  cut(passes, last, uses, from, at + 1)
+}
+
+spec fn is_cut(passes: [AssumedPass], last: AssumedPass, uses: [Use], from: Int, at: Int) -> Bool {
+  require 0 <= from <= at < uses.size
+
+  last.window.has(uses[at].at)
+    and (at == from or not is_bridged(passes, last.level, uses[at - 1].at, uses[at].at))
+}
+
+// The position of the highest pass that covers the use, or -1.
+spec fn highest(passes: [AssumedPass], use: Use) -> Int {
+  claim -1 <= result < passes.size
+  claim result == -1 or passes[result].covers(use)
+  claim every pass in passes {
+    if pass.covers(use) { result >= 0 and pass.level <= passes[result].level }
+  }
+
+  last = passes.last() else return -1
+  best = highest(passes[..passes.size - 1], use)
+  if last.covers(use) and (best < 0 or passes[best].level < last.level) {
+    passes.size - 1
+  } else {
+    best
+  }
+}
+
+// A cover, divided into its ending and the passes `before` that. The ending starts at `from`, and
+// is the last use's single rate, or else the pass `last` with the `inner` passes.
+pub spec data Split { from: Int, last: AssumedPass?, inner: [AssumedPass], before: [AssumedPass] }
+
+pub spec fn Split.cost(self, uses: [Use]) -> Int {
+  require uses.size > 0
+
+  last = @last else return uses[uses.size - 1].rate
+  last.price + part_bill(@inner, uses, last.level, @from, uses.size)
+}
+
+// Divides the passes that cover the uses from `from` on.
+pub spec fn split(passes: [AssumedPass], uses: [Use], from: Int) -> Split {
+  require 0 <= from < uses.size
+
+  index = highest(passes, uses[uses.size - 1])
+  if index < 0 {
+    return Split { from: uses.size - 1, last: none, inner: [], before: passes }
+  }
+
+  last = passes[index]
+  others = passes.without(index)
+  at = cut(passes, last, uses, from, from)
+  Split {
+    from: at,
+    last,
+    inner: others.filter(pass => is_inner(pass, last, uses, from, at)),
+    before: others.filter(pass => not is_inner(pass, last, uses, from, at)),
+  }
+}
+
+spec fn is_inner(pass: AssumedPass, last: AssumedPass, uses: [Use], from: Int, at: Int) -> Bool {
+  pass.level > last.level
+    and (not (0 <= from < at < uses.size) or uses[at - 1].at < pass.window.start)
+}
+
+pub spec fn is_part(part: [AssumedPass], passes: [AssumedPass]) -> Bool {
+  part.size <= passes.size and every pass in part { passes.has(pass) }
+}
+
+pub proof fn split_is_valid(passes: [AssumedPass], uses: [Use], from: Int) {
+  require 0 <= from < uses.size
+
+  spec parts = split(passes, uses, from)
+  claim from <= parts.from < uses.size
+  claim is_part(parts.inner, passes) and is_part(parts.before, passes)
+  claim if parts.last is some(last) {
+    passes.has(last) and last.covers(uses[uses.size - 1]) and last.window.has(uses[parts.from].at)
+  } else {
+    parts.from == uses.size - 1
+  }
+}
+
+// The two parts cost no more than the whole. This is why the search only has to try endings.
+pub proof fn split_is_no_dearer(passes: [AssumedPass], uses: [Use], level: Int, from: Int) {
+  require 0 <= from < uses.size, in_time_order(uses), level < uses[uses.size - 1].level
+
+  spec parts = split(passes, uses, from)
+  claim parts.cost(uses) + part_bill(parts.before, uses, level, from, parts.from)
+    <= part_bill(passes, uses, level, from, uses.size)
+
+  if parts.last is some(last) {
+    index = highest(passes, uses[uses.size - 1])
+    others = passes.without(index)
+    at = parts.from
+    prove is_cut(passes, last, uses, from, at)
+    prove every pass in passes { pass == last or others.has(pass) }
+    prove price(passes) == last.price + price(others)
+    prove price(others) == price(parts.inner) + price(parts.before)
+
+    prove every i in from..at {
+      every pass in passes {
+        if pass.covers(uses[i]) {
+          any other in parts.before { other.covers(uses[i]) }
+        }
+      }
+    }
+
+    prove every i in at..uses.size {
+      every pass in passes {
+        if pass.covers(uses[i]) and uses[i].level > last.level { parts.inner.has(pass) }
+      }
+    }
+
+    owes_no_more(parts.before, level, passes, level, uses, from, at)
+    owes_no_more(parts.inner, last.level, passes, level, uses, at, uses.size)
+  }
+}
