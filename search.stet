@@ -8,13 +8,16 @@
 // each level, the best ways to pay for the recent uses above it. The second is the same problem for
 // fewer levels, and is solved from the same endings.
 
-import ./cover { Amount, Level, Use }
-import ./plan
+part proofs/search
+
+import ./cover { Amount, AssumedPass, Level, Use }
+import ./plan { contents }
+import ./proofs/covers { all_levels, in_time_order, owed, part_bill }
 import ./schedule { Window }
-import ./stairs { Payment, Stairs, Step, merged }
+import ./stairs { Payment, Stairs, Step, merged, reaches }
 import ./tariff { Offer, Tariff }
 
-// `above` has an entry for each of the tariff's levels.
+// `above` has an entry for each of the tariff's levels. A *tier* is a position in those lists.
 data Column { cheapest: Payment, above: List<Frozen<Above>> }
 
 // What's known about the uses above one level.
@@ -30,8 +33,12 @@ data Above {
 
 // `columns[n]` is about the first n uses.
 pub type Search { pub readonly tariff: Tariff, pub readonly uses: List<Use>, columns: List<Column> }
+  claim @columns.size == @uses.size + 1 and in_time_order(@uses)
+  claim are_right(@columns, @tariff, @uses)
 
 pub fn Search.new(take tariff: Tariff) -> Search {
+  claim identical(result.tariff, old tariff) and result.uses.is_empty()
+
   above = tariff.levels.map(_ => Frozen.of(Above { end: 0, singles: 0, corners: [first_step(0)] }))
   Search { tariff, uses: [], columns: [Column { cheapest: Payment.without_passes(0), above }] }
 }
@@ -46,68 +53,179 @@ pub fn Search.cheapest(self, count: Size) -> Payment {
 // Adds a use after all those that are no later, and returns its position. The columns from there on
 // are worked out again. The single rates have to add up to an Int.
 pub fn Search.insert(edit self, use: Use) -> Size {
+  claim result <= old @uses.size and @uses == (old @uses)[..result] + [use] + (old @uses)[result..]
+  claim every i, other in old @uses { (i < result) == (other.at <= use.at) }
+  claim identical(@tariff, old @tariff)
+
   position = @uses.partition_point(other => other.at <= use.at)
   @uses.insert(position, use)
   @columns.truncate(position + 1)
+  proof stay_right(@columns, @tariff, old @uses, @uses)
+  prove in_time_order(@uses)
+
   for last in position..@uses.size {
-    @columns.push(next_column(@tariff, @uses[..last + 1], @columns))
+    invariant @columns.size == last + 1 and are_right(@columns, @tariff, @uses)
+
+    proof stay_right(@columns, @tariff, @uses, @uses[..last + 1])
+    column = Round { tariff: @tariff, uses: @uses[..last + 1], columns: @columns }.next_column()
+    @columns.push(column)
+    proof stay_right(@columns, @tariff, @uses[..last + 1], @uses)
   }
 
   position
 }
 
-// Here and below, `uses` ends with the new use, which has no column yet.
-fn next_column(tariff: Tariff, uses: [Use], columns: [Column]) -> Column {
-  use = uses[uses.size - 1]
-  endings = best_endings(tariff, uses, columns)
+// The search as it meets one more use, which is the last of `uses` and has no column yet.
+type Round { tariff: read Tariff, uses: [Use], columns: [Column] }
+  claim @columns.size == @uses.size and @uses.size > 0 and in_time_order(@uses)
+  claim are_right(@columns, @tariff, @uses)
 
-  var above = columns[uses.size - 1].above
-  for tier, level in tariff.levels {
-    if use.level > level {
-      stairs = stairs_above(columns, tier, endings, horizon(tariff, uses, level))
-      singles = above[tier].singles + use.rate
-      corners = corners_of(stairs, columns, tier, singles)
-      above[tier] = Frozen.of(Above { end: uses.size, singles, corners })
+fn Round.last(self) -> Size { @uses.size - 1 }
+
+fn Round.next_column(self) -> Column {
+  claim result.is_right(@tariff, @uses, @uses.size)
+
+  endings = @best_endings()
+  var above = List<Frozen<Above>>()
+  for tier in 0..@tariff.levels.size {
+    invariant above.size == tier
+    invariant every i in 0..tier {
+      above[i].is_right(@tariff, @uses, @tariff.levels[i], @uses.size)
     }
+
+    above.push(@next_above(tier, endings))
   }
 
-  Column { cheapest: cheapest_cover(columns, endings), above }
+  Column { cheapest: @cheapest_cover(endings), above }
 }
 
-fn best_endings(tariff: Tariff, uses: [Use], columns: [Column]) -> Stairs {
-  use = uses[uses.size - 1]
-  var endings: Stairs = [Step { from: uses.size - 1, payment: Payment.without_passes(use.rate) }]
-  for offer in tariff.offers.value {
-    if offer.level < use.level { continue }
-    reach = longest_reach(offer, uses) else continue
-    tier = tariff.levels.find(offer.level) else panic("a tariff lists the level of each pass")
-    purchase = Payment { cost: offer.price, plan: plan.of(offer.bought_for(reach.window)) }
-    endings = merged(endings, all_steps(uses, columns, tier, reach.from), purchase, reach.from)
+fn Round.best_endings(self) -> Stairs {
+  claim @are_best_endings(result)
+
+  use = @uses[@last()]
+  var endings: Stairs = [Step { from: @last(), payment: Payment.without_passes(use.rate) }]
+  for i, offer in @tariff.offers.value {
+    invariant @are_endings(endings) and reaches(endings, @last(), use.rate)
+    invariant every j in 0..i { @has_endings_for(endings, @tariff.offers[j]) }
+
+    endings = @with_endings_for(offer, endings)
+    prove every j in 0..i { @has_endings_for(endings, @tariff.offers[j]) }
   }
 
+  proof best_of_all(self, endings)
   endings
 }
 
-fn cheapest_cover(columns: [Column], endings: [Step]) -> Payment {
-  best = endings.min_by(ending => i128(columns[ending.from].cheapest.cost) + ending.payment.cost)
-    else panic("a use can always be paid singly")
-  columns[best.from].cheapest.plus(best.payment)
+fn Round.with_endings_for(self, offer: Offer, take endings: Stairs) -> Stairs {
+  proved require @tariff.offers.value.has(offer) and @are_endings(endings)
+  claim @are_endings(result) and @has_endings_for(result, offer)
+  claim every step in old endings { reaches(result, step.from, step.payment.cost) }
+
+  if offer.level < @uses[@last()].level { return endings }
+  reach = @longest_reach(offer) else return endings
+  tier = @tariff.levels.find(offer.level) else panic("a tariff lists the level of each pass")
+  pass = offer.bought_for(reach.window)
+  purchase = Payment { cost: offer.price, plan: plan.of(pass) }
+  steps = @all_steps(tier, reach.from)
+  more = merged(endings, steps, purchase, reach.from)
+
+  proof offer_is_merged(self, tier, offer, reach, purchase, steps, endings, more)
+  more
 }
 
-fn stairs_above(columns: [Column], tier: Size, endings: [Step], horizon: Size) -> Stairs {
-  var stairs = Stairs()
-  for ending in endings {
-    stairs = merged(stairs, columns[ending.from].above[tier].corners, ending.payment, horizon)
+fn Round.cheapest_cover(self, endings: [Step]) -> Payment {
+  proved require @are_best_endings(endings)
+  claim is_cheapest(result, @tariff, @uses, @uses.size)
+
+  best = endings.min_by(ending => i128(@columns[ending.from].cheapest.cost) + ending.payment.cost)
+    else panic("a use can always be paid singly")
+  payment = @columns[best.from].cheapest.plus(best.payment)
+
+  proof joined_pays(
+    @tariff,
+    @uses,
+    all_levels,
+    0,
+    best.from,
+    @columns[best.from].cheapest,
+    best.payment,
+    payment,
+  )
+  prove every passes: List<AssumedPass> {
+    if @tariff.sells(passes) {
+      payment.cost <= part_bill(passes, @uses, all_levels, 0, @uses.size)
+    }
+  } by {
+    none_is_cheaper(self, endings, payment.cost, passes)
   }
 
-  stairs
+  payment
+}
+
+fn Round.next_above(self, tier: Size, endings: [Step]) -> Frozen<Above> {
+  proved require tier < @tariff.levels.size and @are_best_endings(endings)
+  claim result.is_right(@tariff, @uses, @tariff.levels[tier], @uses.size)
+
+  level = @tariff.levels[tier]
+  previous = @columns[@last()].above[tier]
+  use = @uses[@last()]
+  if use.level <= level {
+    proof lower_use_changes_nothing(previous.value, @tariff, @uses, level)
+    return previous
+  }
+
+  horizon = @horizon(level)
+  var stairs = Stairs()
+  for i, ending in endings {
+    invariant every step in stairs { step.from < @uses.size and @pays(step, level) }
+    invariant every j in 0..i { @has_joined(stairs, tier, endings[j], horizon) }
+
+    corners = @columns[ending.from].above[tier].corners
+    spec before = stairs
+    stairs = merged(stairs, corners, ending.payment, horizon)
+    prove every step in stairs { step.from < @uses.size and @pays(step, level) } by {
+      if not before.has(step) { joined_step_pays(self, tier, ending, horizon, step) }
+    }
+  }
+
+  singles = previous.singles + use.rate
+  above = Above { end: @uses.size, singles, corners: @corners_of(stairs, tier, singles) }
+  prove every from in 0..@uses.size + 1 {
+    every passes: List<AssumedPass> {
+      answers(above.corners, @tariff, @uses, level, from, @uses.size, passes)
+    }
+  } by {
+    corners_answer(self, tier, endings, horizon, stairs, above.corners, from, passes)
+  }
+
+  Frozen.of(above)
 }
 
 // A corner saves more on the single rates than any cheaper step does.
-fn corners_of(stairs: [Step], columns: [Column], tier: Size, singles: Amount) -> Stairs {
-  var corners: Stairs = [first_step(columns.size)], last_cost = 0, last_saving = 0
-  for step in stairs {
-    saving = singles - columns[step.from].above[tier].singles - step.payment.cost
+fn Round.corners_of(self, stairs: [Step], tier: Size, singles: Amount) -> Stairs {
+  proved require tier < @tariff.levels.size
+  spec level = @tariff.levels[tier]
+  proved require singles == owed([], @uses, level, @uses.size)
+  proved require every step in stairs { step.from < @uses.size and @pays(step, level) }
+  claim every corner in result { @pays(corner, level) }
+  claim has_corner_for(result, @uses, level, @uses.size, 0)
+  claim every step in stairs {
+    has_corner_for(result, @uses, level, step.from, step.payment.cost)
+  }
+
+  var corners: Stairs = [first_step(@uses.size)], last_cost = 0, last_saving = 0
+  for i, step in stairs {
+    invariant every corner in corners { @pays(corner, level) }
+    invariant has_corner_for(corners, @uses, level, @uses.size, 0)
+    invariant every each in stairs[..i] {
+      has_corner_for(corners, @uses, level, each.from, each.payment.cost)
+    }
+
+    invariant corners.last() is some(last)
+      and last.payment.cost == last_cost
+      and last_saving == singles - owed([], @uses, level, last.from) - last_cost
+
+    saving = singles - @columns[step.from].above[tier].singles - step.payment.cost
     if last_cost <= step.payment.cost and last_saving >= saving { continue }
     corners.push(step)
     last_cost = step.payment.cost
@@ -117,33 +235,111 @@ fn corners_of(stairs: [Step], columns: [Column], tier: Size, singles: Amount) ->
   corners
 }
 
-// Puts back the steps between the last column's corners, as far as the horizon.
-fn all_steps(uses: [Use], columns: [Column], tier: Size, horizon: Size) -> Stairs {
-  corners = columns[columns.size - 1].above[tier].corners
+// Puts back the steps between the previous column's corners, as far as the horizon.
+fn Round.all_steps(self, tier: Size, horizon: Size) -> Stairs {
+  proved require tier < @tariff.levels.size
+  spec level = @tariff.levels[tier]
+  claim every step in result {
+    pays(step.payment, @tariff, @uses, level, step.from, @last())
+  }
+
+  claim every from in horizon..@uses.size {
+    every corner in @columns[@last()].above[tier].corners {
+      reaches(result, from, stretched(corner, @uses, level, from))
+    }
+  }
+
+  corners = @columns[@last()].above[tier].corners
   var steps = Stairs()
   for i, corner in corners {
-    var from = corner.from, cost = corner.payment.cost
-    loop {
-      from = columns[from].above[tier].end
-      if corners.get(i + 1) is some(next) and next.beats(from, cost) { break }
-      steps.push(Step { from, payment: Payment { cost, plan: corner.payment.plan } })
-      if from <= horizon { break }
-      from -= 1
-      cost += uses[from].rate
+    invariant every step in steps {
+      pays(step.payment, @tariff, @uses, level, step.from, @last())
     }
+
+    invariant every at in horizon..@uses.size {
+      every j in 0..i {
+        cost = stretched(corners[j], @uses, level, at)
+        reaches(steps, at, cost)
+          or (i < corners.size and stretched(corners[i], @uses, level, at) <= cost)
+      }
+    }
+
+    @stretch(edit steps, corner, corners.get(i + 1), tier, horizon)
   }
 
   steps
 }
 
+// Adds the corner's own step, and those that stretch it back until the `next` corner is better.
+fn Round.stretch(self, edit steps: Stairs, corner: Step, next: Step?, tier: Size, horizon: Size) {
+  proved require tier < @tariff.levels.size
+  spec level = @tariff.levels[tier]
+  proved require pays(corner.payment, @tariff, @uses, level, corner.from, @last())
+  proved require every step in steps {
+    pays(step.payment, @tariff, @uses, level, step.from, @last())
+  }
+
+  claim every step in steps {
+    pays(step.payment, @tariff, @uses, level, step.from, @last())
+  }
+
+  claim (old steps).is_prefix_of(steps)
+  claim every at in horizon..@uses.size {
+    cost = stretched(corner, @uses, level, at)
+    reaches(steps, at, cost)
+      or (next is some(better) and stretched(better, @uses, level, at) <= cost)
+  }
+
+  var from = corner.from, cost = corner.payment.cost
+  loop {
+    invariant from <= corner.from and cost == stretched(corner, @uses, level, from)
+    invariant (old steps).is_prefix_of(steps)
+    invariant every step in steps {
+      pays(step.payment, @tariff, @uses, level, step.from, @last())
+    }
+
+    invariant every at in horizon..@uses.size {
+      reaches(steps, at, stretched(corner, @uses, level, at))
+        or cost <= stretched(corner, @uses, level, at)
+    }
+
+    decreases from
+
+    prove @columns[from].above[tier].is_right(@tariff, @uses, level, from)
+    from = @columns[from].above[tier].end
+    if next is some(better) and better.beats(from, cost) { return }
+    steps.push(Step { from, payment: Payment { cost, plan: corner.payment.plan } })
+    proof covers.owes_no_more(
+      contents(corner.payment.plan),
+      level,
+      [],
+      level,
+      @uses,
+      from,
+      corner.from,
+    )
+    if from <= horizon { return }
+    from -= 1
+    cost += @uses[from].rate
+  }
+}
+
 // It costs nothing to pay for no uses.
 fn first_step(count: Size) -> Step { Step { from: count, payment: Payment.without_passes(0) } }
 
-// A position that no pass at this level can reach back past, if it's to last until the last use.
-fn horizon(tariff: Tariff, uses: [Use], level: Level) -> Size {
-  var earliest = uses.size - 1
-  for offer in tariff.offers.value {
-    if offer.level == level and longest_reach(offer, uses) is some(reach) {
+// A position that no pass at this level can reach back past, if it's to last until the new use.
+fn Round.horizon(self, level: Level) -> Size {
+  claim result < @uses.size
+  claim every from in 0..result { not is_spanned(@tariff, @uses, level, from, @uses.size) }
+
+  var earliest = @last()
+  for i, offer in @tariff.offers.value {
+    invariant earliest < @uses.size
+    invariant every j in 0..i {
+      @tariff.offers[j].level != level or @is_out_of_reach(@tariff.offers[j], earliest)
+    }
+
+    if offer.level == level and @longest_reach(offer) is some(reach) {
       earliest = min(earliest, reach.from)
     }
   }
@@ -153,10 +349,18 @@ fn horizon(tariff: Tariff, uses: [Use], level: Level) -> Size {
 
 data Reach { from: Size, window: Window }
 
-// Finds the window of this pass that holds the last use, and the most uses before it.
-fn longest_reach(offer: Offer, uses: [Use]) -> Reach? {
-  last = uses[uses.size - 1].at
-  from = uses.partition_point(use => offer.schedule.window_over(use.at, last) is none)
-  first = try uses.get(from)
+// Finds the window of this pass that holds the new use, and the most uses before it.
+fn Round.longest_reach(self, offer: Offer) -> Reach? {
+  claim if result is some(reach) {
+    reach.from < @uses.size
+      and offer.schedule.sells(reach.window)
+      and @holds(reach.window, reach.from)
+  }
+
+  claim @is_out_of_reach(offer, result?.from else @uses.size)
+
+  last = @uses[@last()].at
+  from = @uses.partition_point(use => offer.schedule.window_over(use.at, last) is none)
+  first = try @uses.get(from)
   Reach { from, window: try offer.schedule.window_over(first.at, last) }
 }

@@ -1,0 +1,529 @@
+// What a column promises, and why each new one keeps that promise.
+
+part of search
+
+// The payment is enough for the uses above `level` at the positions `from..to`.
+spec fn pays(
+  payment: Payment,
+  tariff: Tariff,
+  uses: [Use],
+  level: Int,
+  from: Int,
+  to: Int,
+) -> Bool {
+  0 <= from <= to <= uses.size
+    and tariff.sells(contents(payment.plan))
+    and part_bill(contents(payment.plan), uses, level, from, to) <= payment.cost
+}
+
+spec fn is_cheapest(payment: Payment, tariff: Tariff, uses: [Use], count: Int) -> Bool {
+  pays(payment, tariff, uses, all_levels, 0, count) and every passes: List<AssumedPass> {
+    if tariff.sells(passes) {
+      payment.cost <= part_bill(passes, uses, all_levels, 0, count)
+    }
+  }
+}
+
+// What a step costs once single rates have stretched it back to `from`.
+spec fn stretched(step: Step, uses: [Use], level: Int, from: Int) -> Int {
+  step.payment.cost + max(0, owed([], uses, level, step.from) - owed([], uses, level, from))
+}
+
+// One pass at this level could last over all of these uses.
+spec fn is_spanned(tariff: Tariff, uses: [Use], level: Int, from: Int, to: Int) -> Bool {
+  from == to
+    or (0 <= from < to <= uses.size and any offer in tariff.offers.value {
+      offer.level == level and any window: Window {
+        offer.schedule.sells(window) and window.has(uses[from].at) and window.has(uses[to - 1].at)
+      }
+    })
+}
+
+// If these passes could be the inner ones of an ending, one of the corners does as well.
+spec fn answers(
+  corners: [Step],
+  tariff: Tariff,
+  uses: [Use],
+  level: Int,
+  from: Int,
+  to: Int,
+  passes: [AssumedPass],
+) -> Bool {
+  if tariff.sells(passes) and is_spanned(tariff, uses, level, from, to) {
+    any corner in corners {
+      stretched(corner, uses, level, from) <= part_bill(passes, uses, level, from, to)
+    }
+  } else {
+    true
+  }
+}
+
+spec fn Above.is_right(self, tariff: Tariff, uses: [Use], level: Int, count: Int) -> Bool {
+  @end <= count <= uses.size
+    and (@end == 0 or uses[@end - 1].level > level)
+    and @singles == owed([], uses, level, count)
+    and @singles == owed([], uses, level, @end)
+    and (every corner in @corners {
+      pays(corner.payment, tariff, uses, level, corner.from, count)
+    })
+    and every from in 0..count + 1 {
+      every passes: List<AssumedPass> {
+        answers(@corners, tariff, uses, level, from, count, passes)
+      }
+    }
+}
+
+spec fn Column.is_right(self, tariff: Tariff, uses: [Use], count: Int) -> Bool {
+  is_cheapest(@cheapest, tariff, uses, count)
+    and @above.size == tariff.levels.size
+    and every tier in 0..@above.size {
+      @above[tier].is_right(tariff, uses, tariff.levels[tier], count)
+    }
+}
+
+spec fn are_right(columns: [Column], tariff: Tariff, uses: [Use]) -> Bool {
+  every count in 0..columns.size { columns[count].is_right(tariff, uses, count) }
+}
+
+// A column doesn't depend on the uses after it.
+proof fn stay_right(columns: [Column], tariff: Tariff, before: [Use], after: [Use]) {
+  require columns.size <= before.size + 1, columns.size <= after.size + 1
+  require every i in 0..columns.size - 1 { before[i] == after[i] }
+  require are_right(columns, tariff, before)
+  claim are_right(columns, tariff, after)
+
+  prove every count in 0..columns.size { columns[count].is_right(tariff, after, count) } by {
+    column_stays_right(columns[count], tariff, before, after, count)
+  }
+}
+
+proof fn column_stays_right(
+  column: Column,
+  tariff: Tariff,
+  before: [Use],
+  after: [Use],
+  count: Int,
+) {
+  require 0 <= count <= before.size, count <= after.size
+  require every i in 0..count { before[i] == after[i] }
+  require column.is_right(tariff, before, count)
+  claim column.is_right(tariff, after, count)
+
+  owed_ignores_the_rest(contents(column.cheapest.plan), before, after, all_levels, count)
+  prove every passes: List<AssumedPass> {
+    owed(passes, before, all_levels, count) == owed(passes, after, all_levels, count)
+  } by {
+    owed_ignores_the_rest(passes, before, after, all_levels, count)
+  }
+
+  prove every tier in 0..column.above.size {
+    column.above[tier].is_right(tariff, after, tariff.levels[tier], count)
+  } by {
+    above_stays_right(column.above[tier].value, tariff, before, after, tariff.levels[tier], count)
+  }
+}
+
+proof fn above_stays_right(
+  above: Above,
+  tariff: Tariff,
+  before: [Use],
+  after: [Use],
+  level: Int,
+  count: Int,
+) {
+  require 0 <= count <= before.size, count <= after.size
+  require every i in 0..count { before[i] == after[i] }
+  require above.is_right(tariff, before, level, count)
+  claim above.is_right(tariff, after, level, count)
+
+  owed_ignores_the_rest([], before, after, level, count)
+  prove every corner in above.corners {
+    pays(corner.payment, tariff, after, level, corner.from, count)
+  } by {
+    owed_ignores_the_rest(contents(corner.payment.plan), before, after, level, count)
+  }
+
+  prove every passes: List<AssumedPass> {
+    every from in 0..count + 1 {
+      answers(above.corners, tariff, after, level, from, count, passes)
+    }
+  } by {
+    owed_ignores_the_rest(passes, before, after, level, count)
+    prove answers(above.corners, tariff, before, level, from, count, passes)
+  }
+}
+
+proof fn owed_ignores_the_rest(
+  passes: [AssumedPass],
+  before: [Use],
+  after: [Use],
+  level: Int,
+  count: Int,
+) {
+  require 0 <= count <= before.size, count <= after.size
+  require every i in 0..count { before[i] == after[i] }
+  claim every n in 0..count + 1 {
+    owed(passes, before, level, n) == owed(passes, after, level, n)
+  }
+}
+
+spec fn Round.pays(self, step: Step, level: Int) -> Bool {
+  pays(step.payment, @tariff, @uses, level, step.from, @uses.size)
+}
+
+// The window has all the uses from `from` on.
+spec fn Round.holds(self, window: Window, from: Int) -> Bool {
+  0 <= from < @uses.size and window.has(@uses[from].at) and window.has(@uses[@uses.size - 1].at)
+}
+
+// No window of this pass has both the new use and one of the first `count`.
+spec fn Round.is_out_of_reach(self, offer: Offer, count: Int) -> Bool {
+  every from in 0..count {
+    every window: Window { not (offer.schedule.sells(window) and @holds(window, from)) }
+  }
+}
+
+spec fn Round.is_ending(self, step: Step) -> Bool {
+  step.from < @uses.size and @pays(step, all_levels)
+}
+
+spec fn Round.are_endings(self, steps: [Step]) -> Bool {
+  every step in steps { @is_ending(step) }
+}
+
+// If this pass and the inner ones make an ending, one of the endings does as well.
+spec fn Round.has_ending(
+  self,
+  endings: [Step],
+  offer: Offer,
+  pass: AssumedPass,
+  from: Int,
+  inner: [AssumedPass],
+) -> Bool {
+  cost = pass.price + part_bill(inner, @uses, pass.level, from, @uses.size)
+  if offer.sells(pass)
+      and @tariff.sells(inner)
+      and @holds(pass.window, from)
+      and pass.covers(@uses[@uses.size - 1]) {
+    cost > Int.max_value() or reaches(endings, from, cost)
+  } else {
+    true
+  }
+}
+
+spec fn Round.has_endings_for(self, endings: [Step], offer: Offer) -> Bool {
+  every pass: AssumedPass {
+    every from in 0..@uses.size {
+      every inner: List<AssumedPass> { @has_ending(endings, offer, pass, from, inner) }
+    }
+  }
+}
+
+// However any passes on sale end, one of these endings does as well.
+spec fn Round.are_best_endings(self, endings: [Step]) -> Bool {
+  @are_endings(endings) and every from in 0..@uses.size {
+    every passes: List<AssumedPass> { @has_ending_of(endings, passes, from) }
+  }
+}
+
+spec fn Round.has_ending_of(self, endings: [Step], passes: [AssumedPass], from: Int) -> Bool {
+  require 0 <= from < @uses.size
+
+  parts = covers.split(passes, @uses, from)
+  not @tariff.sells(passes)
+    or parts.cost(@uses) > Int.max_value()
+    or reaches(endings, parts.from, parts.cost(@uses))
+}
+
+proof fn best_of_all(round: Round, endings: [Step]) {
+  require round.are_endings(endings),
+    reaches(endings, round.uses.size - 1, round.uses[round.uses.size - 1].rate)
+  require every offer in round.tariff.offers.value { round.has_endings_for(endings, offer) }
+  claim round.are_best_endings(endings)
+
+  prove every from in 0..round.uses.size {
+    every passes: List<AssumedPass> { round.has_ending_of(endings, passes, from) }
+  } by {
+    covers.split_is_valid(passes, round.uses, from)
+    parts = covers.split(passes, round.uses, from)
+    if round.tariff.sells(passes) and parts.last is some(last) {
+      prove round.tariff.sells(parts.inner)
+      prove every offer in round.tariff.offers.value {
+        round.has_ending(endings, offer, last, parts.from, parts.inner)
+      }
+    }
+  }
+}
+
+proof fn offer_is_merged(
+  round: Round,
+  tier: Int,
+  offer: Offer,
+  reach: Reach,
+  purchase: Payment,
+  steps: [Step],
+  endings: [Step],
+  more: [Step],
+) {
+  spec uses = round.uses
+  spec last = uses.size - 1
+
+  require 0 <= tier < round.tariff.levels.size, round.tariff.levels[tier] == offer.level
+  require round.tariff.offers.value.has(offer), uses[last].level <= offer.level
+  require offer.schedule.sells(reach.window), round.holds(reach.window, reach.from)
+  require round.is_out_of_reach(offer, reach.from)
+  require purchase.cost == offer.price, contents(purchase.plan).size == 1
+  require offer.sells(contents(purchase.plan)[0]), contents(purchase.plan)[0].window == reach.window
+  require every step in steps {
+    pays(step.payment, round.tariff, uses, offer.level, step.from, last)
+  }
+
+  require every from in reach.from..uses.size {
+    every corner in round.columns[last].above[tier].corners {
+      reaches(steps, from, stretched(corner, uses, offer.level, from))
+    }
+  }
+
+  require round.are_endings(endings)
+  require every step in more { stairs.is_from(step, endings, steps, purchase, reach.from) }
+  require every step in steps { stairs.is_merged(more, step, purchase, reach.from) }
+
+  claim round.are_endings(more) and round.has_endings_for(more, offer)
+
+  prove every new in more { round.is_ending(new) } by {
+    if steps.first_where(
+      step => new.from == max(step.from, reach.from)
+        and stairs.is_sum(new.payment, step.payment, purchase)
+    ) is some(step) {
+      pass_ends(round, step, contents(purchase.plan)[0], new)
+    }
+  }
+
+  above = round.columns[last].above[tier]
+  prove above.is_right(round.tariff, uses, offer.level, last)
+  prove every pass: AssumedPass {
+    every from in 0..uses.size {
+      every inner: List<AssumedPass> { round.has_ending(more, offer, pass, from, inner) }
+    }
+  } by {
+    if offer.sells(pass) and round.tariff.sells(inner) and round.holds(pass.window, from) {
+      prove reach.from <= from
+      prove is_spanned(round.tariff, uses, offer.level, from, last)
+      prove answers(above.corners, round.tariff, uses, offer.level, from, last, inner)
+      prove owed(inner, uses, offer.level, last) == owed(inner, uses, offer.level, uses.size)
+      prove reaches(steps, from, part_bill(inner, uses, offer.level, from, last))
+    }
+  }
+}
+
+// A pass, with a step for the uses above its level, is an ending.
+proof fn pass_ends(round: Round, step: Step, pass: AssumedPass, new: Step) {
+  require pays(step.payment, round.tariff, round.uses, pass.level, step.from, round.uses.size - 1)
+  require round.tariff.sells([pass]), pass.covers(round.uses[round.uses.size - 1])
+  require step.from <= new.from, round.holds(pass.window, new.from)
+  require new.payment.cost == step.payment.cost + pass.price
+  require contents(new.payment.plan) == contents(step.payment.plan) + [pass]
+  claim round.is_ending(new)
+
+  inner = contents(step.payment.plan)
+  prove covers.price(inner + [pass]) == covers.price(inner) + pass.price
+  covers.owes_no_more(
+    inner + [pass],
+    all_levels,
+    inner,
+    pass.level,
+    round.uses,
+    new.from,
+    round.uses.size,
+  )
+  covers.owed_grows(inner, round.uses, pass.level, step.from, new.from)
+}
+
+// A payment for the uses before an ending, with that ending, is enough for them all.
+proof fn joined_pays(
+  tariff: Tariff,
+  uses: [Use],
+  level: Int,
+  from: Int,
+  middle: Int,
+  before: Payment,
+  ending: Payment,
+  sum: Payment,
+) {
+  require pays(before, tariff, uses, level, from, middle)
+  require pays(ending, tariff, uses, all_levels, middle, uses.size)
+  require stairs.is_sum(sum, before, ending)
+  claim pays(sum, tariff, uses, level, from, uses.size)
+
+  prove covers.price(contents(sum.plan))
+    == covers.price(contents(before.plan)) + covers.price(contents(ending.plan))
+
+  covers.owes_no_more(contents(sum.plan), level, contents(before.plan), level, uses, from, middle)
+  covers.owes_no_more(
+    contents(sum.plan),
+    level,
+    contents(ending.plan),
+    all_levels,
+    uses,
+    middle,
+    uses.size,
+  )
+}
+
+proof fn joined_step_pays(round: Round, tier: Int, ending: Step, horizon: Int, new: Step) {
+  require 0 <= tier < round.tariff.levels.size, round.is_ending(ending), horizon < round.uses.size
+  require stairs.is_from(
+    new,
+    [],
+    round.columns[ending.from].above[tier].corners,
+    ending.payment,
+    horizon,
+  )
+  claim new.from < round.uses.size and round.pays(new, round.tariff.levels[tier])
+
+  level = round.tariff.levels[tier]
+  above = round.columns[ending.from].above[tier]
+  prove above.is_right(round.tariff, round.uses, level, ending.from)
+  if above.corners.first_where(
+    corner => new.from == max(corner.from, horizon)
+      and stairs.is_sum(new.payment, corner.payment, ending.payment)
+  ) is some(corner) {
+    joined_pays(
+      round.tariff, round.uses, level, corner.from, ending.from, corner.payment, ending.payment,
+      new.payment,
+    )
+    covers.owed_grows(contents(new.payment.plan), round.uses, level, corner.from, new.from)
+  }
+}
+
+proof fn none_is_cheaper(round: Round, endings: [Step], cost: Int, passes: List<AssumedPass>) {
+  require round.are_best_endings(endings), round.tariff.sells(passes), cost <= Int.max_value()
+  require every ending in endings {
+    cost <= round.columns[ending.from].cheapest.cost + ending.payment.cost
+  }
+
+  claim cost <= part_bill(passes, round.uses, all_levels, 0, round.uses.size)
+
+  parts = covers.split(passes, round.uses, 0)
+  covers.split_is_valid(passes, round.uses, 0)
+  covers.split_is_no_dearer(passes, round.uses, all_levels, 0)
+  prove round.has_ending_of(endings, passes, 0)
+  prove round.tariff.sells(parts.before)
+  if endings.first_where(
+    ending => ending.from <= parts.from and ending.payment.cost <= parts.cost(round.uses)
+  ) is some(ending) {
+    prove is_cheapest(round.columns[ending.from].cheapest, round.tariff, round.uses, ending.from)
+    prove round.columns[ending.from].cheapest.cost
+      <= part_bill(parts.before, round.uses, all_levels, 0, ending.from)
+    covers.owed_grows(parts.before, round.uses, all_levels, ending.from, parts.from)
+  }
+}
+
+proof fn lower_use_changes_nothing(above: Above, tariff: Tariff, uses: [Use], level: Int) {
+  require uses.size > 0, in_time_order(uses), uses[uses.size - 1].level <= level
+  require above.is_right(tariff, uses, level, uses.size - 1)
+  claim above.is_right(tariff, uses, level, uses.size)
+
+  last = uses.size - 1
+  prove every passes: List<AssumedPass> {
+    every from in 0..uses.size + 1 {
+      answers(above.corners, tariff, uses, level, from, uses.size, passes)
+    }
+  } by {
+    prove owed(passes, uses, level, uses.size) == owed(passes, uses, level, last)
+    prove owed([], uses, level, uses.size) == owed([], uses, level, last)
+    prove answers(above.corners, tariff, uses, level, min(from, last), last, passes)
+    prove if is_spanned(tariff, uses, level, from, uses.size) {
+      is_spanned(tariff, uses, level, min(from, last), last)
+    }
+  }
+}
+
+// The stairs do as well as this ending does with each of the corners before it.
+spec fn Round.has_joined(self, steps: [Step], tier: Int, ending: Step, horizon: Int) -> Bool {
+  ending.from < @columns.size
+    and 0 <= tier < @columns[ending.from].above.size
+    and every corner in @columns[ending.from].above[tier].corners {
+      stairs.is_merged(steps, corner, ending.payment, horizon)
+    }
+}
+
+// One of the corners is as good as a step with this reach and cost, however far both are stretched.
+spec fn has_corner_for(corners: [Step], uses: [Use], level: Int, from: Int, cost: Int) -> Bool {
+  any corner in corners {
+    corner.payment.cost <= cost and stretched(corner, uses, level, from) <= cost
+  }
+}
+
+proof fn corners_answer(
+  round: Round,
+  tier: Int,
+  endings: [Step],
+  horizon: Int,
+  steps: [Step],
+  corners: [Step],
+  from: Int,
+  passes: List<AssumedPass>,
+) {
+  require 0 <= tier < round.tariff.levels.size,
+    0 <= from <= round.uses.size,
+    0 <= horizon < round.uses.size
+
+  spec level = round.tariff.levels[tier]
+  spec uses = round.uses
+
+  require level < uses[uses.size - 1].level, owed([], uses, level, uses.size) <= Int.max_value()
+  require round.are_best_endings(endings)
+  require every at in 0..horizon { not is_spanned(round.tariff, uses, level, at, uses.size) }
+  require every ending in endings { round.has_joined(steps, tier, ending, horizon) }
+  require has_corner_for(corners, uses, level, uses.size, 0)
+  require every step in steps {
+    has_corner_for(corners, uses, level, step.from, step.payment.cost)
+  }
+
+  claim answers(corners, round.tariff, uses, level, from, uses.size, passes)
+
+  budget = part_bill(passes, uses, level, from, uses.size)
+  covers.owed_grows([], uses, level, from, uses.size)
+  if from == uses.size or budget > Int.max_value() { return }
+  if not (round.tariff.sells(passes) and is_spanned(round.tariff, uses, level, from, uses.size)) {
+    return
+  }
+
+  parts = covers.split(passes, uses, from)
+  covers.split_is_valid(passes, uses, from)
+  covers.split_is_no_dearer(passes, uses, level, from)
+  covers.owed_grows(parts.before, uses, level, from, parts.from)
+  prove round.has_ending_of(endings, passes, from)
+  prove round.tariff.sells(parts.before)
+  prove reaches(endings, parts.from, parts.cost(uses))
+  ending = endings.first_where(
+    each => each.from <= parts.from and each.payment.cost <= parts.cost(uses)
+  ) else return
+
+  // The column before that ending has a corner that's as good as the rest of the passes.
+  start = min(from, ending.from)
+  earlier = round.columns[ending.from].above[tier]
+  prove earlier.is_right(round.tariff, uses, level, ending.from)
+  prove is_spanned(round.tariff, uses, level, start, ending.from)
+  prove answers(earlier.corners, round.tariff, uses, level, start, ending.from, parts.before)
+  covers.owed_grows(parts.before, uses, level, ending.from, parts.from)
+  covers.owed_grows([], uses, level, start, from)
+  prove any each in earlier.corners {
+    stretched(each, uses, level, from) + ending.payment.cost <= budget
+  }
+
+  corner = earlier.corners.first_where(
+    each => stretched(each, uses, level, from) + ending.payment.cost <= budget
+  ) else return
+
+  // The two were joined, and whatever displaced them is as good.
+  reach = max(corner.from, horizon)
+  cost = corner.payment.cost + ending.payment.cost
+  prove reaches(steps, reach, cost)
+  step = steps.first_where(each => each.from <= reach and each.payment.cost <= cost) else return
+  covers.owed_grows([], uses, level, step.from, reach)
+  covers.owed_grows([], uses, level, horizon, from)
+  prove stretched(step, uses, level, from) <= budget
+  prove has_corner_for(corners, uses, level, step.from, step.payment.cost)
+}
