@@ -29,3 +29,6 @@ pub spec fn bill(passes: [AssumedPass], uses: [Use]) -> Int {
 pub spec fn left_to_pay(passes: [AssumedPass], use: Use) -> Int {
   if any pass in passes { pass.covers(use) } { 0 } else { use.rate }
 }
+
+// Any choice of passes, of any length.
+pub spec data Mix { passes: [AssumedPass] }

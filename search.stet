@@ -10,7 +10,7 @@
 
 part proofs/search
 
-import ./cover { Amount, AssumedPass, Level, Use }
+import ./cover { Amount, AssumedPass, Level, Mix, Use }
 import ./plan { contents }
 import ./proofs/covers { all_levels, in_time_order, owed, part_bill }
 import ./schedule { Window }
@@ -46,7 +46,9 @@ pub fn Search.new(take tariff: Tariff) -> Search {
 // The cheapest cover of the first `count` uses.
 pub fn Search.cheapest(self, count: Size) -> Payment {
   require count <= @uses.size
+  claim @tariff.is_cheapest(contents(result.plan), @uses[..count], result.cost)
 
+  proof is_cheapest_by_bill(@columns[count].cheapest, @tariff, @uses, count)
   @columns[count].cheapest
 }
 
@@ -151,12 +153,12 @@ fn Round.cheapest_cover(self, endings: [Step]) -> Payment {
     best.payment,
     payment,
   )
-  prove every passes: List<AssumedPass> {
-    if @tariff.sells(passes) {
-      payment.cost <= part_bill(passes, @uses, all_levels, 0, @uses.size)
+  prove every mix: Mix {
+    if @tariff.sells(mix.passes) {
+      payment.cost <= part_bill(mix.passes, @uses, all_levels, 0, @uses.size)
     }
   } by {
-    none_is_cheaper(self, endings, payment.cost, passes)
+    none_is_cheaper(self, endings, payment.cost, mix.passes)
   }
 
   payment
@@ -191,11 +193,11 @@ fn Round.next_above(self, tier: Size, endings: [Step]) -> Frozen<Above> {
   singles = previous.singles + use.rate
   above = Above { end: @uses.size, singles, corners: @corners_of(stairs, tier, singles) }
   prove every from in 0..@uses.size + 1 {
-    every passes: List<AssumedPass> {
-      answers(above.corners, @tariff, @uses, level, from, @uses.size, passes)
+    every mix: Mix {
+      answers(above.corners, @tariff, @uses, level, from, @uses.size, mix.passes)
     }
   } by {
-    corners_answer(self, tier, endings, horizon, stairs, above.corners, from, passes)
+    corners_answer(self, tier, endings, horizon, stairs, above.corners, from, mix.passes)
   }
 
   Frozen.of(above)

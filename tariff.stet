@@ -1,7 +1,7 @@
 // The table of passes.
 
 import ./calendar { Calendar, Period }
-import ./cover { Amount, AssumedPass, Level }
+import ./cover { Amount, AssumedPass, Level, Mix, Use, bill }
 import ./schedule { Schedule, Window }
 
 pub data Pass { name: Text, price: Amount, level: Level = 0, period: Period }
@@ -74,5 +74,12 @@ pub fn Tariff.new(calendar: Calendar, passes: [Pass]) -> Tariff fails TariffErro
 pub spec fn Tariff.sells(self, passes: [AssumedPass]) -> Bool {
   every pass in passes {
     any offer in @offers.value { offer.sells(pass) }
+  }
+}
+
+// Whether these passes are on sale and bring the uses to `total`, and no others bring them to less.
+pub spec fn Tariff.is_cheapest(self, passes: [AssumedPass], uses: [Use], total: Int) -> Bool {
+  @sells(passes) and bill(passes, uses) == total and every mix: Mix {
+    if @sells(mix.passes) { total <= bill(mix.passes, uses) }
   }
 }

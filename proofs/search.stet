@@ -17,10 +17,23 @@ spec fn pays(
 }
 
 spec fn is_cheapest(payment: Payment, tariff: Tariff, uses: [Use], count: Int) -> Bool {
-  pays(payment, tariff, uses, all_levels, 0, count) and every passes: List<AssumedPass> {
-    if tariff.sells(passes) {
-      payment.cost <= part_bill(passes, uses, all_levels, 0, count)
+  pays(payment, tariff, uses, all_levels, 0, count) and every mix: Mix {
+    if tariff.sells(mix.passes) {
+      payment.cost <= part_bill(mix.passes, uses, all_levels, 0, count)
     }
+  }
+}
+
+proof fn is_cheapest_by_bill(payment: Payment, tariff: Tariff, uses: [Use], count: Int) {
+  require is_cheapest(payment, tariff, uses, count)
+  claim tariff.is_cheapest(contents(payment.plan), uses[..count], payment.cost)
+
+  own = Mix { passes: contents(payment.plan) }
+  covers.owed_is_bill(own.passes, uses, count)
+  prove every mix: Mix {
+    if tariff.sells(mix.passes) { payment.cost <= cover.bill(mix.passes, uses[..count]) }
+  } by {
+    covers.owed_is_bill(mix.passes, uses, count)
   }
 }
 
@@ -67,8 +80,8 @@ spec fn Above.is_right(self, tariff: Tariff, uses: [Use], level: Int, count: Int
       pays(corner.payment, tariff, uses, level, corner.from, count)
     })
     and every from in 0..count + 1 {
-      every passes: List<AssumedPass> {
-        answers(@corners, tariff, uses, level, from, count, passes)
+      every mix: Mix {
+        answers(@corners, tariff, uses, level, from, count, mix.passes)
       }
     }
 }
@@ -110,10 +123,10 @@ proof fn column_stays_right(
   claim column.is_right(tariff, after, count)
 
   owed_ignores_the_rest(contents(column.cheapest.plan), before, after, all_levels, count)
-  prove every passes: List<AssumedPass> {
-    owed(passes, before, all_levels, count) == owed(passes, after, all_levels, count)
+  prove every mix: Mix {
+    owed(mix.passes, before, all_levels, count) == owed(mix.passes, after, all_levels, count)
   } by {
-    owed_ignores_the_rest(passes, before, after, all_levels, count)
+    owed_ignores_the_rest(mix.passes, before, after, all_levels, count)
   }
 
   prove every tier in 0..column.above.size {
@@ -143,13 +156,13 @@ proof fn above_stays_right(
     owed_ignores_the_rest(contents(corner.payment.plan), before, after, level, count)
   }
 
-  prove every passes: List<AssumedPass> {
+  prove every mix: Mix {
     every from in 0..count + 1 {
-      answers(above.corners, tariff, after, level, from, count, passes)
+      answers(above.corners, tariff, after, level, from, count, mix.passes)
     }
   } by {
-    owed_ignores_the_rest(passes, before, after, level, count)
-    prove answers(above.corners, tariff, before, level, from, count, passes)
+    owed_ignores_the_rest(mix.passes, before, after, level, count)
+    prove answers(above.corners, tariff, before, level, from, count, mix.passes)
   }
 }
 
@@ -214,7 +227,7 @@ spec fn Round.has_ending(
 spec fn Round.has_endings_for(self, endings: [Step], offer: Offer) -> Bool {
   every pass: AssumedPass {
     every from in 0..@uses.size {
-      every inner: List<AssumedPass> { @has_ending(endings, offer, pass, from, inner) }
+      every mix: Mix { @has_ending(endings, offer, pass, from, mix.passes) }
     }
   }
 }
@@ -222,7 +235,7 @@ spec fn Round.has_endings_for(self, endings: [Step], offer: Offer) -> Bool {
 // However any passes on sale end, one of these endings does as well.
 spec fn Round.are_best_endings(self, endings: [Step]) -> Bool {
   @are_endings(endings) and every from in 0..@uses.size {
-    every passes: List<AssumedPass> { @has_ending_of(endings, passes, from) }
+    every mix: Mix { @has_ending_of(endings, mix.passes, from) }
   }
 }
 
@@ -242,11 +255,11 @@ proof fn best_of_all(round: Round, endings: [Step]) {
   claim round.are_best_endings(endings)
 
   prove every from in 0..round.uses.size {
-    every passes: List<AssumedPass> { round.has_ending_of(endings, passes, from) }
+    every mix: Mix { round.has_ending_of(endings, mix.passes, from) }
   } by {
-    covers.split_is_valid(passes, round.uses, from)
-    parts = covers.split(passes, round.uses, from)
-    if round.tariff.sells(passes) and parts.last is some(last) {
+    covers.split_is_valid(mix.passes, round.uses, from)
+    parts = covers.split(mix.passes, round.uses, from)
+    if round.tariff.sells(mix.passes) and parts.last is some(last) {
       prove round.tariff.sells(parts.inner)
       prove every offer in round.tariff.offers.value {
         round.has_ending(endings, offer, last, parts.from, parts.inner)
@@ -303,15 +316,16 @@ proof fn offer_is_merged(
   prove above.is_right(round.tariff, uses, offer.level, last)
   prove every pass: AssumedPass {
     every from in 0..uses.size {
-      every inner: List<AssumedPass> { round.has_ending(more, offer, pass, from, inner) }
+      every mix: Mix { round.has_ending(more, offer, pass, from, mix.passes) }
     }
   } by {
-    if offer.sells(pass) and round.tariff.sells(inner) and round.holds(pass.window, from) {
+    if offer.sells(pass) and round.tariff.sells(mix.passes) and round.holds(pass.window, from) {
       prove reach.from <= from
       prove is_spanned(round.tariff, uses, offer.level, from, last)
-      prove answers(above.corners, round.tariff, uses, offer.level, from, last, inner)
-      prove owed(inner, uses, offer.level, last) == owed(inner, uses, offer.level, uses.size)
-      prove reaches(steps, from, part_bill(inner, uses, offer.level, from, last))
+      prove answers(above.corners, round.tariff, uses, offer.level, from, last, mix.passes)
+      prove owed(mix.passes, uses, offer.level, last)
+        == owed(mix.passes, uses, offer.level, uses.size)
+      prove reaches(steps, from, part_bill(mix.passes, uses, offer.level, from, last))
     }
   }
 }
@@ -396,7 +410,7 @@ proof fn joined_step_pays(round: Round, tier: Int, ending: Step, horizon: Int, n
   }
 }
 
-proof fn none_is_cheaper(round: Round, endings: [Step], cost: Int, passes: List<AssumedPass>) {
+proof fn none_is_cheaper(round: Round, endings: [Step], cost: Int, passes: [AssumedPass]) {
   require round.are_best_endings(endings), round.tariff.sells(passes), cost <= Int.max_value()
   require every ending in endings {
     cost <= round.columns[ending.from].cheapest.cost + ending.payment.cost
@@ -425,14 +439,14 @@ proof fn lower_use_changes_nothing(above: Above, tariff: Tariff, uses: [Use], le
   claim above.is_right(tariff, uses, level, uses.size)
 
   last = uses.size - 1
-  prove every passes: List<AssumedPass> {
+  prove every mix: Mix {
     every from in 0..uses.size + 1 {
-      answers(above.corners, tariff, uses, level, from, uses.size, passes)
+      answers(above.corners, tariff, uses, level, from, uses.size, mix.passes)
     }
   } by {
-    prove owed(passes, uses, level, uses.size) == owed(passes, uses, level, last)
+    prove owed(mix.passes, uses, level, uses.size) == owed(mix.passes, uses, level, last)
     prove owed([], uses, level, uses.size) == owed([], uses, level, last)
-    prove answers(above.corners, tariff, uses, level, min(from, last), last, passes)
+    prove answers(above.corners, tariff, uses, level, min(from, last), last, mix.passes)
     prove if is_spanned(tariff, uses, level, from, uses.size) {
       is_spanned(tariff, uses, level, min(from, last), last)
     }
@@ -463,7 +477,7 @@ proof fn corners_answer(
   steps: [Step],
   corners: [Step],
   from: Int,
-  passes: List<AssumedPass>,
+  passes: [AssumedPass],
 ) {
   require 0 <= tier < round.tariff.levels.size,
     0 <= from <= round.uses.size,
