@@ -1,7 +1,8 @@
 // Charges one customer's uses as they're reported.
 
 import ./cover { Amount, AssumedPass, Use }
-import ./plan { Plan }
+import ./plan { Plan, contents }
+import ./proofs/totals
 import ./search { Search }
 import ./tariff { Tariff }
 
@@ -43,47 +44,111 @@ RecordError is Shown {
 }
 
 pub fn Account.new(take tariff: Tariff) -> Account {
+  claim identical(result.tariff(), old tariff) and result.uses().is_empty()
+  claim result.total() == 0 and result.single_total == 0
+
   Account { search: Search(tariff), single_total: 0 }
 }
 
 // Rebuilds an account from uses that have already been billed, in any order.
 pub fn Account.resume(take tariff: Tariff, uses: [Use]) -> Account fails RecordError {
+  claim if succeeds {
+    identical(result.tariff(), old tariff) and is_permutation(result.uses(), uses)
+  }
+
   var account = Account(tariff)
-  for use in uses.sorted_by(use => use.at) { _ = account.record(use) }
+  in_order = uses.sorted_by(use => use.at)
+  for i, use in in_order {
+    invariant identical(account.tariff(), old tariff)
+      and is_permutation(account.uses(), in_order[..i])
+
+    _ = account.record(use)
+  }
+
   account
 }
 
 // Records a use, which may be earlier than some that are already recorded.
 pub fn Account.record(edit self, use: Use) -> Receipt fails RecordError {
+  claim fails
+    == (not (old self).tariff().term.has(use.at) or old @single_total + use.rate > Int.max_value())
+  claim if fails { identical(self, old self) }
+  claim identical(@tariff(), (old self).tariff())
+  claim if succeeds { is_permutation(@uses(), (old self).uses() + [use]) }
+  claim if succeeds { @single_total == old @single_total + use.rate }
+
+  // The receipt brings what's been billed up to the cheapest cover, and has that cover's passes.
+  claim if succeeds {
+    (old self).total() + result.charge + result.correction == @total()
+      and result.total == @total()
+      and @tariff().is_cheapest(result.passes(), @uses(), @total())
+  }
+
+  // A use never costs more than its single rate, and nobody is paid for making one.
+  claim if succeeds {
+    result.charge <= use.rate and 0 <= result.charge + result.correction <= use.rate
+  }
+
+  // Only a late record causes a correction.
+  claim if succeeds and (every other in (old self).uses() { other.at <= use.at }) {
+    result.correction == 0
+  }
+
   // The tariff has no windows for other dates, so such a use might be overcharged.
   if not @search.tariff.term.has(use.at) { fail :outside_tariff(use.at) }
   @single_total = @single_total.checked_add(use.rate) else fail :total_too_large
 
   total_before = @total()
+  spec before = @search
   position = @search.insert(use)
+  proof one_more_use(before, @search, position)
+
   charge = @charge_at(position)
   cheapest = @search.cheapest(@search.uses.size)
-  Receipt {
+  receipt = Receipt {
     charge,
     correction: cheapest.cost - total_before - charge,
     total: cheapest.cost,
     plan: cheapest.plan,
   }
+
+  proof if receipt.passes() returns passes {
+    totals.reordered(@tariff(), contents(receipt.plan), passes, @uses(), receipt.total)
+  }
+
+  receipt
 }
 
 // The cost of the cheapest cover, which is the sum of all the charges and corrections.
 pub fn Account.total(self) -> Amount { @search.cheapest(@search.uses.size).cost }
+
+pub fn Account.tariff(self) -> read Tariff { @search.tariff }
 
 // The uses in order of time. Those at the same moment are in the order that they were recorded.
 pub fn Account.uses(self) -> [Use] { @search.uses }
 
 // The passes of the cheapest cover, in order of their start.
 pub fn Account.passes(self) -> List<AssumedPass> {
-  by_start(@search.cheapest(@search.uses.size).plan)
+  claim @tariff().is_cheapest(result, @uses(), @total())
+
+  cheapest = @search.cheapest(@search.uses.size)
+  passes = by_start(cheapest.plan)
+  proof totals.reordered(@tariff(), contents(cheapest.plan), passes, @uses(), cheapest.cost)
+  passes
 }
 
 // Each use in order of time, with its charge and how it's paid for.
 pub fn Account.statement(self) -> List<Line> {
+  claim result.size == @uses().size
+  claim every i, line in result {
+    line.use == @uses()[i]
+      and if line.pass is some(pass) {
+        @passes().has(pass) and pass.covers(line.use)
+      } else {
+        every pass in @passes() { not pass.covers(line.use) }
+      }
+  }
+
   uses = @uses()
   var lines =
     List.filled_by(uses.size, i => Line { use: uses[i], charge: @charge_at(i), pass: none })
@@ -99,12 +164,70 @@ pub fn Account.statement(self) -> List<Line> {
 }
 
 // The account's passes when this receipt was issued. They replace those of any earlier receipt.
-pub fn Receipt.passes(self) -> List<AssumedPass> { by_start(@plan) }
+pub fn Receipt.passes(self) -> List<AssumedPass> {
+  claim is_permutation(result, contents(@plan))
+
+  by_start(@plan)
+}
 
 fn Account.charge_at(self, position: Size) -> Amount {
   @search.cheapest(position + 1).cost - @search.cheapest(position).cost
 }
 
 fn by_start(passes: Plan) -> List<AssumedPass> {
+  claim is_permutation(result, contents(passes))
+
   plan.passes(passes).sorted_by(pass => pass.window.start)
+}
+
+proof fn one_more_use(before: Search, after: Search, position: Size) {
+  require identical(before.tariff, after.tariff),
+    position <= before.uses.size,
+    after.uses.size == before.uses.size + 1
+
+  spec use = after.uses[position]
+
+  require after.uses == before.uses[..position] + [use] + before.uses[position..]
+
+  claim 0 <= after.cheapest(position + 1).cost - after.cheapest(position).cost <= use.rate
+  claim 0
+    <= after.cheapest(after.uses.size).cost - before.cheapest(before.uses.size).cost
+    <= use.rate
+  claim if position == before.uses.size {
+    after.cheapest(position).cost == before.cheapest(position).cost
+  }
+
+  (early, with_use) = (after.cheapest(position), after.cheapest(position + 1))
+  (was, now) = (before.cheapest(before.uses.size), after.cheapest(after.uses.size))
+  totals.one_more(
+    after.tariff,
+    contents(early.plan),
+    after.uses[..position],
+    early.cost,
+    contents(with_use.plan),
+    after.uses[..position + 1],
+    with_use.cost,
+    use,
+  )
+  totals.one_more(
+    after.tariff,
+    contents(was.plan),
+    before.uses,
+    was.cost,
+    contents(now.plan),
+    after.uses,
+    now.cost,
+    use,
+  )
+  if position == before.uses.size {
+    totals.same_uses(
+      after.tariff,
+      contents(was.plan),
+      before.uses,
+      was.cost,
+      contents(early.plan),
+      after.uses[..position],
+      early.cost,
+    )
+  }
 }

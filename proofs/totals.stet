@@ -1,0 +1,54 @@
+// How the cheapest covers of two lists of uses compare.
+
+import ../cover { AssumedPass, Mix, Use, bill, left_to_pay }
+import ../tariff { Tariff }
+
+pub proof fn same_uses(
+  tariff: Tariff,
+  a_passes: [AssumedPass],
+  a: [Use],
+  a_total: Int,
+  b_passes: [AssumedPass],
+  b: [Use],
+  b_total: Int,
+) {
+  require tariff.is_cheapest(a_passes, a, a_total), tariff.is_cheapest(b_passes, b, b_total)
+  require is_permutation(a, b)
+  claim a_total == b_total
+
+  prove a_total <= bill(Mix { passes: b_passes }.passes, a)
+  prove b_total <= bill(Mix { passes: a_passes }.passes, b)
+}
+
+pub proof fn one_more(
+  tariff: Tariff,
+  a_passes: [AssumedPass],
+  a: [Use],
+  a_total: Int,
+  b_passes: [AssumedPass],
+  b: [Use],
+  b_total: Int,
+  use: Use,
+) {
+  require tariff.is_cheapest(a_passes, a, a_total), tariff.is_cheapest(b_passes, b, b_total)
+  require is_permutation(a + [use], b)
+  claim a_total <= b_total <= a_total + use.rate
+
+  prove a_total <= bill(Mix { passes: b_passes }.passes, a)
+  prove b_total <= bill(Mix { passes: a_passes }.passes, b)
+  prove bill(a_passes, b) == bill(a_passes, a) + left_to_pay(a_passes, use)
+  prove bill(b_passes, b) == bill(b_passes, a) + left_to_pay(b_passes, use)
+}
+
+pub proof fn reordered(
+  tariff: Tariff,
+  a: [AssumedPass],
+  b: [AssumedPass],
+  uses: [Use],
+  total: Int,
+) {
+  require tariff.is_cheapest(a, uses, total), is_permutation(a, b)
+  claim tariff.is_cheapest(b, uses, total)
+
+  prove every use in uses { left_to_pay(a, use) == left_to_pay(b, use) }
+}
