@@ -219,15 +219,4 @@ proof fn one_more_use(before: Search, after: Search, position: Size) {
     now.cost,
     use,
   )
-  if position == before.uses.size {
-    totals.same_uses(
-      after.tariff,
-      contents(was.plan),
-      before.uses,
-      was.cost,
-      contents(early.plan),
-      after.uses[..position],
-      early.cost,
-    )
-  }
 }

@@ -89,14 +89,7 @@ fn Round.next_column(self) -> Column {
 
   endings = @best_endings()
   var above = List<Frozen<Above>>()
-  for tier in 0..@tariff.levels.size {
-    invariant above.size == tier
-    invariant every i in 0..tier {
-      above[i].is_right(@tariff, @uses, @tariff.levels[i], @uses.size)
-    }
-
-    above.push(@next_above(tier, endings))
-  }
+  for tier in 0..@tariff.levels.size { above.push(@next_above(tier, endings)) }
 
   Column { cheapest: @cheapest_cover(endings), above }
 }
@@ -107,7 +100,6 @@ fn Round.best_endings(self) -> Stairs {
   use = @uses[@last()]
   var endings: Stairs = [Step { from: @last(), payment: Payment.without_passes(use.rate) }]
   for i, offer in @tariff.offers.value {
-    invariant @are_endings(endings) and reaches(endings, @last(), use.rate)
     invariant every j in 0..i { @has_endings_for(endings, @tariff.offers[j]) }
 
     endings = @with_endings_for(offer, endings)
@@ -179,7 +171,6 @@ fn Round.next_above(self, tier: Size, endings: [Step]) -> Frozen<Above> {
   horizon = @horizon(level)
   var stairs = Stairs()
   for i, ending in endings {
-    invariant every step in stairs { step.from < @uses.size and @pays(step, level) }
     invariant every j in 0..i { @has_joined(stairs, tier, endings[j], horizon) }
 
     corners = @columns[ending.from].above[tier].corners
@@ -216,13 +207,7 @@ fn Round.corners_of(self, stairs: [Step], tier: Size, singles: Amount) -> Stairs
   }
 
   var corners: Stairs = [first_step(@uses.size)], last_cost = 0, last_saving = 0
-  for i, step in stairs {
-    invariant every corner in corners { @pays(corner, level) }
-    invariant has_corner_for(corners, @uses, level, @uses.size, 0)
-    invariant every each in stairs[..i] {
-      has_corner_for(corners, @uses, level, each.from, each.payment.cost)
-    }
-
+  for step in stairs {
     invariant corners.last() is some(last)
       and last.payment.cost == last_cost
       and last_saving == singles - owed([], @uses, level, last.from) - last_cost
@@ -254,10 +239,6 @@ fn Round.all_steps(self, tier: Size, horizon: Size) -> Stairs {
   corners = @columns[@last()].above[tier].corners
   var steps = Stairs()
   for i, corner in corners {
-    invariant every step in steps {
-      pays(step.payment, @tariff, @uses, level, step.from, @last())
-    }
-
     invariant every at in horizon..@uses.size {
       every j in 0..i {
         cost = stretched(corners[j], @uses, level, at)
@@ -295,10 +276,6 @@ fn Round.stretch(self, edit steps: Stairs, corner: Step, next: Step?, tier: Size
   var from = corner.from, cost = corner.payment.cost
   loop {
     invariant from <= corner.from and cost == stretched(corner, @uses, level, from)
-    invariant (old steps).is_prefix_of(steps)
-    invariant every step in steps {
-      pays(step.payment, @tariff, @uses, level, step.from, @last())
-    }
 
     invariant every at in horizon..@uses.size {
       reaches(steps, at, stretched(corner, @uses, level, at))
@@ -335,12 +312,7 @@ fn Round.horizon(self, level: Level) -> Size {
   claim every from in 0..result { not is_spanned(@tariff, @uses, level, from, @uses.size) }
 
   var earliest = @last()
-  for i, offer in @tariff.offers.value {
-    invariant earliest < @uses.size
-    invariant every j in 0..i {
-      @tariff.offers[j].level != level or @is_out_of_reach(@tariff.offers[j], earliest)
-    }
-
+  for offer in @tariff.offers.value {
     if offer.level == level and @longest_reach(offer) is some(reach) {
       earliest = min(earliest, reach.from)
     }

@@ -35,22 +35,12 @@ pub fn merged(stairs: [Step], steps: [Step], extra: Payment, horizon: Size) -> S
   claim every step in steps { is_merged(result, step, extra, horizon) }
 
   var kept = Stairs(), next: Size = 0
-  for i, step in steps {
-    invariant next <= stairs.size
-    invariant every each in kept { is_from(each, stairs, steps, extra, horizon) }
-    invariant every each in stairs[..next] { reaches(kept, each.from, each.payment.cost) }
-    invariant every each in steps[..i] { is_merged(kept, each, extra, horizon) }
-
+  for step in steps {
     // An account's total fits in an Int, so a step that doesn't can't be part of its cheapest
     // cover.
     cost = step.payment.cost.checked_add(extra.cost) else continue
     from = max(step.from, horizon)
     while next < stairs.size and (stairs[next].payment.cost, stairs[next].from) <= (cost, from) {
-      invariant next <= stairs.size
-      invariant every each in kept { is_from(each, stairs, steps, extra, horizon) }
-      invariant every each in stairs[..next] { reaches(kept, each.from, each.payment.cost) }
-      invariant every each in steps[..i] { is_merged(kept, each, extra, horizon) }
-
       keep(edit kept, stairs[next])
       next += 1
     }

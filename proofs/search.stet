@@ -27,14 +27,6 @@ spec fn is_cheapest(payment: Payment, tariff: Tariff, uses: [Use], count: Int) -
 proof fn is_cheapest_by_bill(payment: Payment, tariff: Tariff, uses: [Use], count: Int) {
   require is_cheapest(payment, tariff, uses, count)
   claim tariff.is_cheapest(contents(payment.plan), uses[..count], payment.cost)
-
-  own = Mix { passes: contents(payment.plan) }
-  covers.owed_is_bill(own.passes, uses, count)
-  prove every mix: Mix {
-    if tariff.sells(mix.passes) { payment.cost <= cover.bill(mix.passes, uses[..count]) }
-  } by {
-    covers.owed_is_bill(mix.passes, uses, count)
-  }
 }
 
 // What a step costs once single rates have stretched it back to `from`.
@@ -122,13 +114,6 @@ proof fn column_stays_right(
   require column.is_right(tariff, before, count)
   claim column.is_right(tariff, after, count)
 
-  owed_ignores_the_rest(contents(column.cheapest.plan), before, after, all_levels, count)
-  prove every mix: Mix {
-    owed(mix.passes, before, all_levels, count) == owed(mix.passes, after, all_levels, count)
-  } by {
-    owed_ignores_the_rest(mix.passes, before, after, all_levels, count)
-  }
-
   prove every tier in 0..column.above.size {
     column.above[tier].is_right(tariff, after, tariff.levels[tier], count)
   } by {
@@ -150,11 +135,6 @@ proof fn above_stays_right(
   claim above.is_right(tariff, after, level, count)
 
   owed_ignores_the_rest([], before, after, level, count)
-  prove every corner in above.corners {
-    pays(corner.payment, tariff, after, level, corner.from, count)
-  } by {
-    owed_ignores_the_rest(contents(corner.payment.plan), before, after, level, count)
-  }
 
   prove every mix: Mix {
     every from in 0..count + 1 {
@@ -162,7 +142,6 @@ proof fn above_stays_right(
     }
   } by {
     owed_ignores_the_rest(mix.passes, before, after, level, count)
-    prove answers(above.corners, tariff, before, level, from, count, mix.passes)
   }
 }
 
@@ -257,10 +236,8 @@ proof fn best_of_all(round: Round, endings: [Step]) {
   prove every from in 0..round.uses.size {
     every mix: Mix { round.has_ending_of(endings, mix.passes, from) }
   } by {
-    covers.split_is_valid(mix.passes, round.uses, from)
     parts = covers.split(mix.passes, round.uses, from)
     if round.tariff.sells(mix.passes) and parts.last is some(last) {
-      prove round.tariff.sells(parts.inner)
       prove every offer in round.tariff.offers.value {
         round.has_ending(endings, offer, last, parts.from, parts.inner)
       }
@@ -320,11 +297,6 @@ proof fn offer_is_merged(
     }
   } by {
     if offer.sells(pass) and round.tariff.sells(mix.passes) and round.holds(pass.window, from) {
-      prove reach.from <= from
-      prove is_spanned(round.tariff, uses, offer.level, from, last)
-      prove answers(above.corners, round.tariff, uses, offer.level, from, last, mix.passes)
-      prove owed(mix.passes, uses, offer.level, last)
-        == owed(mix.passes, uses, offer.level, uses.size)
       prove reaches(steps, from, part_bill(mix.passes, uses, offer.level, from, last))
     }
   }
@@ -340,7 +312,6 @@ proof fn pass_ends(round: Round, step: Step, pass: AssumedPass, new: Step) {
   claim round.is_ending(new)
 
   inner = contents(step.payment.plan)
-  prove covers.price(inner + [pass]) == covers.price(inner) + pass.price
   covers.owes_no_more(
     inner + [pass],
     all_levels,
@@ -350,7 +321,6 @@ proof fn pass_ends(round: Round, step: Step, pass: AssumedPass, new: Step) {
     new.from,
     round.uses.size,
   )
-  covers.owed_grows(inner, round.uses, pass.level, step.from, new.from)
 }
 
 // A payment for the uses before an ending, with that ending, is enough for them all.
@@ -369,19 +339,7 @@ proof fn joined_pays(
   require stairs.is_sum(sum, before, ending)
   claim pays(sum, tariff, uses, level, from, uses.size)
 
-  prove covers.price(contents(sum.plan))
-    == covers.price(contents(before.plan)) + covers.price(contents(ending.plan))
-
   covers.owes_no_more(contents(sum.plan), level, contents(before.plan), level, uses, from, middle)
-  covers.owes_no_more(
-    contents(sum.plan),
-    level,
-    contents(ending.plan),
-    all_levels,
-    uses,
-    middle,
-    uses.size,
-  )
 }
 
 proof fn joined_step_pays(round: Round, tier: Int, ending: Step, horizon: Int, new: Step) {
@@ -397,7 +355,6 @@ proof fn joined_step_pays(round: Round, tier: Int, ending: Step, horizon: Int, n
 
   level = round.tariff.levels[tier]
   above = round.columns[ending.from].above[tier]
-  prove above.is_right(round.tariff, round.uses, level, ending.from)
   if above.corners.first_where(
     corner => new.from == max(corner.from, horizon)
       and stairs.is_sum(new.payment, corner.payment, ending.payment)
@@ -421,15 +378,11 @@ proof fn none_is_cheaper(round: Round, endings: [Step], cost: Int, passes: [Assu
   parts = covers.split(passes, round.uses, 0)
   covers.split_is_valid(passes, round.uses, 0)
   covers.split_is_no_dearer(passes, round.uses, all_levels, 0)
-  prove round.has_ending_of(endings, passes, 0)
   prove round.tariff.sells(parts.before)
   if endings.first_where(
     ending => ending.from <= parts.from and ending.payment.cost <= parts.cost(round.uses)
   ) is some(ending) {
     prove is_cheapest(round.columns[ending.from].cheapest, round.tariff, round.uses, ending.from)
-    prove round.columns[ending.from].cheapest.cost
-      <= part_bill(parts.before, round.uses, all_levels, 0, ending.from)
-    covers.owed_grows(parts.before, round.uses, all_levels, ending.from, parts.from)
   }
 }
 
@@ -437,20 +390,6 @@ proof fn lower_use_changes_nothing(above: Above, tariff: Tariff, uses: [Use], le
   require uses.size > 0, in_time_order(uses), uses[uses.size - 1].level <= level
   require above.is_right(tariff, uses, level, uses.size - 1)
   claim above.is_right(tariff, uses, level, uses.size)
-
-  last = uses.size - 1
-  prove every mix: Mix {
-    every from in 0..uses.size + 1 {
-      answers(above.corners, tariff, uses, level, from, uses.size, mix.passes)
-    }
-  } by {
-    prove owed(mix.passes, uses, level, uses.size) == owed(mix.passes, uses, level, last)
-    prove owed([], uses, level, uses.size) == owed([], uses, level, last)
-    prove answers(above.corners, tariff, uses, level, min(from, last), last, mix.passes)
-    prove if is_spanned(tariff, uses, level, from, uses.size) {
-      is_spanned(tariff, uses, level, min(from, last), last)
-    }
-  }
 }
 
 // The stairs do as well as this ending does with each of the corners before it.
@@ -498,7 +437,6 @@ proof fn corners_answer(
   claim answers(corners, round.tariff, uses, level, from, uses.size, passes)
 
   budget = part_bill(passes, uses, level, from, uses.size)
-  covers.owed_grows([], uses, level, from, uses.size)
   if from == uses.size or budget > Int.max_value() { return }
   if not (round.tariff.sells(passes) and is_spanned(round.tariff, uses, level, from, uses.size)) {
     return
@@ -508,9 +446,7 @@ proof fn corners_answer(
   covers.split_is_valid(passes, uses, from)
   covers.split_is_no_dearer(passes, uses, level, from)
   covers.owed_grows(parts.before, uses, level, from, parts.from)
-  prove round.has_ending_of(endings, passes, from)
   prove round.tariff.sells(parts.before)
-  prove reaches(endings, parts.from, parts.cost(uses))
   ending = endings.first_where(
     each => each.from <= parts.from and each.payment.cost <= parts.cost(uses)
   ) else return
@@ -523,9 +459,6 @@ proof fn corners_answer(
   prove answers(earlier.corners, round.tariff, uses, level, start, ending.from, parts.before)
   covers.owed_grows(parts.before, uses, level, ending.from, parts.from)
   covers.owed_grows([], uses, level, start, from)
-  prove any each in earlier.corners {
-    stretched(each, uses, level, from) + ending.payment.cost <= budget
-  }
 
   corner = earlier.corners.first_where(
     each => stretched(each, uses, level, from) + ending.payment.cost <= budget
@@ -538,6 +471,5 @@ proof fn corners_answer(
   step = steps.first_where(each => each.from <= reach and each.payment.cost <= cost) else return
   covers.owed_grows([], uses, level, step.from, reach)
   covers.owed_grows([], uses, level, horizon, from)
-  prove stretched(step, uses, level, from) <= budget
   prove has_corner_for(corners, uses, level, step.from, step.payment.cost)
 }

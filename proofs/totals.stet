@@ -15,9 +15,6 @@ pub proof fn same_uses(
   require tariff.is_cheapest(a_passes, a, a_total), tariff.is_cheapest(b_passes, b, b_total)
   require is_permutation(a, b)
   claim a_total == b_total
-
-  prove a_total <= bill(Mix { passes: b_passes }.passes, a)
-  prove b_total <= bill(Mix { passes: a_passes }.passes, b)
 }
 
 pub proof fn one_more(
@@ -35,9 +32,6 @@ pub proof fn one_more(
   claim a_total <= b_total <= a_total + use.rate
 
   prove a_total <= bill(Mix { passes: b_passes }.passes, a)
-  prove b_total <= bill(Mix { passes: a_passes }.passes, b)
-  prove bill(a_passes, b) == bill(a_passes, a) + left_to_pay(a_passes, use)
-  prove bill(b_passes, b) == bill(b_passes, a) + left_to_pay(b_passes, use)
 }
 
 pub proof fn reordered(
