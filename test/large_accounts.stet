@@ -1,16 +1,18 @@
-// Times large accounts. Its arguments are a workload's name and a number of uses.
+// Times large accounts, and checks that each one's bill, statement and resumed total agree.
 
 import hindsight { Account, Calendar, Pass, Period, Tariff, Use }
 import random
 import time { Date }
 
 // `rise` says how seldom a use goes up one more level: 4 is one time in four.
-table Workload | levels: Int | rise: Int | rate: Int | gap: Duration | is_shuffled: Bool {
-  commuter     | 3           | 4         | 280       | 12h           | false
-  shuffled     | 3           | 4         | 280       | 12h           | true
-  zones        | 6           | 2         | 280       | 12h           | false
-  metered      | 1           | 1         | 2         | 2m            | false
-  tiered       | 2           | 4         | 2         | 2m            | false
+table Workload | count: Size | levels: Int | rise: Int | rate: Int | gap: Duration
+    | is_shuffled: Bool {
+  commuter | 7300    | 3 | 4 | 280 | 12h | false
+  shuffled | 365     | 3 | 4 | 280 | 12h | true
+  zones    | 2000    | 6 | 2 | 280 | 12h | false
+  metered  | 200_000 | 1 | 1 | 2   | 2m  | false
+  tiered   | 10_000  | 2 | 4 | 2   | 2m  | false
+  busy     | 5000    | 3 | 2 | 20  | 15m | false
 }
 
 const lengths: List<(Int, Period)> = [
@@ -33,9 +35,9 @@ fn tariff_for(workload: Workload) -> Tariff {
   Tariff(Calendar { first, last: Date { ..first, year: 2127 } }, passes)
 }
 
-fn uses_for(workload: Workload, start: Moment, count: Size) -> List<Use> {
+fn uses_for(workload: Workload, start: Moment) -> List<Use> {
   var rng = random.new(1), at = start
-  var uses = List.filled_by(count, _ => {
+  var uses = List.filled_by(workload.count, _ => {
     var level = 0
     while level + 1 < workload.levels and rng.below(workload.rise) == 0 { level += 1 }
     at += 1s * rng.below(2 * workload.gap.seconds())
@@ -46,14 +48,9 @@ fn uses_for(workload: Workload, start: Moment, count: Size) -> List<Use> {
   uses
 }
 
-fn main() -> u8 {
-  args = Env.args()
-  [name, size] = args else return usage()
-  workload = Workload.from_name("{name}") else return usage()
-  count = Size.of(size.to_int() else -1) else return usage()
-
+fn adds_up(workload: Workload) -> Bool {
   tariff = tariff_for(workload)
-  uses = uses_for(workload, tariff.term.start, count)
+  uses = uses_for(workload, tariff.term.start)
   started = Clock.monotonic()
   var account = Account(tariff), billed = 0
   for use in uses {
@@ -62,13 +59,16 @@ fn main() -> u8 {
   }
 
   took = Clock.monotonic() - started
-  singles = account.statement().filter(line => line.pass is none).sum(line => line.use.rate)
   passes = account.passes()
-  Console.print("{name}: {count} uses and {passes.size} passes cost {billed}, found in {took}")
-  if billed == singles + passes.sum(pass => pass.price) { 0 } else { 1 }
+  Console.print(
+    "{workload.name}: {uses.size} uses and {passes.size} passes cost {billed}, in {took}"
+  )
+
+  singles = account.statement().filter(line => line.pass is none).sum(line => line.use.rate)
+  billed == singles + passes.sum(pass => pass.price)
+    and billed == Account.resume(tariff, uses.reversed()).total()
 }
 
-fn usage() -> u8 {
-  Log.line("give a workload, such as commuter, and a number of uses")
-  2
+fn main() -> u8 {
+  if Workload.all.all(workload => adds_up(workload)) { 0 } else { 1 }
 }
