@@ -24,3 +24,17 @@ SPEC.md is a brief, so these were decided here. The owner may want another answe
 5. The passes assumed are ones that I could really have bought, and they and the single rates add up
    to exactly what I was charged.
 6. A record that's refused changes nothing.
+
+## Other rules
+- A window includes its start and not its end, so a 24-hour pass from 08:00 doesn't cover 08:00 the
+  next day.
+- If several covers are equally cheap, any one of them may be assumed. Assumed passes may overlap.
+- Uses at the same moment are kept in the order that they arrived, and none makes another late.
+- A rolling month from a day that the last month doesn't have, such as 31 January, includes the whole
+  of that last month.
+- If the clocks show a day's starting time twice, the day starts at the first. If they skip it, the
+  day starts when it would have without the change.
+- A pass may run past the tariff's last date. It's never discounted for that.
+- A use above the level of every pass is paid singly.
+- A tariff is refused if a pass's period lasts for no time, or reaches outside the years 0 to 9999.
+- An account has one tariff. Resuming its uses under another reprices them all, with no correction.
