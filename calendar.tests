@@ -1,14 +1,4 @@
-import tzdata
-import ./helpers { between, date, utc }
-
-fn year_in(zone_name: Str, day_starts: Str = "00:00") -> Calendar {
-  Calendar {
-    first: date("2027-01-01"),
-    last: date("2027-12-31"),
-    zone: tzdata.load(zone_name) else panic("no such zone"),
-    day_starts: TimeOfDay.parse(day_starts) else panic("not a time of day"),
-  }
-}
+import ./helpers { between, date, utc, year_in }
 
 fn Calendar.window_at(self, period: Period, moment: Str) -> Window? {
   (try @schedule(period)).window_over(utc(moment), utc(moment))

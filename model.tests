@@ -69,12 +69,14 @@ pub fn cost_with(passes: [AssumedPass], uses: [Use]) -> Int {
   passes.sum(pass => pass.price) + unpaid.sum(use => use.rate)
 }
 
+pub fn least_cost(passes: [SmallPass], uses: [Use]) -> Int { set_cover(on_sale(passes), uses) }
+
 // Solves it as a general set cover, which knows nothing of time or levels. `costs[set]` is the
 // least that pays for the uses whose bits are in the set.
-pub fn least_cost(passes: [SmallPass], uses: [Use]) -> Int {
+pub fn set_cover(passes: [AssumedPass], uses: [Use]) -> Int {
   var purchases = Set<(Int, Int)>()
   for i, use in uses { purchases.add((1 << i, use.rate)) }
-  for pass in on_sale(passes) {
+  for pass in passes {
     var covered = 0
     for i, use in uses {
       if is_within(use, pass) { covered |= 1 << i }

@@ -20,11 +20,22 @@ test "a pass that could never cover anything is refused, and not ignored" {
     Period.rolling(0s),
     :rolling(-1h),
     :rolling_days(0),
+    :rolling_days(-1),
+    :rolling_months(0),
     :rolling_months(-1),
     :fixed([between("2027-06-01 00:00", "2027-05-01 00:00")]),
+    :fixed([between("2027-06-01 00:00", "2027-06-01 00:00")]),
   )
 
   expect Tariff(year(), only(period)) fails :empty_period("Saver")
+}
+
+test "one window that lasts for no time is refused among good ones, and a microsecond is enough" {
+  may = between("2027-05-01 00:00", "2027-06-01 00:00")
+  instant = Window { start: may.end, end: may.end }
+  expect Tariff(year(), only(:fixed([may, instant, may]))) fails :empty_period("Saver")
+  expect Tariff(year(), only(:fixed([may, Window { ..instant, end: may.end + 1us }]))) succeeds
+  expect Tariff(year(), only(:rolling(1us))) succeeds
 }
 
 test "a pass that outlasts the calendar is named" {
