@@ -1,6 +1,8 @@
 // Turns a period such as "a calendar week" into the windows for which its pass is sold.
 
-import time { Date, TimeOfDay }
+part calendar_rules, proofs/calendar
+
+import time { Date, TimeOfDay, epoch_day }
 import zone { LocalTime, Zone }
 import ./schedule { Schedule, Timetable, Window }
 
@@ -33,6 +35,8 @@ pub type Period =
 
 // Whether the period, or any one of its windows, lasts for no time.
 internal fn Period.is_empty(self) -> Bool {
+  claim result == not @lasts()
+
   match self {
     :calendar_day | :calendar_week | :calendar_month | :calendar_year => false
     :fixed(windows) => windows.any(window => window.end <= window.start)
@@ -42,20 +46,38 @@ internal fn Period.is_empty(self) -> Bool {
 }
 
 // The time for which the calendar is in force, or none if its last day has no day after it.
-internal fn Calendar.term(self) -> Window? { @days_from(@first, try @last.plus_days(1)) }
+internal fn Calendar.term(self) -> Window? {
+  claim (result is none) == (@last == last_date)
+  claim if result is some(term) { @is_in_force_for(term) }
+
+  @days_from(@first, try @last.plus_days(1))
+}
 
 // Returns none if one of the windows would reach outside the years 0 to 9999.
 internal fn Calendar.schedule(self, period: Period) -> Schedule? {
-  :listed(match period {
+  proved require @first <= @last and period.lasts()
+  claim (result is not none) == @has_room_for(period)
+  claim if result is some(schedule) { @is_laid_out(period, schedule) }
+
+  series = match period {
     :rolling(length) => return :any_time(length)
-    :fixed(windows) => Timetable(windows)
-    :calendar_day => try @timetable(@first, :days(1), every: :days(1))
-    :calendar_week => try @timetable(try @first_week(), :days(7), every: :days(7))
-    :calendar_month => try @timetable(@first.with_day(1), :months(1), every: :months(1))
-    :calendar_year => try @timetable(@first_year(), :months(12), every: :months(12))
-    :rolling_days(count) => try @timetable(@first, :days(count), every: :days(1))
-    :rolling_months(count) => try @timetable(@first, :months(count), every: :days(1))
-  })
+    :fixed(windows) => return :listed(Timetable(windows))
+    :calendar_day => Series { origin: @first, length: :days(1), step: :days(1) }
+    :calendar_week => Series { origin: try @first_week(), length: :days(7), step: :days(7) }
+    :calendar_month => Series { origin: @first.with_day(1), length: :months(1), step: :months(1) }
+    :calendar_year => Series { origin: @first_year(), length: :months(12), step: :months(12) }
+    :rolling_days(count) => Series { origin: @first, length: :days(count), step: :days(1) }
+    :rolling_months(count) => Series { origin: @first, length: :months(count), step: :days(1) }
+  }
+
+  prove @is_series_for(period, series) by { cases period }
+  prove @has_room_for(period) == not series.overflows_by(@last) by {
+    last_starts(self, series)
+    cases period
+  }
+
+  proof same_windows(self, period, series)
+  :listed(try @timetable(series))
 }
 
 fn Calendar.first_week(self) -> Date? {
@@ -64,11 +86,24 @@ fn Calendar.first_week(self) -> Date? {
 
 fn Calendar.first_year(self) -> Date { Date { year: @first.year, month: 1, day: 1 } }
 
-fn Calendar.timetable(self, origin: Date, length: Length, every: Length) -> Timetable? {
-  var windows = List<Window>(), start = origin
+// Periods of one length, which start at the origin and at every step after it.
+data Series { origin: Date, length: Length, step: Length }
+
+fn Calendar.timetable(self, series: Series) -> Timetable? {
+  proved require series.starts_on(series.origin)
+  claim (result is none) == series.overflows_by(@last)
+  claim if result is some(timetable) { @is_timetable_of(series, timetable) }
+
+  var windows = List<Window>(), start = series.origin
   while start <= @last {
-    windows.push(@days_from(start, try length.after(start)))
-    start = try every.after(start)
+    invariant series.starts_on(start)
+    invariant every window in windows { @is_in_series(series, window) }
+    invariant @has_all_before(series, start, windows)
+
+    windows.push(@days_from(start, try series.length.after(start)))
+    next = try series.step.after(start)
+    proof skips_no_start(series, start, next)
+    start = next
   }
 
   Timetable(windows)
@@ -79,6 +114,14 @@ fn Calendar.days_from(self, start: Date, end: Date) -> Window {
 }
 
 fn Calendar.start_of(self, date: Date) -> Moment {
+  // A day starts when the clocks first show its starting time, unless they never do.
+  spec wall = LocalTime { date, time: @day_starts }
+  claim every moment: Moment {
+    if 0 < date.year < 9999 and @zone.shows(moment, wall) {
+      @zone.shows(result, wall) and result <= moment
+    }
+  }
+
   match @zone.to_moment(LocalTime { date, time: @day_starts }) {
     :unique(moment) => moment
     :ambiguous(earlier, _) => earlier
@@ -90,6 +133,9 @@ type Length = days(Int) | months(Int)
 
 // The first date that's no longer within this length of `start`.
 fn Length.after(self, start: Date) -> Date? {
+  claim (result is none) == @overflows(start)
+  claim every end: Date { (result == end) == @runs(start, end) }
+
   match self {
     :days(count) => start.plus_days(count)
     :months(count) => {

@@ -9,8 +9,12 @@ pub fn Window.has(self, moment: Moment) -> Bool {
   @start <= moment and moment < @end
 }
 
+pub spec fn Window.contains(self, other: Window) -> Bool {
+  @start <= other.start and other.end <= @end
+}
+
 // A list of windows that can be searched by time, since none of them lies inside another.
-pub type Timetable { windows: List<Window> }
+pub type Timetable { pub readonly windows: List<Window> }
   claim in_order(@windows)
 
 spec fn in_order(windows: [Window]) -> Bool {
@@ -24,8 +28,19 @@ spec fn in_order(windows: [Window]) -> Bool {
 // Takes windows in any order. One that lies inside another is left out, since the same price buys
 // the longer one.
 pub fn Timetable.new(windows: [Window]) -> Timetable {
+  claim every kept in result.windows { windows.has(kept) }
+  claim every given in windows {
+    any kept in result.windows { kept.contains(given) }
+  }
+
   var kept = List<Window>()
-  for window in windows.sorted_by(window => (window.start, -window.end.micros())) {
+  by_start = windows.sorted_by(window => (window.start, -window.end.micros()))
+  for i, window in by_start {
+    invariant every each in kept { by_start[..i].has(each) }
+    invariant every j in 0..i {
+      any each in kept { each.contains(by_start[j]) }
+    }
+
     if kept.last() is some(last) and (window.start < last.start or window.end <= last.end) {
       continue
     }
