@@ -55,14 +55,15 @@ internal spec fn Calendar.is_in_force_for(self, term: Window) -> Bool {
 
 // The schedule has only the period's windows, and leaves one out only if it has a wider one.
 internal spec fn Calendar.is_laid_out(self, period: Period, schedule: Schedule) -> Bool {
-  (every window: Window {
-    if schedule.sells(window) { @sells(period, window) }
-  })
-    and every window: Window {
-      if @sells(period, window) {
-        any wider: Window { schedule.sells(wider) and wider.contains(window) }
+  match schedule {
+    :any_time(length) => period == :rolling(length)
+    :listed(timetable) => (every kept in timetable.windows { @sells(period, kept) })
+      and every window: Window {
+        if @sells(period, window) {
+          any kept in timetable.windows { kept.contains(window) }
+        }
       }
-    }
+  }
 }
 
 // Whether each of the period's windows has a moment in it.

@@ -1,9 +1,45 @@
 // The rules that are about several calls. This file is only here for its proofs.
 
+part proofs/table
+
 import ./account { Account }
-import ./cover { AssumedPass, Use }
+import ./calendar { Calendar }
+import ./cover { AssumedPass, Mix, Use, bill, left_to_pay }
 import ./proofs/totals
-import ./tariff { Tariff }
+import ./schedule { Window }
+import ./tariff { Offer, Pass, Tariff }
+
+// Whether the caller's table has each of these passes, for a window of its period.
+pub spec fn are_on_sale(calendar: Calendar, table: [Pass], passes: [AssumedPass]) -> Bool {
+  every pass in passes {
+    any row in table { row_sells(calendar, row, pass) }
+  }
+}
+
+pub spec fn row_sells(calendar: Calendar, row: Pass, pass: AssumedPass) -> Bool {
+  pass.name == row.name
+    and pass.price == row.price
+    and pass.level == row.level
+    and calendar.sells(row.period, pass.window)
+}
+
+// The whole promise, in terms of what the caller gave and not of anything worked out from it.
+pub fn bill_from_table(calendar: Calendar, table: [Pass], uses: [Use]) -> (Int, List<AssumedPass>) {
+  claim if succeeds {
+    are_on_sale(calendar, table, result.1) and bill(result.1, uses) == result.0
+  }
+
+  claim if succeeds {
+    every mix: Mix {
+      if are_on_sale(calendar, table, mix.passes) { result.0 <= bill(mix.passes, uses) }
+    }
+  }
+
+  tariff = Tariff(calendar, table)
+  (billed, passes) = bill_all(tariff, uses)
+  proof is_cheapest_by_table(calendar, table, tariff, passes, uses, billed)
+  (billed, passes)
+}
 
 // Records the uses in the order given, as a caller would. It returns the sum of what the receipts
 // said to bill, and the passes on the last of them.

@@ -1,6 +1,6 @@
 // The table of passes.
 
-import ./calendar { Calendar, Period }
+import ./calendar { Calendar, Period, last_date }
 import ./cover { Amount, AssumedPass, Level, Mix, Use, bill }
 import ./schedule { Schedule, Window }
 
@@ -48,12 +48,25 @@ pub type Tariff {
 }
 
 pub fn Tariff.new(calendar: Calendar, passes: [Pass]) -> Tariff fails TariffError {
+  // It's refused just when something is wrong with the dates or with a period.
+  claim fails
+    == (calendar.last < calendar.first or calendar.last == last_date or any pass in passes {
+      not (pass.period.lasts() and calendar.has_room_for(pass.period))
+    })
+
+  claim if succeeds { calendar.is_in_force_for(result.term) }
+
   // Each pass is offered under its own name, at its own price and level.
   claim if succeeds {
     result.offers.size == passes.size and every i, pass in passes {
       offer = result.offers[i]
       offer.name == pass.name and offer.price == pass.price and offer.level == pass.level
     }
+  }
+
+  // Its windows are those of its own period, on this calendar.
+  claim if succeeds {
+    every i, pass in passes { calendar.is_laid_out(pass.period, result.offers[i].schedule) }
   }
 
   if calendar.last < calendar.first { fail :no_dates }

@@ -1,4 +1,5 @@
-import ./helpers { between, date }
+import time { Date }
+import ./helpers { between, date, year_in }
 
 fn year() -> Calendar {
   Calendar { first: date("2027-01-01"), last: date("2027-12-31") }
@@ -8,6 +9,8 @@ fn only(period: Period) -> List<Pass> { [Pass { name: "Saver", price: 500, perio
 
 test "a tariff is in force through the whole of its last day" {
   expect Tariff(year(), only(:calendar_day)).term == between("2027-01-01 00:00", "2028-01-01 00:00")
+  expect Tariff(year_in("Asia/Kolkata", "04:00"), []).term
+    == between("2026-12-31 22:30", "2027-12-31 22:30")
 }
 
 test "a calendar has to have a day, and an end" {
@@ -36,6 +39,30 @@ test "one window that lasts for no time is refused among good ones, and a micros
   expect Tariff(year(), only(:fixed([may, instant, may]))) fails :empty_period("Saver")
   expect Tariff(year(), only(:fixed([may, Window { ..instant, end: may.end + 1us }]))) succeeds
   expect Tariff(year(), only(:rolling(1us))) succeeds
+}
+
+test "a period may reach the last date that there is, and no further" {
+  (period, latest) = each(
+    (Period.calendar_week, "9999-12-26"),
+    (Period.calendar_month, "9999-11-30"),
+    (Period.calendar_year, "9998-12-31"),
+    (Period.rolling_days(10), "9999-12-21"),
+    (Period.rolling_months(2), "9999-10-31"),
+  )
+
+  calendar = Calendar { first: date("9998-12-01"), last: date(latest) }
+  longer = Calendar { ..calendar, last: Date.from_day_number(calendar.last.day_number() + 1) }
+  expect Tariff(calendar, only(period)) succeeds
+  expect Tariff(longer, only(period)) fails :period_out_of_range("Saver")
+}
+
+test "a week can't start before the first date that there is" {
+  saturday = Calendar { first: date("0000-01-01"), last: date("0000-01-01"), week_starts: 6 }
+  expect Tariff(saturday, only(:calendar_week)) succeeds
+  expect Tariff(
+    Calendar { ..saturday, week_starts: 5 },
+    only(:calendar_week),
+  ) fails :period_out_of_range("Saver")
 }
 
 test "a pass that outlasts the calendar is named" {
