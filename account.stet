@@ -2,7 +2,7 @@
 
 part proofs/account
 
-import ./cover { Amount, AssumedPass, Use }
+import ./cover { Amount, AssumedPass, Mix, Use }
 import ./plan { Plan, contents }
 import ./proofs/totals
 import ./search { Search }
@@ -91,6 +91,14 @@ pub fn Account.record(edit self, use: Use) -> Receipt fails RecordError {
     result.charge <= use.rate and 0 <= result.charge + result.correction <= use.rate
   }
 
+  // A use takes its place after those that are no later, and is charged what it adds to them.
+  spec earlier = (old self).uses().filter(other => other.at <= use.at)
+  claim if succeeds {
+    @uses() == earlier + [use] + (old self).uses()[earlier.size..]
+  }
+
+  claim if succeeds { @tariff().adds(earlier, use, result.charge) }
+
   // Only a late record causes a correction.
   claim if succeeds and (every other in (old self).uses() { other.at <= use.at }) {
     result.correction == 0
@@ -104,6 +112,7 @@ pub fn Account.record(edit self, use: Use) -> Receipt fails RecordError {
   spec before = @search
   position = @search.insert(use)
   proof one_more_use(before, @search, position)
+  proof earlier_uses_come_first(before.uses, use, position)
 
   charge = @charge_at(position)
   cheapest = @search.cheapest(@search.uses.size)
@@ -151,6 +160,13 @@ pub fn Account.statement(self) -> List<Line> {
       }
   }
 
+  // Each charge is what the use adds to those before it, and together they make the total.
+  claim every i, line in result {
+    @tariff().adds(@uses()[..i], line.use, line.charge) and line.charge <= line.use.rate
+  }
+
+  claim result.sum(line => line.charge) == @total()
+
   uses = @uses()
   var lines =
     List.filled_by(uses.size, i => Line { use: uses[i], charge: @charge_at(i), pass: none })
@@ -162,6 +178,7 @@ pub fn Account.statement(self) -> List<Line> {
     }
   }
 
+  proof charges_add_up(@search, lines, lines.size)
   lines
 }
 
@@ -173,6 +190,12 @@ pub fn Receipt.passes(self) -> List<AssumedPass> {
 }
 
 fn Account.charge_at(self, position: Size) -> Amount {
+  proved require position < @uses().size
+  spec use = @uses()[position]
+  claim @tariff().adds(@uses()[..position], use, result) and result <= use.rate
+  claim result == @search.cost_of(position + 1) - @search.cost_of(position)
+
+  proof next_use_adds(@search, position)
   @search.cheapest(position + 1).cost - @search.cheapest(position).cost
 }
 

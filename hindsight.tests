@@ -107,6 +107,21 @@ test "every receipt keeps the rules, in whatever order the uses arrive" {
   }
 }
 
+test "a receipt's charge and correction are the changes in the statement" {
+  for seed in 0..300 {
+    (passes, uses) = model.sample(seed)
+    var account = Account(model.tariff_of(passes))
+    for use in uses {
+      before = account.statement().map(line => Int(line.charge))
+      position = account.uses().count(other => other.at <= use.at)
+      receipt = account.record(use)
+      after = account.statement().map(line => Int(line.charge))
+      expect after[..position] == before[..position] and after[position] == receipt.charge
+      expect after[position + 1..].sum() - before[position..].sum() == receipt.correction
+    }
+  }
+}
+
 test "a statement gives each use its corrected charge, and the pass that covers it" {
   var account = account_with([day_pass()])
   for time in ["18:00", "12:00", "08:00"] { _ = ride(edit account, "2027-01-04 {time}") }

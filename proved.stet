@@ -2,7 +2,7 @@
 
 part proofs/table
 
-import ./account { Account }
+import ./account { Account, Line }
 import ./calendar { Calendar }
 import ./cover { AssumedPass, Mix, Use, bill, left_to_pay }
 import ./proofs/totals
@@ -71,3 +71,47 @@ pub fn order_makes_no_difference(tariff: Tariff, uses: [Use], shuffled: [Use]) -
 
   a == b
 }
+
+// A receipt accounts for all that its use changes in the statement. The lines before it keep their
+// charges, its own line has the receipt's charge, and those after it change by the correction.
+pub fn receipt_explains_statement(take account: Account, use: Use) -> ProofOnly<Bool> {
+  claim if succeeds { result }
+
+  before = account.statement()
+  position = account.uses().filter(other => other.at <= use.at).size
+  spec earlier = account.uses()[..position]
+  receipt = account.record(use)
+  after = account.statement()
+
+  prove account.uses()[..position] == earlier
+  prove every i in 0..position { after[i].charge == before[i].charge } by {
+    prove account.uses()[..i] == earlier[..i]
+    totals.adds_one_amount(
+      account.tariff(),
+      earlier[..i],
+      earlier[i],
+      after[i].charge,
+      before[i].charge,
+    )
+  }
+
+  proof totals.adds_one_amount(
+    account.tariff(),
+    earlier,
+    use,
+    after[position].charge,
+    receipt.charge,
+  )
+  prove charges(after[..position]) == charges(before[..position])
+  prove charges(after)
+    == charges(after[..position]) + receipt.charge + charges(after[position + 1..])
+
+  proof_only(
+    (every i in 0..position { after[i].charge == before[i].charge })
+      and after[position].use == use
+      and after[position].charge == receipt.charge
+      and charges(after[position + 1..]) - charges(before[position..]) == receipt.correction
+  )
+}
+
+spec fn charges(lines: [Line]) -> Int { lines.sum(line => line.charge) }

@@ -47,10 +47,13 @@ pub fn Search.new(take tariff: Tariff) -> Search {
 pub fn Search.cheapest(self, count: Size) -> Payment {
   require count <= @uses.size
   claim @tariff.is_cheapest(contents(result.plan), @uses[..count], result.cost)
+  claim result.cost == @cost_of(count)
 
   proof is_cheapest_by_bill(@columns[count].cheapest, @tariff, @uses, count)
   @columns[count].cheapest
 }
+
+pub spec fn Search.cost_of(self, count: Int) -> Int { @columns.get(count)?.cheapest.cost else 0 }
 
 // Adds a use after all those that are no later, and returns its position. The columns from there on
 // are worked out again. The single rates have to add up to an Int.

@@ -96,3 +96,14 @@ pub spec fn Tariff.is_cheapest(self, passes: [AssumedPass], uses: [Use], total: 
     if @sells(mix.passes) { total <= bill(mix.passes, uses) }
   }
 }
+
+// Whether the cheapest cover of the `earlier` uses and this one is `charge` more than theirs alone.
+pub spec fn Tariff.adds(self, earlier: [Use], use: Use, charge: Int) -> Bool {
+  any before: Mix {
+    any after: Mix {
+      total = bill(before.passes, earlier)
+      @is_cheapest(before.passes, earlier, total)
+        and @is_cheapest(after.passes, earlier + [use], total + charge)
+    }
+  }
+}

@@ -41,3 +41,44 @@ proof fn one_more_use(before: Search, after: Search, position: Size) {
     use,
   )
 }
+
+proof fn earlier_uses_come_first(uses: [Use], use: Use, count: Int) {
+  require 0 <= count <= uses.size, every i, other in uses { (i < count) == (other.at <= use.at) }
+  claim uses.filter(other => other.at <= use.at) == uses[..count]
+
+  prove uses == uses[..count] + uses[count..]
+  prove uses[..count].filter(other => other.at <= use.at) == uses[..count]
+  prove uses[count..].filter(other => other.at <= use.at).size == 0
+}
+
+proof fn next_use_adds(search: Search, position: Size) {
+  require position < search.uses.size
+
+  spec charge = search.cost_of(position + 1) - search.cost_of(position)
+  claim 0 <= charge <= search.uses[position].rate
+  claim search.tariff.adds(search.uses[..position], search.uses[position], charge)
+
+  (early, with_use) = (search.cheapest(position), search.cheapest(position + 1))
+  prove search.uses[..position + 1] == search.uses[..position] + [search.uses[position]]
+  totals.difference_is_added(
+    search.tariff,
+    search.uses[..position],
+    search.uses[position],
+    Mix { passes: contents(early.plan) },
+    early.cost,
+    Mix { passes: contents(with_use.plan) },
+    with_use.cost,
+  )
+}
+
+proof fn charges_add_up(search: Search, lines: [Line], count: Int) {
+  require 0 <= count <= lines.size
+  require every i, line in lines { line.charge == search.cost_of(i + 1) - search.cost_of(i) }
+  claim lines[..count].sum(line => line.charge) == search.cost_of(count)
+
+  if count > 0 {
+    charges_add_up(search, lines, count - 1)
+  } else {
+    prove search.cheapest(0).cost <= cover.bill(Mix { passes: [] }.passes, search.uses[..0])
+  }
+}

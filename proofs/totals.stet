@@ -46,3 +46,24 @@ pub proof fn reordered(
 
   prove every use in uses { left_to_pay(a, use) == left_to_pay(b, use) }
 }
+
+pub proof fn difference_is_added(
+  tariff: Tariff,
+  earlier: [Use],
+  use: Use,
+  before: Mix,
+  was: Int,
+  after: Mix,
+  now: Int,
+) {
+  require tariff.is_cheapest(before.passes, earlier, was),
+    tariff.is_cheapest(after.passes, earlier + [use], now)
+  claim tariff.adds(earlier, use, now - was) and was <= now <= was + use.rate
+
+  one_more(tariff, before.passes, earlier, was, after.passes, earlier + [use], now, use)
+}
+
+pub proof fn adds_one_amount(tariff: Tariff, earlier: [Use], use: Use, a: Int, b: Int) {
+  require tariff.adds(earlier, use, a), tariff.adds(earlier, use, b)
+  claim a == b
+}
