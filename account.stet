@@ -4,6 +4,7 @@ part proofs/account
 
 import ./cover { Amount, AssumedPass, Mix, Use }
 import ./plan { Plan, contents }
+import ./proofs/covers { in_time_order }
 import ./proofs/totals
 import ./search { Search }
 import ./tariff { Tariff }
@@ -13,6 +14,8 @@ pub type Account {
   // What the uses would have cost with no passes.
   pub readonly single_total: Amount,
 }
+  claim @single_total == @search.uses.sum(use => use.rate)
+  claim every use in @search.uses { @search.tariff.term.has(use.at) }
 
 // What to bill for one use, which is `charge + correction`.
 pub type Receipt {
@@ -54,16 +57,21 @@ pub fn Account.new(take tariff: Tariff) -> Account {
 
 // Rebuilds an account from uses that have already been billed, in any order.
 pub fn Account.resume(take tariff: Tariff, uses: [Use]) -> Account fails RecordError {
+  claim succeeds == (old tariff).accepts(uses)
   claim if succeeds {
     identical(result.tariff(), old tariff) and is_permutation(result.uses(), uses)
   }
 
+  // Saved uses come back just as they were, even those at the same moment.
+  claim if succeeds and in_time_order(uses) { result.uses() == uses }
+
   var account = Account(tariff)
   in_order = uses.sorted_by(use => use.at)
   for i, use in in_order {
-    invariant identical(account.tariff(), old tariff)
-      and is_permutation(account.uses(), in_order[..i])
+    invariant identical(account.tariff(), old tariff) and account.uses() == in_order[..i]
 
+    proof earlier_uses_come_first(account.uses(), use, i)
+    prove in_order[..i + 1].sum(each => each.rate) <= uses.sum(each => each.rate)
     _ = account.record(use)
   }
 
@@ -106,11 +114,12 @@ pub fn Account.record(edit self, use: Use) -> Receipt fails RecordError {
 
   // The tariff has no windows for other dates, so such a use might be overcharged.
   if not @search.tariff.term.has(use.at) { fail :outside_tariff(use.at) }
-  @single_total = @single_total.checked_add(use.rate) else fail :total_too_large
+  single_total = @single_total.checked_add(use.rate) else fail :total_too_large
 
   total_before = @total()
   spec before = @search
   position = @search.insert(use)
+  @single_total = single_total
   proof one_more_use(before, @search, position)
   proof earlier_uses_come_first(before.uses, use, position)
 
@@ -136,11 +145,16 @@ pub fn Account.total(self) -> Amount { @search.cheapest(@search.uses.size).cost 
 pub fn Account.tariff(self) -> read Tariff { @search.tariff }
 
 // The uses in order of time. Those at the same moment are in the order that they were recorded.
-pub fn Account.uses(self) -> [Use] { @search.uses }
+pub fn Account.uses(self) -> [Use] {
+  claim in_time_order(result) and @tariff().accepts(result)
+
+  @search.uses
+}
 
 // The passes of the cheapest cover, in order of their start.
 pub fn Account.passes(self) -> List<AssumedPass> {
   claim @tariff().is_cheapest(result, @uses(), @total())
+  claim in_start_order(result)
 
   cheapest = @search.cheapest(@search.uses.size)
   passes = by_start(cheapest.plan)
@@ -184,7 +198,7 @@ pub fn Account.statement(self) -> List<Line> {
 
 // The account's passes when this receipt was issued. They replace those of any earlier receipt.
 pub fn Receipt.passes(self) -> List<AssumedPass> {
-  claim is_permutation(result, contents(@plan))
+  claim is_permutation(result, contents(@plan)) and in_start_order(result)
 
   by_start(@plan)
 }
@@ -200,7 +214,11 @@ fn Account.charge_at(self, position: Size) -> Amount {
 }
 
 fn by_start(passes: Plan) -> List<AssumedPass> {
-  claim is_permutation(result, contents(passes))
+  claim is_permutation(result, contents(passes)) and in_start_order(result)
 
   plan.passes(passes).sorted_by(pass => pass.window.start)
+}
+
+spec fn in_start_order(passes: [AssumedPass]) -> Bool {
+  every i in 1..passes.size { passes[i - 1].window.start <= passes[i].window.start }
 }

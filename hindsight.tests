@@ -167,3 +167,11 @@ test "resuming refuses a use that the tariff doesn't reach" {
     Use { at: Moment.epoch(), rate: 1 },
   ]) fails :outside_tariff(_)
 }
+
+test "resuming accepts single rates that just fill an Int, and refuses one more" {
+  tariff = model.tariff_of([])
+  uses = [Int.max_value() - 1, 1, 1].map(rate => Use { at: tariff.term.start, rate })
+  expect Account.resume(tariff, uses[..2]).uses() == uses[..2]
+  expect Account.resume(tariff, uses) fails :total_too_large
+  expect Account.resume(tariff, []).statement().is_empty()
+}

@@ -2,7 +2,7 @@
 
 part proofs/table
 
-import ./account { Account, Line }
+import ./account { Account, Line, same_total }
 import ./calendar { Calendar }
 import ./cover { AssumedPass, Mix, Use, bill, left_to_pay }
 import ./proofs/totals
@@ -44,6 +44,8 @@ pub fn bill_from_table(calendar: Calendar, table: [Pass], uses: [Use]) -> (Int, 
 // Records the uses in the order given, as a caller would. It returns the sum of what the receipts
 // said to bill, and the passes on the last of them.
 pub fn bill_all(tariff: Tariff, uses: [Use]) -> (Int, List<AssumedPass>) {
+  claim succeeds == tariff.accepts(uses)
+
   // Charges and corrections sum to the cheapest cover.
   claim if succeeds { tariff.is_cheapest(result.1, uses, result.0) }
 
@@ -52,6 +54,7 @@ pub fn bill_all(tariff: Tariff, uses: [Use]) -> (Int, List<AssumedPass>) {
     invariant identical(account.tariff(), tariff) and is_permutation(account.uses(), uses[..i])
     invariant billed == account.total() and tariff.is_cheapest(passes, account.uses(), billed)
 
+    prove uses[..i + 1].sum(each => each.rate) <= uses.sum(each => each.rate)
     receipt = account.record(use)
     billed += receipt.charge + receipt.correction
     passes = receipt.passes()
@@ -115,3 +118,27 @@ pub fn receipt_explains_statement(take account: Account, use: Use) -> ProofOnly<
 }
 
 spec fn charges(lines: [Line]) -> Int { lines.sum(line => line.charge) }
+
+// An account can always be resumed from its own uses, and then has the same uses and totals.
+pub fn resuming_loses_nothing(saved: Account) -> Bool {
+  claim succeeds and result
+
+  resumed = Account.resume(saved.tariff(), saved.uses())
+  proof same_total(saved, resumed)
+  resumed.uses() == saved.uses()
+    and resumed.total() == saved.total()
+    and resumed.single_total == saved.single_total
+}
+
+// The next use is billed the same, whether or not the account was saved and resumed before it.
+pub fn resuming_changes_no_receipt(take saved: Account, use: Use) -> Bool {
+  claim if succeeds { result }
+
+  var resumed = Account.resume(saved.tariff(), saved.uses())
+  spec earlier = saved.uses().filter(other => other.at <= use.at)
+  proof same_total(saved, resumed)
+  (a, b) = (saved.record(use), resumed.record(use))
+  proof same_total(saved, resumed)
+  proof totals.adds_one_amount(saved.tariff(), earlier, use, a.charge, b.charge)
+  a.charge == b.charge and a.correction == b.correction
+}

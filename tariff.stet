@@ -107,3 +107,8 @@ pub spec fn Tariff.adds(self, earlier: [Use], use: Use, charge: Int) -> Bool {
     }
   }
 }
+
+// Whether one account can hold all of these uses.
+pub spec fn Tariff.accepts(self, uses: [Use]) -> Bool {
+  uses.sum(use => use.rate) <= Int.max_value() and every use in uses { @term.has(use.at) }
+}

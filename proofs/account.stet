@@ -82,3 +82,19 @@ proof fn charges_add_up(search: Search, lines: [Line], count: Int) {
     prove search.cheapest(0).cost <= cover.bill(Mix { passes: [] }.passes, search.uses[..0])
   }
 }
+
+internal proof fn same_total(a: Account, b: Account) {
+  require identical(a.tariff(), b.tariff()), a.uses() == b.uses()
+  claim a.total() == b.total()
+
+  (first, second) = (a.search.cheapest(a.uses().size), b.search.cheapest(b.uses().size))
+  totals.same_uses(
+    a.tariff(),
+    contents(first.plan),
+    a.uses(),
+    first.cost,
+    contents(second.plan),
+    b.uses(),
+    second.cost,
+  )
+}
