@@ -49,6 +49,8 @@ RecordError is Shown {
 }
 
 pub fn Account.new(take tariff: Tariff) -> Account {
+  claim never panics
+  claim terminates
   claim identical(result.tariff(), old tariff) and result.uses().is_empty()
   claim result.total() == 0 and result.single_total == 0
 
@@ -57,6 +59,8 @@ pub fn Account.new(take tariff: Tariff) -> Account {
 
 // Rebuilds an account from uses that have already been billed, in any order.
 pub fn Account.resume(take tariff: Tariff, uses: [Use]) -> Account fails RecordError {
+  claim never panics
+  claim terminates
   claim succeeds == (old tariff).accepts(uses)
   claim if succeeds {
     identical(result.tariff(), old tariff) and is_permutation(result.uses(), uses)
@@ -80,6 +84,8 @@ pub fn Account.resume(take tariff: Tariff, uses: [Use]) -> Account fails RecordE
 
 // Records a use, which may be earlier than some that are already recorded.
 pub fn Account.record(edit self, use: Use) -> Receipt fails RecordError {
+  claim never panics
+  claim terminates
   claim fails
     == (not (old self).tariff().term.has(use.at) or old @single_total + use.rate > Int.max_value())
   claim if fails { identical(self, old self) }
@@ -153,6 +159,8 @@ pub fn Account.uses(self) -> [Use] {
 
 // The passes of the cheapest cover, in order of their start.
 pub fn Account.passes(self) -> List<AssumedPass> {
+  claim never panics
+  claim terminates
   claim @tariff().is_cheapest(result, @uses(), @total())
   claim in_start_order(result)
 
@@ -164,6 +172,8 @@ pub fn Account.passes(self) -> List<AssumedPass> {
 
 // Each use in order of time, with its charge and how it's paid for.
 pub fn Account.statement(self) -> List<Line> {
+  claim never panics
+  claim terminates
   claim result.size == @uses().size
   claim every i, line in result {
     line.use == @uses()[i]
@@ -198,6 +208,8 @@ pub fn Account.statement(self) -> List<Line> {
 
 // The account's passes when this receipt was issued. They replace those of any earlier receipt.
 pub fn Receipt.passes(self) -> List<AssumedPass> {
+  claim never panics
+  claim terminates
   claim is_permutation(result, contents(@plan)) and in_start_order(result)
 
   by_start(@plan)

@@ -99,6 +99,7 @@ fn Calendar.timetable(self, series: Series) -> Timetable? {
     invariant series.starts_on(start)
     invariant every window in windows { @is_in_series(series, window) }
     invariant @has_all_before(series, start, windows)
+    decreases epoch_day(last_date) - epoch_day(start)
 
     windows.push(@days_from(start, try series.length.after(start)))
     next = try series.step.after(start)

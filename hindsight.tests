@@ -89,6 +89,16 @@ test "amounts may fill an Int, and a use that would overflow one is refused" {
   expect account.total() == most - 1 and account.uses().size == 2
 }
 
+test "the cheapest cover is the same when its amounts are scaled up to fill an Int" {
+  for seed in 0..300 {
+    (passes, uses) = model.sample(seed)
+    scale = Int.max_value() / max(uses.sum(use => use.rate), 12)
+    dear = uses.map(use => Use { ..use, rate: use.rate * scale })
+    expect Account.resume(model.tariff_of(passes, scale), dear).total()
+      == model.least_cost(passes, uses) * scale
+  }
+}
+
 test "every receipt keeps the rules, in whatever order the uses arrive" {
   for seed in 0..300 {
     (passes, uses) = model.sample(seed)

@@ -26,7 +26,7 @@ fn window(start: Int, length: Int) -> Window {
 
 pub fn SmallUse.real(self) -> Use { Use { at: moment(@tick), level: @level, rate: @rate } }
 
-pub fn tariff_of(passes: [SmallPass]) -> Tariff {
+pub fn tariff_of(passes: [SmallPass], scale: Int = 1) -> Tariff {
   calendar = Calendar { first: date("2027-01-01"), last: date("2027-01-04") }
   Tariff(calendar, passes.map(pass => {
     period: Period = match pass.period {
@@ -36,7 +36,7 @@ pub fn tariff_of(passes: [SmallPass]) -> Tariff {
       :fixed(spans) => :fixed(spans.map(((start, length)) => window(start, length)))
     }
 
-    Pass { name: "pass", price: pass.price, level: pass.level, period }
+    Pass { name: "pass", price: pass.price * scale, level: pass.level, period }
   }))
 }
 

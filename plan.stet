@@ -26,6 +26,7 @@ pub fn passes(plan: Plan) -> List<AssumedPass> {
   var found = List<AssumedPass>(), waiting: List<Plan> = [plan]
   while waiting.pop() is some(next) {
     invariant found + pending(waiting) == contents(plan)
+    decreases waiting.sum(each => node_count(each))
 
     match next {
       :nothing => {}
@@ -51,4 +52,10 @@ pub spec fn contents(plan: Plan) -> [AssumedPass] {
 spec fn pending(waiting: [Plan]) -> [AssumedPass] {
   next = waiting.last() else return []
   contents(next) + pending(waiting[..waiting.size - 1])
+}
+
+spec fn node_count(plan: Plan) -> Int {
+  claim result >= 1
+
+  if plan is :both(first, second) { 1 + node_count(first) + node_count(second) } else { 1 }
 }

@@ -12,9 +12,9 @@ part proofs/search
 
 import ./cover { Amount, AssumedPass, Level, Mix, Use }
 import ./plan { contents }
-import ./proofs/covers { all_levels, in_time_order, owed, part_bill }
+import ./proofs/covers { all_levels, in_time_order, owed, part_bill, rates_fit }
 import ./schedule { Window }
-import ./stairs { Payment, Stairs, Step, merged, reaches }
+import ./stairs { Payment, Stairs, Step, in_cost_order, merged, reaches }
 import ./tariff { Offer, Tariff }
 
 // `above` has an entry for each of the tariff's levels. A *tier* is a position in those lists.
@@ -56,8 +56,9 @@ pub fn Search.cheapest(self, count: Size) -> Payment {
 pub spec fn Search.cost_of(self, count: Int) -> Int { @columns.get(count)?.cheapest.cost else 0 }
 
 // Adds a use after all those that are no later, and returns its position. The columns from there on
-// are worked out again. The single rates have to add up to an Int.
+// are worked out again.
 pub fn Search.insert(edit self, use: Use) -> Size {
+  proved require rates_fit(@uses + [use])
   claim result <= old @uses.size and @uses == (old @uses)[..result] + [use] + (old @uses)[result..]
   claim every i, other in old @uses { (i < result) == (other.at <= use.at) }
   claim identical(@tariff, old @tariff)
@@ -67,11 +68,13 @@ pub fn Search.insert(edit self, use: Use) -> Size {
   @columns.truncate(position + 1)
   proof stay_right(@columns, @tariff, old @uses, @uses)
   prove in_time_order(@uses)
+  prove rates_fit(@uses)
 
   for last in position..@uses.size {
     invariant @columns.size == last + 1 and are_right(@columns, @tariff, @uses)
 
     proof stay_right(@columns, @tariff, @uses, @uses[..last + 1])
+    proof covers.fewer_rates_fit(@uses, last + 1)
     column = Round { tariff: @tariff, uses: @uses[..last + 1], columns: @columns }.next_column()
     @columns.push(column)
     proof stay_right(@columns, @tariff, @uses[..last + 1], @uses)
@@ -82,7 +85,7 @@ pub fn Search.insert(edit self, use: Use) -> Size {
 
 // The search as it meets one more use, which is the last of `uses` and has no column yet.
 type Round { tariff: read Tariff, uses: [Use], columns: [Column] }
-  claim @columns.size == @uses.size and @uses.size > 0 and in_time_order(@uses)
+  claim @columns.size == @uses.size and @uses.size > 0 and in_time_order(@uses) and rates_fit(@uses)
   claim are_right(@columns, @tariff, @uses)
 
 fn Round.last(self) -> Size { @uses.size - 1 }
@@ -136,6 +139,8 @@ fn Round.cheapest_cover(self, endings: [Step]) -> Payment {
 
   best = endings.min_by(ending => i128(@columns[ending.from].cheapest.cost) + ending.payment.cost)
     else panic("a use can always be paid singly")
+  proof covers.singles_fit(@uses, all_levels, @uses.size)
+  proof none_is_cheaper(self, endings, @columns[best.from].cheapest.cost + best.payment.cost, [])
   payment = @columns[best.from].cheapest.plus(best.payment)
 
   proof joined_pays(
@@ -175,6 +180,7 @@ fn Round.next_above(self, tier: Size, endings: [Step]) -> Frozen<Above> {
   var stairs = Stairs()
   for i, ending in endings {
     invariant every j in 0..i { @has_joined(stairs, tier, endings[j], horizon) }
+    invariant in_cost_order(stairs)
 
     corners = @columns[ending.from].above[tier].corners
     spec before = stairs
@@ -184,6 +190,7 @@ fn Round.next_above(self, tier: Size, endings: [Step]) -> Frozen<Above> {
     }
   }
 
+  proof covers.singles_fit(@uses, level, @uses.size)
   singles = previous.singles + use.rate
   above = Above { end: @uses.size, singles, corners: @corners_of(stairs, tier, singles) }
   prove every from in 0..@uses.size + 1 {
@@ -203,14 +210,23 @@ fn Round.corners_of(self, stairs: [Step], tier: Size, singles: Amount) -> Stairs
   spec level = @tariff.levels[tier]
   proved require singles == owed([], @uses, level, @uses.size)
   proved require every step in stairs { step.from < @uses.size and @pays(step, level) }
+  proved require in_cost_order(stairs)
+  claim in_cost_order(result)
   claim every corner in result { @pays(corner, level) }
+  claim every corner in result { stretched(corner, @uses, level, 0) <= singles }
   claim has_corner_for(result, @uses, level, @uses.size, 0)
   claim every step in stairs {
     has_corner_for(result, @uses, level, step.from, step.payment.cost)
   }
 
   var corners: Stairs = [first_step(@uses.size)], last_cost = 0, last_saving = 0
-  for step in stairs {
+  for i, step in stairs {
+    invariant last_saving >= 0 and in_cost_order(corners)
+    invariant every j in i..stairs.size { last_cost <= stairs[j].payment.cost }
+    invariant every j in 0..i {
+      has_corner_for(corners, @uses, level, stairs[j].from, stairs[j].payment.cost)
+    }
+
     invariant corners.last() is some(last)
       and last.payment.cost == last_cost
       and last_saving == singles - owed([], @uses, level, last.from) - last_cost
@@ -240,6 +256,7 @@ fn Round.all_steps(self, tier: Size, horizon: Size) -> Stairs {
   }
 
   corners = @columns[@last()].above[tier].corners
+  proof covers.singles_fit(@uses, level, @last())
   var steps = Stairs()
   for i, corner in corners {
     invariant every at in horizon..@uses.size {
@@ -261,6 +278,7 @@ fn Round.stretch(self, edit steps: Stairs, corner: Step, next: Step?, tier: Size
   proved require tier < @tariff.levels.size
   spec level = @tariff.levels[tier]
   proved require pays(corner.payment, @tariff, @uses, level, corner.from, @last())
+  proved require stretched(corner, @uses, level, 0) <= Int.max_value()
   proved require every step in steps {
     pays(step.payment, @tariff, @uses, level, step.from, @last())
   }

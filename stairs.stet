@@ -34,8 +34,18 @@ pub fn merged(stairs: [Step], steps: [Step], extra: Payment, horizon: Size) -> S
   claim every step in stairs { reaches(result, step.from, step.payment.cost) }
   claim every step in steps { is_merged(result, step, extra, horizon) }
 
+  spec are_in_order = in_cost_order(stairs) and in_cost_order(steps)
+  claim if are_in_order { in_cost_order(result) }
+
   var kept = Stairs(), next: Size = 0
-  for step in steps {
+  for i, step in steps {
+    invariant if are_in_order {
+      in_cost_order(kept) and every each in kept {
+        (next >= stairs.size or each.payment.cost <= stairs[next].payment.cost)
+          and (i >= steps.size or each.payment.cost <= steps[i].payment.cost + extra.cost)
+      }
+    }
+
     // An account's total fits in an Int, so a step that doesn't can't be part of its cheapest
     // cover.
     cost = step.payment.cost.checked_add(extra.cost) else continue
@@ -60,6 +70,12 @@ fn keep(edit kept: Stairs, step: Step) {
 
 fn is_beaten(kept: [Step], from: Size, cost: Amount) -> Bool {
   kept.last() is some(last) and last.beats(from, cost)
+}
+
+pub spec fn in_cost_order(steps: [Step]) -> Bool {
+  every j in 0..steps.size {
+    every i in 0..j { steps[i].payment.cost <= steps[j].payment.cost }
+  }
 }
 
 pub spec fn reaches(stairs: [Step], from: Int, cost: Int) -> Bool {

@@ -46,8 +46,12 @@ pub type Tariff {
   // The levels that have a pass, each listed once.
   internal readonly levels: List<Level>,
 }
+  claim every offer in @offers.value { @levels.has(offer.level) }
 
 pub fn Tariff.new(calendar: Calendar, passes: [Pass]) -> Tariff fails TariffError {
+  claim never panics
+  claim terminates
+
   // It's refused just when something is wrong with the dates or with a period.
   claim fails
     == (calendar.last < calendar.first or calendar.last == last_date or any pass in passes {

@@ -59,6 +59,22 @@ pub proof fn owed_is_bill(passes: [AssumedPass], uses: [Use], count: Int) {
   claim part_bill(passes, uses, all_levels, 0, count) == bill(passes, uses[..count])
 }
 
+// No sum that the search keeps is more than the single rates, so none overflows if they don't.
+pub spec fn rates_fit(uses: [Use]) -> Bool { uses.sum(use => use.rate) <= Int.max_value() }
+
+pub proof fn fewer_rates_fit(uses: [Use], count: Int) {
+  require 0 <= count <= uses.size, rates_fit(uses)
+  claim rates_fit(uses[..count])
+}
+
+pub proof fn singles_fit(uses: [Use], level: Int, count: Int) {
+  require 0 <= count <= uses.size, rates_fit(uses)
+  claim owed([], uses, level, count) <= Int.max_value()
+
+  fewer_rates_fit(uses, count)
+  prove every n in 0..=uses.size { owed([], uses, level, n) <= uses[..n].sum(use => use.rate) }
+}
+
 // Whether a pass above `level` is in force at both moments.
 spec fn is_bridged(passes: [AssumedPass], level: Int, a: Moment, b: Moment) -> Bool {
   any pass in passes {

@@ -70,7 +70,9 @@ spec fn Above.is_right(self, tariff: Tariff, uses: [Use], level: Int, count: Int
     and @singles == owed([], uses, level, @end)
     and (every corner in @corners {
       pays(corner.payment, tariff, uses, level, corner.from, count)
+        and stretched(corner, uses, level, 0) <= @singles
     })
+    and in_cost_order(@corners)
     and every from in 0..count + 1 {
       every mix: Mix {
         answers(@corners, tariff, uses, level, from, count, mix.passes)
@@ -368,7 +370,9 @@ proof fn joined_step_pays(round: Round, tier: Int, ending: Step, horizon: Int, n
 }
 
 proof fn none_is_cheaper(round: Round, endings: [Step], cost: Int, passes: [AssumedPass]) {
-  require round.are_best_endings(endings), round.tariff.sells(passes), cost <= Int.max_value()
+  require round.are_best_endings(endings), round.tariff.sells(passes)
+  require min(cost, part_bill(passes, round.uses, all_levels, 0, round.uses.size))
+    <= Int.max_value()
   require every ending in endings {
     cost <= round.columns[ending.from].cheapest.cost + ending.payment.cost
   }
