@@ -73,6 +73,7 @@ test "a use outside the tariff's dates is refused, and changes nothing" {
   _ = ride(edit account, "2027-01-01 00:00")
   at = each(utc("2027-01-01 00:00") - 1us, utc("2028-01-01 00:00"), Moment.epoch())
   expect account.record(Use { at, rate: 300 }) fails :outside_tariff(_)
+  _ = account.record(Use { at, rate: 300 }) catch error { expect error == :outside_tariff(at) }
   expect account.total() == 300 and account.single_total == 300 and account.uses().size == 1
 }
 
@@ -170,6 +171,15 @@ test "a resumed account carries on just as the one that was saved" {
       expect a.charge == b.charge and a.correction == b.correction and a.passes() == b.passes()
     }
   }
+}
+
+test "resuming under another tariff reprices the uses, and no later receipt corrects for that" {
+  var saved = account_with([])
+  for time in ["08:00", "12:00", "18:00"] { _ = ride(edit saved, "2027-01-04 {time}") }
+
+  var resumed = Account.resume(account_with([day_pass()]).tariff(), saved.uses())
+  expect saved.total() == 900 and resumed.total() == 700
+  expect ride(edit resumed, "2027-01-05 08:00") == (300, 0)
 }
 
 test "resuming refuses a use that the tariff doesn't reach" {

@@ -68,3 +68,11 @@ test "a week can't start before the first date that there is" {
 test "a pass that outlasts the calendar is named" {
   expect Tariff(year(), only(:rolling_months(100_000))) fails :period_out_of_range("Saver")
 }
+
+test "an error names the pass that's at fault, among good ones" {
+  good = Pass { name: "Day", price: 700, period: :calendar_day }
+  empty = Pass { ..good, name: "Empty", period: :rolling_days(0) }
+  endless = Pass { ..good, name: "Endless", period: :rolling_days(3_000_000) }
+  expect Tariff(year(), [good, empty, good]) fails :empty_period("Empty")
+  expect Tariff(year(), [good, endless, good]) fails :period_out_of_range("Endless")
+}
