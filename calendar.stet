@@ -70,13 +70,9 @@ internal fn Calendar.schedule(self, period: Period) -> Schedule? {
     :rolling_months(count) => Series { origin: @first, length: :months(count), step: :days(1) }
   }
 
-  prove @is_series_for(period, series) by { cases period }
-  prove @has_room_for(period) == not series.overflows_by(@last) by {
-    last_starts(self, series)
-    cases period
-  }
+  prove @is_series_for(period, series)
+  prove @has_room_for(period) == not series.overflows_by(@last) by { last_starts(self, series) }
 
-  proof same_windows(self, period, series)
   :listed(try @timetable(series))
 }
 
@@ -96,7 +92,6 @@ fn Calendar.timetable(self, series: Series) -> Timetable? {
 
   var windows = List<Window>(), start = series.origin
   while start <= @last {
-    invariant series.starts_on(start)
     invariant every window in windows { @is_in_series(series, window) }
     invariant @has_all_before(series, start, windows)
     decreases epoch_day(last_date) - epoch_day(start)

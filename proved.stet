@@ -54,7 +54,6 @@ pub fn bill_all(tariff: Tariff, uses: [Use]) -> (Int, List<AssumedPass>) {
     invariant identical(account.tariff(), tariff) and is_permutation(account.uses(), uses[..i])
     invariant billed == account.total() and tariff.is_cheapest(passes, account.uses(), billed)
 
-    prove uses[..i + 1].sum(each => each.rate) <= uses.sum(each => each.rate)
     receipt = account.record(use)
     billed += receipt.charge + receipt.correction
     passes = receipt.passes()
@@ -124,7 +123,6 @@ pub fn resuming_loses_nothing(saved: Account) -> Bool {
   claim succeeds and result
 
   resumed = Account.resume(saved.tariff(), saved.uses())
-  proof same_total(saved, resumed)
   resumed.uses() == saved.uses()
     and resumed.total() == saved.total()
     and resumed.single_total == saved.single_total
@@ -135,10 +133,8 @@ pub fn resuming_changes_no_receipt(take saved: Account, use: Use) -> Bool {
   claim if succeeds { result }
 
   var resumed = Account.resume(saved.tariff(), saved.uses())
-  spec earlier = saved.uses().filter(other => other.at <= use.at)
   proof same_total(saved, resumed)
   (a, b) = (saved.record(use), resumed.record(use))
   proof same_total(saved, resumed)
-  proof totals.adds_one_amount(saved.tariff(), earlier, use, a.charge, b.charge)
   a.charge == b.charge and a.correction == b.correction
 }

@@ -37,6 +37,8 @@ pub fn Timetable.new(windows: [Window]) -> Timetable {
   by_start = windows.sorted_by(window => (window.start, -window.end.micros()))
   for i, window in by_start {
     invariant every each in kept { by_start[..i].has(each) }
+
+    // The sort puts a window after any that contain it, so one of those has been kept by then.
     invariant every j in 0..i {
       any each in kept { each.contains(by_start[j]) }
     }

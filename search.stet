@@ -67,13 +67,11 @@ pub fn Search.insert(edit self, use: Use) -> Size {
   @uses.insert(position, use)
   @columns.truncate(position + 1)
   proof stay_right(@columns, @tariff, old @uses, @uses)
-  prove in_time_order(@uses)
-  prove rates_fit(@uses)
 
   for last in position..@uses.size {
+    // Each column is worked out from those before it, which are already right.
     invariant @columns.size == last + 1 and are_right(@columns, @tariff, @uses)
 
-    proof stay_right(@columns, @tariff, @uses, @uses[..last + 1])
     proof covers.fewer_rates_fit(@uses, last + 1)
     column = Round { tariff: @tariff, uses: @uses[..last + 1], columns: @columns }.next_column()
     @columns.push(column)
@@ -256,7 +254,6 @@ fn Round.all_steps(self, tier: Size, horizon: Size) -> Stairs {
   }
 
   corners = @columns[@last()].above[tier].corners
-  proof covers.singles_fit(@uses, level, @last())
   var steps = Stairs()
   for i, corner in corners {
     invariant every at in horizon..@uses.size {

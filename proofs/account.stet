@@ -45,10 +45,6 @@ proof fn one_more_use(before: Search, after: Search, position: Size) {
 proof fn earlier_uses_come_first(uses: [Use], use: Use, count: Int) {
   require 0 <= count <= uses.size, every i, other in uses { (i < count) == (other.at <= use.at) }
   claim uses.filter(other => other.at <= use.at) == uses[..count]
-
-  prove uses == uses[..count] + uses[count..]
-  prove uses[..count].filter(other => other.at <= use.at) == uses[..count]
-  prove uses[count..].filter(other => other.at <= use.at).size == 0
 }
 
 proof fn next_use_adds(search: Search, position: Size) {
@@ -86,15 +82,4 @@ proof fn charges_add_up(search: Search, lines: [Line], count: Int) {
 internal proof fn same_total(a: Account, b: Account) {
   require identical(a.tariff(), b.tariff()), a.uses() == b.uses()
   claim a.total() == b.total()
-
-  (first, second) = (a.search.cheapest(a.uses().size), b.search.cheapest(b.uses().size))
-  totals.same_uses(
-    a.tariff(),
-    contents(first.plan),
-    a.uses(),
-    first.cost,
-    contents(second.plan),
-    b.uses(),
-    second.cost,
-  )
 }

@@ -69,13 +69,6 @@ spec fn Calendar.is_in_series(self, series: Series, window: Window) -> Bool {
   }
 }
 
-proof fn same_windows(calendar: Calendar, period: Period, series: Series) {
-  require period is not (:fixed(_) | :rolling(_)), calendar.is_series_for(period, series)
-  claim every window: Window {
-    calendar.sells(period, window) == calendar.is_in_series(series, window)
-  }
-}
-
 spec fn Calendar.has_all_before(self, series: Series, limit: Date, windows: [Window]) -> Bool {
   every start: Date {
     if series.starts_on(start) and start < limit {

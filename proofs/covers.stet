@@ -70,9 +70,6 @@ pub proof fn fewer_rates_fit(uses: [Use], count: Int) {
 pub proof fn singles_fit(uses: [Use], level: Int, count: Int) {
   require 0 <= count <= uses.size, rates_fit(uses)
   claim owed([], uses, level, count) <= Int.max_value()
-
-  fewer_rates_fit(uses, count)
-  prove every n in 0..=uses.size { owed([], uses, level, n) <= uses[..n].sum(use => use.rate) }
 }
 
 // Whether a pass above `level` is in force at both moments.

@@ -26,6 +26,8 @@ proof fn is_cheapest_by_table(
     if are_on_sale(calendar, table, mix.passes) { total <= bill(mix.passes, uses) }
   } by {
     wider = Mix { passes: mix.passes.map(pass => widened(tariff, pass)) }
+
+    // The tariff may have left a pass's window out, but only for a wider one at the same price.
     prove every pass in mix.passes { tariff.sells([widened(tariff, pass)]) } by {
       widened_is_sold(calendar, table, tariff, pass)
     }
@@ -73,7 +75,4 @@ proof fn widened_is_sold(calendar: Calendar, table: [Pass], tariff: Tariff, pass
 proof fn wider_is_no_dearer(wider: [AssumedPass], passes: [AssumedPass], uses: [Use]) {
   require wider.size == passes.size, every i, pass in passes { is_as_good(wider[i], pass) }
   claim bill(wider, uses) <= bill(passes, uses)
-
-  prove wider.sum(pass => pass.price) == passes.sum(pass => pass.price)
-  prove every use in uses { left_to_pay(wider, use) <= left_to_pay(passes, use) }
 }

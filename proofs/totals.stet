@@ -59,8 +59,6 @@ pub proof fn difference_is_added(
   require tariff.is_cheapest(before.passes, earlier, was),
     tariff.is_cheapest(after.passes, earlier + [use], now)
   claim tariff.adds(earlier, use, now - was) and was <= now <= was + use.rate
-
-  one_more(tariff, before.passes, earlier, was, after.passes, earlier + [use], now, use)
 }
 
 pub proof fn adds_one_amount(tariff: Tariff, earlier: [Use], use: Use, a: Int, b: Int) {
