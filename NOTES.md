@@ -34,7 +34,10 @@ SPEC.md is a brief, so these were decided here. The owner may want another answe
   of that last month.
 - If the clocks show a day's starting time twice, the day starts at the first. If they skip it, the
   day starts when it would have without the change.
+- A pass of rolling days or months is never assumed to start before the tariff's first date.
 - A pass may run past the tariff's last date. It's never discounted for that.
 - A use above the level of every pass is paid singly.
-- A tariff is refused if a pass's period lasts for no time, or reaches outside the years 0 to 9999.
+- A tariff is refused if a pass's period, or any one of its `:fixed` windows, lasts for no time.
+- A tariff is refused if a period of days, weeks, months or years reaches outside the years 0 to 9999.
+  A `:fixed` or `:rolling` period needs no dates, and may.
 - An account has one tariff. Resuming its uses under another reprices them all, with no correction.

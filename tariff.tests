@@ -76,3 +76,21 @@ test "an error names the pass that's at fault, among good ones" {
   expect Tariff(year(), [good, empty, good]) fails :empty_period("Empty")
   expect Tariff(year(), [good, endless, good]) fails :period_out_of_range("Endless")
 }
+
+// The claim on `start_of` leaves these two years out, as the zone library's own claims do.
+test "days start by the zone's clocks in the years 0 and 9999 too" {
+  ever = Calendar {
+    ..year_in("Etc/GMT+5", "04:00"),
+    first: date("0000-01-01"),
+    last: date("9999-12-30"),
+  }
+
+  expect Tariff(ever, []).term == between("0000-01-01 09:00", "9999-12-31 09:00")
+}
+
+test "a period that isn't counted in dates may outlast the year 9999" {
+  start = date("2027-01-01").start_of_day()
+  ages = 24h * 4_000_000
+  period = each(Period.rolling(ages), :fixed([Window { start, end: start + ages }]))
+  expect Tariff(year(), only(period)) succeeds
+}
