@@ -24,6 +24,9 @@ SPEC.md is a brief, so these were decided here. The owner may want another answe
 5. The passes assumed are ones that I could really have bought, and they and the single rates add up
    to exactly what I was charged.
 6. A record that's refused changes nothing.
+7. A late use is charged what it would have cost on time, and its correction is just the change in
+   my later uses' charges. My statement's charges add up to my total.
+8. My account can always be resumed from its uses, and that changes nothing that I'm charged.
 
 ## Other rules
 - A window includes its start and not its end, so a 24-hour pass from 08:00 doesn't cover 08:00 the

@@ -79,23 +79,41 @@ tens of thousands of those, add up each level's calls by the hour, and record th
 same total if every period starts and ends on the hour.
 
 ## What's proved
-These hold for every tariff and every stream of uses.
-- Charges and corrections sum to the cheapest cover: no mix of the tariff's passes and single rates
-  costs less. The total is the same whatever order the uses arrived in.
-- The assumed passes are ones that the tariff sells. Their prices, and the single rates of the uses
-  that they don't cover, come to exactly that total.
+These hold for every calendar, table of passes and stream of uses. proved.stet has the rules that
+span several calls, and calendar_rules.stet says what each period means.
+- Charges and corrections sum to the cheapest cover: no mix of single rates and your table's passes,
+  for their periods on your calendar, costs less. The total is the same whatever order the uses
+  arrived in.
+- Each assumed pass is in your table, and its window is one of its period's, by your calendar's
+  `zone`, `day_starts` and `week_starts`. The passes' prices, and the single rates of the uses that
+  they don't cover, come to exactly the total. They're listed in order of their start.
 - A use never costs more than its single rate or less than nothing, with or without its correction.
-  Only a late record has a correction.
-- A statement has every use, with an assumed pass whose period and level cover it, if there is one.
-- A record is refused only if it's outside the tariff's term, or if the account's single rates would
-  overflow an Int. The account is then unchanged.
+- A use's charge is what it adds to the cheapest cover of the uses up to its own time. Its correction
+  is the change in the later uses' charges, and the earlier ones don't change. Only a late record has
+  a correction.
+- A statement has every use in order of time, with an assumed pass whose period and level cover it, if
+  there is one. Each charge is what the use adds to those before it, and they sum to the total.
+- A record is refused just when it's outside the calendar's dates, or the account's single rates would
+  overflow an Int. The account is then unchanged. `resume` refuses uses for the same two reasons only.
+- `resume` always accepts an account's own uses, and gives back the same uses and totals. The next use
+  that both accept gets the same charge and correction.
+- A tariff is refused just when its calendar has no dates, a period lasts for no time, or it would
+  need a date outside the years 0 to 9999.
+- Making a tariff or an account, `record`, `resume`, `passes` and `statement` finish without a panic,
+  given enough memory.
 
-The proofs start from the tariff's term and windows, and are about calls that return. These are only
-tested:
-- Working out the term and windows from a calendar and its periods, including clock changes.
-- How a late use's cost is divided between its charge and its correction, and a statement's charges.
-- That `resume` accepts saved uses, and the order in which passes are listed.
-- That calls finish without a panic. Indexes and sums in the search are checked at run time.
+The proofs take Stet's dates and time zones as right. These are only tested:
+- When a day starts if the clocks skip its starting time, or if it's in the year 0 or 9999. Any other
+  day is proved to start when the clocks first show that time.
+- That a pass of rolling days or months would save nothing by starting before the calendar's first
+  date. The proofs count those that start on one of its dates, and the calendar periods that include
+  one.
+- Which error a refusal gives, and which pass or time it names.
+- That a resumed account assumes the same passes, where several covers are equally cheap.
+- The defaults: level 0, and midnight UTC with weeks from Monday.
 
-The tests also compare thousands of small cases with a general set cover that shares no logic with the
-package. The top of search.stet explains the method.
+Speed is only measured, and no check fails if it gets worse.
+
+The tests also compare thousands of small cases with a general set cover, and each period's windows
+with an almanac, over a leap year and in zones with awkward clock changes. Neither shares any logic
+with the package. The top of search.stet explains the method.
