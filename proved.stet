@@ -63,6 +63,7 @@ pub fn bill_all(tariff: Tariff, uses: [Use]) -> (Int, List<AssumedPass>) {
 }
 
 pub fn order_makes_no_difference(tariff: Tariff, uses: [Use], shuffled: [Use]) -> Bool {
+  claim if is_permutation(uses, shuffled) { succeeds == tariff.accepts(uses) }
   claim if succeeds and is_permutation(uses, shuffled) { result }
 
   (a, a_passes) = bill_all(tariff, uses)
