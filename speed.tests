@@ -1,6 +1,7 @@
 // Limits on how much work an account takes. In a test, CPU time is counted from calls and loop
 // passes, so these give the same verdict on any machine.
 
+import random
 import tasks
 import ./helpers { date }
 import ./hindsight { Account, Calendar, Pass, Period, Tariff, Use }
@@ -30,4 +31,33 @@ test "a month of calls at three levels, too cheap for any pass, is billed quickl
   tariff = tariff_for([(12_000, :calendar_month)], 3)
   uses = List.filled_by(2400, i => Use { at: tariff.term.start + 15m * i, level: i % 3, rate: 1 })
   expect quickly_billed(tariff, uses) == 2400
+}
+
+const price_lists: List<List<(Int, Period)>> = [
+  [(12_000, :calendar_month)],
+  [(12_000, :rolling_months(1))],
+  [(700, :calendar_day), (12_000, :calendar_month)],
+  [(700, :rolling(24h)), (3300, :rolling_days(7)), (12_000, :rolling(720h))],
+]
+
+// The rates should run from those at which no pass pays to those at which every one does.
+fn expect_quick(count: Size, gap: Duration, rate: Int) {
+  levels = each(1, 2, 4)
+  tariff = tariff_for(each(price_lists), levels)
+  var rng = random.new(1)
+  uses = List.filled_by(count, i => {
+    Use { at: tariff.term.start + gap * i, level: rng.below(levels), rate: rate + rng.below(rate) }
+  })
+
+  expect quickly_billed(tariff, uses) <= uses.sum(use => use.rate)
+}
+
+test "a crowded month is billed quickly, whatever its levels, periods and rates" {
+  set_time_limit(120s)
+  expect_quick(1500, 25m, each(1, 30, 300))
+}
+
+test "a long account is billed quickly, since a use only looks as far back as a pass could" {
+  set_time_limit(120s)
+  expect_quick(6000, 12h, each(100, 400, 3000))
 }
