@@ -19,6 +19,17 @@ pub fn join(first: Plan, second: Plan) -> Plan {
   Frozen.of(Tree.both(first, second))
 }
 
+// The last pass of a plan that was made by joining that one pass on.
+pub fn newest(plan: Plan) -> read AssumedPass? {
+  claim if result is some(pass) { contents(plan).last() == pass }
+
+  match plan {
+    :nothing => none
+    :one(pass) => pass
+    :both(_, second) => if second is :one(pass) { pass } else { none }
+  }
+}
+
 // A plan can be as deep as it has passes, so this doesn't recurse.
 pub fn passes(plan: Plan) -> List<AssumedPass> {
   claim result == contents(plan)

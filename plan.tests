@@ -20,3 +20,9 @@ test "a very deep plan is listed and freed without running out of stack" {
   for _ in 0..200_000 { plan = join(plan, day) }
   expect passes(plan).size == 200_000
 }
+
+test "the newest pass is the one that was joined on last" {
+  expect newest(empty()) is none
+  expect newest(join(empty(), costing(1)))?.price == 1
+  expect newest(join(join(costing(1), costing(2)), costing(3)))?.price == 3
+}

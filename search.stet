@@ -14,7 +14,7 @@ import ./cover { Amount, AssumedPass, Level, Mix, Use }
 import ./plan { contents }
 import ./proofs/covers { all_levels, in_time_order, owed, part_bill, rates_fit }
 import ./schedule { Window }
-import ./stairs { Payment, Stairs, Step, in_cost_order, merged, reaches }
+import ./stairs { Payment, Stairs, Step, in_cost_order, in_reach_order, merged, reaches }
 import ./tariff { Offer, Tariff }
 
 // `above` has an entry for each of the tariff's levels. A *tier* is a position in those lists.
@@ -135,6 +135,7 @@ fn Round.cheapest_cover(self, endings: [Step]) -> Payment {
   proved require @are_best_endings(endings)
   claim is_cheapest(result, @tariff, @uses, @uses.size)
 
+  prove @has_ending_of(endings, Mix { passes: [] }.passes, @last())
   best = endings.min_by(ending => i128(@columns[ending.from].cheapest.cost) + ending.payment.cost)
     else panic("a use can always be paid singly")
   proof covers.singles_fit(@uses, all_levels, @uses.size)
@@ -175,19 +176,7 @@ fn Round.next_above(self, tier: Size, endings: [Step]) -> Frozen<Above> {
   }
 
   horizon = @horizon(level)
-  var stairs = Stairs()
-  for i, ending in endings {
-    invariant every j in 0..i { @has_joined(stairs, tier, endings[j], horizon) }
-    invariant in_cost_order(stairs)
-
-    corners = @columns[ending.from].above[tier].corners
-    spec before = stairs
-    stairs = merged(stairs, corners, ending.payment, horizon)
-    prove every step in stairs { step.from < @uses.size and @pays(step, level) } by {
-      if not before.has(step) { joined_step_pays(self, tier, ending, horizon, step) }
-    }
-  }
-
+  stairs = @stairs_above(tier, endings, horizon)
   proof covers.singles_fit(@uses, level, @uses.size)
   singles = previous.singles + use.rate
   above = Above { end: @uses.size, singles, corners: @corners_of(stairs, tier, singles) }
@@ -202,6 +191,62 @@ fn Round.next_above(self, tier: Size, endings: [Step]) -> Frozen<Above> {
   Frozen.of(above)
 }
 
+// The best ways to pay for the uses above a tier, which are each an ending and a corner before it.
+fn Round.stairs_above(self, tier: Size, endings: [Step], horizon: Size) -> Stairs {
+  proved require tier < @tariff.levels.size and @are_best_endings(endings) and horizon < @uses.size
+  spec level = @tariff.levels[tier]
+  proved require level < @uses[@last()].level
+  claim in_cost_order(result)
+  claim every step in result { step.from < @uses.size and @pays(step, level) }
+  claim every ending in endings { @has_joined(result, tier, ending, horizon) }
+
+  var stairs = Stairs()
+  for i, ending in endings {
+    invariant every j in 0..i { @has_joined_outer(stairs, tier, endings[j], horizon) }
+    invariant in_cost_order(stairs)
+    invariant every step in stairs { step.from < @uses.size and @pays(step, level) }
+
+    // Merging copies the stairs, which is too slow to do for every ending.
+    corners = @outer_corners(ending, tier, horizon)
+    if corners.is_empty() { continue }
+    spec before = stairs
+    stairs = merged(stairs, corners, ending.payment, horizon)
+    prove every step in stairs { step.from < @uses.size and @pays(step, level) } by {
+      if not before.has(step) { joined_step_pays(self, tier, ending, horizon, step) }
+    }
+  }
+
+  // The endings themselves stand in for the corners that were left out. Those that were stretched
+  // to a horizon may be out of order.
+  by_cost = endings.sorted_by(ending => ending.payment.cost)
+  prove every ending in by_cost { endings.has(ending) }
+  nothing = Payment.without_passes(0)
+  all = merged(stairs, by_cost, nothing, horizon)
+  prove every step in all { step.from < @uses.size and @pays(step, level) } by {
+    if not stairs.has(step) {
+      lone_ending_pays(self, level, by_cost, nothing, horizon, step)
+    }
+  }
+
+  proof all_are_joined(self, tier, endings, horizon, stairs, all)
+  all
+}
+
+// The corners before an ending that reach back past the start of its pass. Any other would only
+// make a longer ending with the same pass, and the best of those are known already.
+fn Round.outer_corners(self, ending: Step, tier: Size, horizon: Size) -> [Step] {
+  proved require tier < @tariff.levels.size and horizon < @uses.size and @is_ending(ending)
+  spec all = @columns[ending.from].above[tier].corners
+  claim in_cost_order(result) and every corner in result { all.has(corner) }
+  claim every corner in all { result.has(corner) or @is_inner(corner, ending, horizon) }
+
+  corners = @columns[ending.from].above[tier].corners
+  pass = plan.newest(ending.payment.plan) else return corners
+  inner_count =
+    corners.partition_point(corner => pass.window.start <= @uses[max(corner.from, horizon)].at)
+  corners[inner_count..]
+}
+
 // A corner saves more on the single rates than any cheaper step does.
 fn Round.corners_of(self, stairs: [Step], tier: Size, singles: Amount) -> Stairs {
   proved require tier < @tariff.levels.size
@@ -209,7 +254,7 @@ fn Round.corners_of(self, stairs: [Step], tier: Size, singles: Amount) -> Stairs
   proved require singles == owed([], @uses, level, @uses.size)
   proved require every step in stairs { step.from < @uses.size and @pays(step, level) }
   proved require in_cost_order(stairs)
-  claim in_cost_order(result)
+  claim in_cost_order(result) and in_reach_order(result)
   claim every corner in result { @pays(corner, level) }
   claim every corner in result { stretched(corner, @uses, level, 0) <= singles }
   claim has_corner_for(result, @uses, level, @uses.size, 0)
@@ -219,7 +264,7 @@ fn Round.corners_of(self, stairs: [Step], tier: Size, singles: Amount) -> Stairs
 
   var corners: Stairs = [first_step(@uses.size)], last_cost = 0, last_saving = 0
   for i, step in stairs {
-    invariant last_saving >= 0 and in_cost_order(corners)
+    invariant last_saving >= 0 and in_cost_order(corners) and in_reach_order(corners)
     invariant every j in i..stairs.size { last_cost <= stairs[j].payment.cost }
     invariant every j in 0..i {
       has_corner_for(corners, @uses, level, stairs[j].from, stairs[j].payment.cost)
@@ -231,6 +276,10 @@ fn Round.corners_of(self, stairs: [Step], tier: Size, singles: Amount) -> Stairs
 
     saving = singles - @columns[step.from].above[tier].singles - step.payment.cost
     if last_cost <= step.payment.cost and last_saving >= saving { continue }
+    proof if corners.last() is some(last) and last.from <= step.from {
+      covers.owed_grows([], @uses, level, last.from, step.from)
+    }
+
     corners.push(step)
     last_cost = step.payment.cost
     last_saving = saving

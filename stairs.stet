@@ -78,6 +78,12 @@ pub spec fn in_cost_order(steps: [Step]) -> Bool {
   }
 }
 
+pub spec fn in_reach_order(steps: [Step]) -> Bool {
+  every j in 0..steps.size {
+    every i in 0..j { steps[j].from <= steps[i].from }
+  }
+}
+
 pub spec fn reaches(stairs: [Step], from: Int, cost: Int) -> Bool {
   any step in stairs { step.from <= from and step.payment.cost <= cost }
 }

@@ -73,6 +73,7 @@ spec fn Above.is_right(self, tariff: Tariff, uses: [Use], level: Int, count: Int
         and stretched(corner, uses, level, 0) <= @singles
     })
     and in_cost_order(@corners)
+    and in_reach_order(@corners)
     and every from in 0..count + 1 {
       every mix: Mix {
         answers(@corners, tariff, uses, level, from, count, mix.passes)
@@ -177,8 +178,15 @@ spec fn Round.is_out_of_reach(self, offer: Offer, count: Int) -> Bool {
   }
 }
 
+// If an ending has any passes, the last of them covers the new use.
 spec fn Round.is_ending(self, step: Step) -> Bool {
-  step.from < @uses.size and @pays(step, all_levels)
+  step.from < @uses.size
+    and @pays(step, all_levels)
+    and if contents(step.payment.plan).last() is some(pass) {
+      pass.covers(@uses[@uses.size - 1])
+    } else {
+      true
+    }
 }
 
 spec fn Round.are_endings(self, steps: [Step]) -> Bool {
@@ -215,9 +223,11 @@ spec fn Round.has_endings_for(self, endings: [Step], offer: Offer) -> Bool {
 
 // However any passes on sale end, one of these endings does as well.
 spec fn Round.are_best_endings(self, endings: [Step]) -> Bool {
-  @are_endings(endings) and every from in 0..@uses.size {
-    every mix: Mix { @has_ending_of(endings, mix.passes, from) }
-  }
+  @are_endings(endings)
+    and (every offer in @tariff.offers.value { @has_endings_for(endings, offer) })
+    and every from in 0..@uses.size {
+      every mix: Mix { @has_ending_of(endings, mix.passes, from) }
+    }
 }
 
 spec fn Round.has_ending_of(self, endings: [Step], passes: [AssumedPass], from: Int) -> Bool {
@@ -369,6 +379,30 @@ proof fn joined_step_pays(round: Round, tier: Int, ending: Step, horizon: Int, n
   }
 }
 
+proof fn lone_ending_pays(
+  round: Round,
+  level: Int,
+  endings: [Step],
+  nothing: Payment,
+  horizon: Int,
+  new: Step,
+) {
+  require level >= 0, round.are_endings(endings), horizon < round.uses.size
+  require nothing.cost == 0, contents(nothing.plan).size == 0
+  require stairs.is_from(new, [], endings, nothing, horizon)
+  claim new.from < round.uses.size and round.pays(new, level)
+
+  if endings.first_where(
+    ending => new.from == max(ending.from, horizon)
+      and stairs.is_sum(new.payment, ending.payment, nothing)
+  ) is some(ending) {
+    passes = contents(ending.payment.plan)
+    prove contents(new.payment.plan) == passes
+    covers.owes_no_more(passes, level, passes, all_levels, round.uses, ending.from, round.uses.size)
+    covers.owed_grows(passes, round.uses, level, ending.from, new.from)
+  }
+}
+
 proof fn none_is_cheaper(round: Round, endings: [Step], cost: Int, passes: [AssumedPass]) {
   require round.are_best_endings(endings), round.tariff.sells(passes)
   require min(cost, part_bill(passes, round.uses, all_levels, 0, round.uses.size))
@@ -403,6 +437,88 @@ spec fn Round.has_joined(self, steps: [Step], tier: Int, ending: Step, horizon: 
     and every corner in @columns[ending.from].above[tier].corners {
       stairs.is_merged(steps, corner, ending.payment, horizon)
     }
+}
+
+// The ending's pass lasts as far back as this corner reaches.
+spec fn Round.is_inner(self, corner: Step, ending: Step, horizon: Int) -> Bool {
+  pass = contents(ending.payment.plan).last() else return false
+  @holds(pass.window, max(corner.from, horizon))
+}
+
+// Like `has_joined`, but leaving out the inner corners.
+spec fn Round.has_joined_outer(self, steps: [Step], tier: Int, ending: Step, horizon: Int) -> Bool {
+  ending.from < @columns.size
+    and 0 <= tier < @columns[ending.from].above.size
+    and every corner in @columns[ending.from].above[tier].corners {
+      @is_inner(corner, ending, horizon) or stairs.is_merged(steps, corner, ending.payment, horizon)
+    }
+}
+
+// An ending with an inner corner is just another ending, so the best ones do as well.
+proof fn inner_corner_ends(
+  round: Round,
+  level: Int,
+  endings: [Step],
+  ending: Step,
+  corner: Step,
+  horizon: Int,
+) {
+  spec uses = round.uses
+  spec cost = corner.payment.cost + ending.payment.cost
+
+  require round.are_best_endings(endings), round.is_ending(ending)
+  require 0 <= level < uses[uses.size - 1].level, round.is_inner(corner, ending, horizon)
+  require pays(corner.payment, round.tariff, uses, level, corner.from, ending.from)
+
+  claim cost > Int.max_value() or reaches(endings, max(corner.from, horizon), cost)
+
+  from = max(corner.from, horizon)
+  passes = contents(ending.payment.plan)
+  pass = passes[passes.size - 1]
+  inner = Mix { passes: contents(corner.payment.plan) + passes[..passes.size - 1] }
+  offer = round.tariff.offers.value.first_where(each => each.sells(pass)) else return
+  covers.owes_no_more(
+    inner.passes,
+    pass.level,
+    contents(corner.payment.plan),
+    level,
+    uses,
+    corner.from,
+    ending.from,
+  )
+  covers.owes_no_more(inner.passes, pass.level, passes, all_levels, uses, ending.from, uses.size)
+  covers.owed_grows(inner.passes, uses, pass.level, corner.from, from)
+  prove pass.price + part_bill(inner.passes, uses, pass.level, from, uses.size) <= cost
+  prove round.tariff.sells(inner.passes)
+  prove round.has_ending(endings, offer, pass, from, inner.passes)
+}
+
+proof fn all_are_joined(
+  round: Round,
+  tier: Int,
+  endings: [Step],
+  horizon: Int,
+  outer: [Step],
+  all: [Step],
+) {
+  require 0 <= tier < round.tariff.levels.size, 0 <= horizon < round.uses.size
+
+  spec level = round.tariff.levels[tier]
+
+  require round.are_best_endings(endings), level < round.uses[round.uses.size - 1].level
+  require every ending in endings { round.has_joined_outer(outer, tier, ending, horizon) }
+  require every step in outer { reaches(all, step.from, step.payment.cost) }
+  require every ending in endings { reaches(all, max(ending.from, horizon), ending.payment.cost) }
+
+  claim every ending in endings { round.has_joined(all, tier, ending, horizon) } by {
+    prove every corner in round.columns[ending.from].above[tier].corners {
+      stairs.is_merged(all, corner, ending.payment, horizon)
+    } by {
+      if round.is_inner(corner, ending, horizon) {
+        inner_corner_ends(round, level, endings, ending, corner, horizon)
+      }
+    }
+  }
 }
 
 // One of the corners is as good as a step with this reach and cost, however far both are stretched.

@@ -12,6 +12,7 @@ table Workload | count: Size | levels: Int | rise: Int | rate: Int | gap: Durati
   zones    | 2000    | 6 | 2 | 280 | 12h | false
   metered  | 200_000 | 1 | 1 | 2   | 2m  | false
   tiered   | 10_000  | 2 | 4 | 2   | 2m  | false
+  light    | 10_000  | 3 | 2 | 2   | 20m | false
   busy     | 5000    | 3 | 2 | 20  | 15m | false
 }
 
