@@ -43,6 +43,16 @@ test "a use above every pass is paid singly" {
   expect ride(edit account, "2027-01-04 10:00") == (0, 0)
 }
 
+test "a free pass is assumed once, however often other uses come between those that it covers" {
+  var account = account_with([Pass { name: "Concession", price: 0, period: :calendar_year }])
+  for day in 1..=9 {
+    _ = ride(edit account, "2027-01-0{day} 08:00")
+    _ = ride(edit account, "2027-01-0{day} 18:00", 500, 1)
+  }
+
+  expect account.passes().map(pass => pass.name) == ["Concession"]
+}
+
 test "a late record is charged as if on time, and the uses after it are refunded" {
   var account = account_with([day_pass()])
   _ = ride(edit account, "2027-01-04 12:00")
