@@ -162,7 +162,7 @@ pub fn Account.passes(self) -> List<AssumedPass> {
   claim never panics
   claim terminates
   claim @tariff().is_cheapest(result, @uses(), @total())
-  claim in_start_order(result)
+  claim in_start_order(result) and result.all_distinct(pass => pass)
 
   cheapest = @search.cheapest(@search.uses.size)
   passes = by_start(cheapest.plan)
@@ -210,7 +210,8 @@ pub fn Account.statement(self) -> List<Line> {
 pub fn Receipt.passes(self) -> List<AssumedPass> {
   claim never panics
   claim terminates
-  claim is_permutation(result, contents(@plan)) and in_start_order(result)
+  claim is_permutation(result, contents(@plan))
+  claim in_start_order(result) and result.all_distinct(pass => pass)
 
   by_start(@plan)
 }
