@@ -2,7 +2,7 @@
 
 part proofs/account
 
-import ./cover { Amount, AssumedPass, Mix, Use }
+import ./cover { Amount, AssumedPass, Mix, Use, are_same_passes }
 import ./plan { Plan, contents }
 import ./proofs/covers { in_time_order }
 import ./proofs/totals
@@ -139,7 +139,7 @@ pub fn Account.record(edit self, use: Use) -> Receipt fails RecordError {
   }
 
   proof if receipt.passes() returns passes {
-    totals.reordered(@tariff(), contents(receipt.plan), passes, @uses(), receipt.total)
+    totals.listed_once(@tariff(), contents(receipt.plan), passes, @uses(), receipt.total)
   }
 
   receipt
@@ -166,7 +166,7 @@ pub fn Account.passes(self) -> List<AssumedPass> {
 
   cheapest = @search.cheapest(@search.uses.size)
   passes = by_start(cheapest.plan)
-  proof totals.reordered(@tariff(), contents(cheapest.plan), passes, @uses(), cheapest.cost)
+  proof totals.listed_once(@tariff(), contents(cheapest.plan), passes, @uses(), cheapest.cost)
   passes
 }
 
@@ -210,7 +210,7 @@ pub fn Account.statement(self) -> List<Line> {
 pub fn Receipt.passes(self) -> List<AssumedPass> {
   claim never panics
   claim terminates
-  claim is_permutation(result, contents(@plan))
+  claim are_same_passes(result, contents(@plan))
   claim in_start_order(result) and result.all_distinct(pass => pass)
 
   by_start(@plan)
@@ -226,10 +226,12 @@ fn Account.charge_at(self, position: Size) -> Amount {
   @search.cheapest(position + 1).cost - @search.cheapest(position).cost
 }
 
+// A plan can have a free pass many times over, since that costs no more than having it once.
 fn by_start(passes: Plan) -> List<AssumedPass> {
-  claim is_permutation(result, contents(passes)) and in_start_order(result)
+  claim are_same_passes(result, contents(passes))
+  claim in_start_order(result) and result.all_distinct(pass => pass)
 
-  plan.passes(passes).sorted_by(pass => pass.window.start)
+  Set.of(plan.passes(passes)).keys().sorted_by(pass => pass.window.start)
 }
 
 spec fn in_start_order(passes: [AssumedPass]) -> Bool {

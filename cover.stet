@@ -30,5 +30,10 @@ pub spec fn left_to_pay(passes: [AssumedPass], use: Use) -> Int {
   if any pass in passes { pass.covers(use) } { 0 } else { use.rate }
 }
 
+// Whether two lists have the same passes, in any order and however many times.
+pub spec fn are_same_passes(a: [AssumedPass], b: [AssumedPass]) -> Bool {
+  (every pass in a { b.has(pass) }) and every pass in b { a.has(pass) }
+}
+
 // Any choice of passes, of any length.
 pub spec data Mix { passes: [AssumedPass] }

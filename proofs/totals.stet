@@ -1,6 +1,6 @@
 // How the cheapest covers of two lists of uses compare.
 
-import ../cover { AssumedPass, Mix, Use, bill, left_to_pay }
+import ../cover { AssumedPass, Mix, Use, are_same_passes, bill, left_to_pay }
 import ../tariff { Tariff }
 
 pub proof fn same_uses(
@@ -34,17 +34,30 @@ pub proof fn one_more(
   prove a_total <= bill(Mix { passes: b_passes }.passes, a)
 }
 
-pub proof fn reordered(
+// A cheapest cover is still one when each of its passes is listed just once, in any order.
+pub proof fn listed_once(
   tariff: Tariff,
   a: [AssumedPass],
   b: [AssumedPass],
   uses: [Use],
   total: Int,
 ) {
-  require tariff.is_cheapest(a, uses, total), is_permutation(a, b)
+  require tariff.is_cheapest(a, uses, total), are_same_passes(a, b), b.all_distinct(pass => pass)
   claim tariff.is_cheapest(b, uses, total)
 
   prove every use in uses { left_to_pay(a, use) == left_to_pay(b, use) }
+
+  fewer_cost_no_more(b, a)
+  prove total <= bill(Mix { passes: b }.passes, uses)
+}
+
+proof fn fewer_cost_no_more(some_of: [AssumedPass], all: [AssumedPass]) {
+  require some_of.all_distinct(pass => pass), every pass in some_of { all.has(pass) }
+  claim some_of.sum(pass => pass.price) <= all.sum(pass => pass.price)
+
+  last = some_of.last() else return
+  at = all.find(last) else return
+  fewer_cost_no_more(some_of[..some_of.size - 1], all.without(at))
 }
 
 pub proof fn difference_is_added(
