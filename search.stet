@@ -203,8 +203,6 @@ fn Round.stairs_above(self, tier: Size, endings: [Step], horizon: Size) -> Stair
   var stairs = Stairs()
   for i, ending in endings {
     invariant every j in 0..i { @has_joined_outer(stairs, tier, endings[j], horizon) }
-    invariant in_cost_order(stairs)
-    invariant every step in stairs { step.from < @uses.size and @pays(step, level) }
 
     // Merging copies the stairs, which is too slow to do for every ending.
     corners = @outer_corners(ending, tier, horizon)
@@ -219,7 +217,6 @@ fn Round.stairs_above(self, tier: Size, endings: [Step], horizon: Size) -> Stair
   // The endings themselves stand in for the corners that were left out. Those that were stretched
   // to a horizon may be out of order.
   by_cost = endings.sorted_by(ending => ending.payment.cost)
-  prove every ending in by_cost { endings.has(ending) }
   nothing = Payment.without_passes(0)
   all = merged(stairs, by_cost, nothing, horizon)
   prove every step in all { step.from < @uses.size and @pays(step, level) } by {
@@ -264,8 +261,6 @@ fn Round.corners_of(self, stairs: [Step], tier: Size, singles: Amount) -> Stairs
 
   var corners: Stairs = [first_step(@uses.size)], last_cost = 0, last_saving = 0
   for i, step in stairs {
-    invariant last_saving >= 0 and in_cost_order(corners) and in_reach_order(corners)
-    invariant every j in i..stairs.size { last_cost <= stairs[j].payment.cost }
     invariant every j in 0..i {
       has_corner_for(corners, @uses, level, stairs[j].from, stairs[j].payment.cost)
     }

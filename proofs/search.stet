@@ -488,8 +488,9 @@ proof fn inner_corner_ends(
   )
   covers.owes_no_more(inner.passes, pass.level, passes, all_levels, uses, ending.from, uses.size)
   covers.owed_grows(inner.passes, uses, pass.level, corner.from, from)
+
+  // The ending's other passes and the corner's pay for all that its last pass leaves.
   prove pass.price + part_bill(inner.passes, uses, pass.level, from, uses.size) <= cost
-  prove round.tariff.sells(inner.passes)
   prove round.has_ending(endings, offer, pass, from, inner.passes)
 }
 

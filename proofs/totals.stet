@@ -45,10 +45,7 @@ pub proof fn listed_once(
   require tariff.is_cheapest(a, uses, total), are_same_passes(a, b), b.all_distinct(pass => pass)
   claim tariff.is_cheapest(b, uses, total)
 
-  prove every use in uses { left_to_pay(a, use) == left_to_pay(b, use) }
-
   fewer_cost_no_more(b, a)
-  prove total <= bill(Mix { passes: b }.passes, uses)
 }
 
 proof fn fewer_cost_no_more(some_of: [AssumedPass], all: [AssumedPass]) {
