@@ -63,7 +63,7 @@ Its days start at midnight UTC and its weeks on Monday, unless you set `zone`, `
 A late use is charged what it would have cost on time. Its `correction` is the change in the cost of
 the uses after it, and is negative for a refund. A record that's delivered twice counts as two uses.
 
-## Speed
+## Speed and memory
 test/large_accounts.stet times these on one core, with five passes at each level, up to a year long.
 
 | Account | Uses | Time for them all |
@@ -72,11 +72,23 @@ test/large_accounts.stet times these on one core, with five passes at each level
 | Six months of that, arriving in random order | 365 | 0.5 s |
 | Metered calls, 1 level | 200,000 | 1.2 s |
 | Metered calls, 2 levels, all within two weeks | 10,000 | 1.3 s |
+| Metered calls, 3 levels, too cheap for any pass | 10,000 | 3 s |
 
-A late record takes as long as recording all the uses after it again. With several levels, a record
-also takes longer for each higher-level use that one lower-level pass could span. If there would be
-tens of thousands of those, add up each level's calls by the hour, and record the sums. That gives the
-same total if every period starts and ends on the hour.
+A late record takes as long as recording all the uses after it again, so sort a batch by time before
+you record it. Two years of commuting take 25 s if they're recorded newest first.
+
+With several levels, a record takes more time, and can keep more memory, for each higher-level use
+that one lower-level pass could span. So an account's time and memory can grow as the square of those
+uses, and with three or more levels its time can grow as their cube. With a yearly pass at level 0
+and a monthly one at level 1, a year of 4,400 uses at three levels takes 1 s and 75 MB, and twice as
+many take 7 s and 400 MB. `resume` takes as long again.
+
+If there would be thousands of those uses, add up each level's calls by the day or the hour, and
+record the sums. That gives the same total if every period starts and ends with one of those days or
+hours. A `:rolling` period doesn't, since it can start at any moment, so sums can misprice it.
+
+A tariff lists each period's windows for all of its dates, so don't set `last` thousands of years
+ahead. Up to the year 9990, each day pass takes about 1 s and 60 MB.
 
 ## What's proved
 These hold for every calendar, table of passes and stream of uses. proved.stet has the rules that
@@ -86,7 +98,7 @@ span several calls, and calendar_rules.stet says what each period means.
   arrived in.
 - Each assumed pass is in your table, and its window is one of its period's, by your calendar's
   `zone`, `day_starts` and `week_starts`. The passes' prices, and the single rates of the uses that
-  they don't cover, come to exactly the total. They're listed in order of their start.
+  they don't cover, come to exactly the total. Each is listed once, in order of their start.
 - A use never costs more than its single rate or less than nothing, with or without its correction.
 - A use's charge is what it adds to the cheapest cover of the uses up to its own time. Its correction
   is the change in the later uses' charges, and the earlier ones don't change. Only a late record has
@@ -112,7 +124,8 @@ The proofs take Stet's dates and time zones as right. These are only tested:
 - That a resumed account assumes the same passes, where several covers are equally cheap.
 - The defaults: level 0, and midnight UTC with weeks from Monday.
 
-Speed is only measured, and no check fails if it gets worse.
+No limit on time or memory is proved. speed.tests limits the work for crowded and for long accounts,
+whose uses arrive in order and whose levels all have the same periods. The rest is only measured.
 
 The tests also compare thousands of small cases with a general set cover, and each period's windows
 with an almanac, over a leap year and in zones with awkward clock changes. Neither shares any logic
