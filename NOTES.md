@@ -1,58 +1,64 @@
 # Notes
 
 ## Open questions
-SPEC.md is a brief, so these were decided here. The owner may want another answer.
-
-- **What is a correction?** One more use can never make the cheapest cover cheaper, so a late record
-  never leaves the customer with a net refund. Here a late use is *charged* what it would have cost
-  had it come on time, and the *correction* is the change in what the uses after it should have cost.
-  That is usually a refund, but it can be a further charge. The two together stay within the late
-  use's single rate.
-- **Where do single rates come from?** Each use carries its own, so that peak fares and metered
-  amounts need no table here. The tariff holds only the passes.
-- **Does a use have a length?** No, it's one instant. A hire or a stay that's charged by the hour is
-  one use for each hour.
-- **What if a record is delivered twice?** It's two uses, since two real ones can look the same.
-  The caller has to drop repeats.
-- **What happens when prices change, or a tariff ends?** Nothing carries over. With a new account for
-  the new tariff, a week or a year that spans the change can be charged a pass in each. Resuming the
-  old uses under a new tariff reprices them, and no receipt bills or refunds the difference. The
-  alternative is a price for each of a pass's dates, within one tariff.
-- **When does a day start if the clocks skip its starting time?** When it would have without the
-  change. If days start at 01:30 and the clocks jump from 01:00 to 02:00, a use at 02:10 belongs to the
-  day before, and may need a second day pass. The alternative is to start the day at the jump.
-- **Should a free pass be assumed only where it's needed?** Any cheapest cover will do, so four weeks
-  may list 22 overlapping free 7-day passes where 4 would be enough. No amount is affected. The
-  alternative is to assume the fewest passes when covers tie.
-- **Is a pass that can never be used a mistake?** A `:fixed` period with no windows, or none within the
-  tariff's dates, is accepted, and its pass is never assumed. The alternative is to refuse the tariff.
-- **How large does an account have to get?** Thousands of higher-level uses within one lower-level pass
-  can take seconds and hundreds of megabytes (see README.md). Far more would need another search.
+- **May `TariffError` gain a case?** Two changes on one date are refused as `:two_changes(name)`. Stet
+  wants a `match` to cover every case, so a program that lists all of that type's cases, with no
+  `else`, needs one more arm even if it gives no changes. The alternative is to report it as
+  `:empty_period`, which needs no edit but names the wrong fault.
 
 ## Rules that must always hold
-1. What I've been charged, with its corrections, adds up to the cheapest way to pay for my uses: no
-   mix of passes and single rates would have cost less.
+1. My receipts, with their corrections and with those for moves, add up to the cheapest way to pay
+   for my uses under my present tariff: no mix of passes and single rates would have cost less.
 2. The order in which my uses were reported makes no difference to that total.
 3. A new use never costs me more than its single rate, even with the correction that it causes.
 4. Each of my uses is paid singly, or lies within the period and coverage of an assumed pass.
 5. The passes assumed are ones that I could really have bought, none is listed twice, and they and the
    single rates add up to exactly what I was charged.
-6. A record that's refused changes nothing.
+6. A record or a move that's refused changes nothing.
 7. A late use is charged what it would have cost on time, and its correction is just the change in
    my later uses' charges. My statement's charges add up to my total.
 8. My account can always be resumed from its uses, and that changes nothing that I'm charged.
+9. A price change never alters what I'm charged for any use before it takes effect, whenever that use
+   is reported.
+10. Every assumed pass was on sale, at the price shown, when its window started. A window that starts
+    before the calendar's first date goes by that first date.
+11. Once my account is moved, its total, statement and receipts are those of an account that had the
+    new tariff all along. Other accounts, and the receipts that I already have, stay as they were.
 
 ## Other rules
+- A late use is *charged* what it would have cost on time, and its *correction* is the change in what
+  the uses after it should have cost. That's usually a refund, but it can be a further charge.
+- Each use carries its own single rate, which no price change or move alters. A tariff has only passes.
+- A use is one instant. A hire or a stay that's charged by the hour is one use for each hour.
+- A record that's delivered twice is two uses. The caller has to drop repeats.
+- A change takes effect when its day starts on the tariff's calendar, and holds until the pass's next
+  change. If the clocks skip a whole date, so that two take effect together, the later date's holds.
+- A pass that has started runs its whole length, and may be assumed to start before its first use. A
+  `:rolling` one may start as little as a microsecond before a change.
+- A tariff is refused, naming the pass, if that pass has two changes on one date, even if they agree
+  or the date is outside the calendar's.
+- A move's receipt has a charge of 0, and its correction is the new total less the old. A move is
+  refused, naming the earliest, if any of the account's uses is outside the new calendar's dates.
+- Resuming gives no receipt, even under another tariff. To bill the difference, resume under the tariff
+  that the account was last billed by, and then move it.
 - A window includes its start and not its end, so a 24-hour pass from 08:00 doesn't cover 08:00 the
   next day.
-- If several covers are equally cheap, any one of them may be assumed. Assumed passes may overlap.
+- If several covers are equally cheap, any one of them may be assumed. Assumed passes may overlap,
+  and free ones may be listed where fewer would do.
 - Uses at the same moment are kept in the order that they arrived, and none makes another late.
 - A rolling month from a day that the last month doesn't have, such as 31 January, includes the whole
   of that last month.
-- If the clocks show a day's starting time twice, the day starts at the first.
+- If the clocks show a day's starting time twice, the day starts at the first. If they skip it, the day
+  starts when it would have without the clock change, so a use just after the jump is in the day before.
 - A pass of rolling days or months is never assumed to start before the tariff's first date.
 - A pass may run past the tariff's last date. It's never discounted for that.
 - A use above the level of every pass is paid singly.
+- A pass that can never be used is accepted, and never assumed. That includes a `:fixed` period with no
+  windows within the tariff's dates, and a pass that's off sale throughout.
 - A tariff is refused if a pass's period, or any one of its `:fixed` windows, lasts for no time.
 - A tariff is refused if a period of days, weeks, months or years reaches outside the years 0 to 9999.
   A `:fixed` or `:rolling` period needs no dates, and may.
+- An account only has to reach the sizes in README.md. Thousands of higher-level uses within one
+  lower-level pass may take seconds and hundreds of megabytes.
+- Ten years of commuting, with every price changing yearly, take at most three times as long as with
+  no changes.
