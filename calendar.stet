@@ -4,7 +4,7 @@ part calendar_rules, proofs/calendar
 
 import time { Date, TimeOfDay, epoch_day }
 import zone { LocalTime, Zone }
-import ./schedule { Schedule, Timetable, Window }
+import ./schedule { Layout, Window }
 
 // From 1 for Monday to 7 for Sunday.
 pub type Weekday = Int where 1 <= it <= 7
@@ -54,14 +54,14 @@ internal fn Calendar.term(self) -> Window? {
 }
 
 // Returns none if one of the windows would reach outside the years 0 to 9999.
-internal fn Calendar.schedule(self, period: Period) -> Schedule? {
+internal fn Calendar.layout(self, period: Period) -> Layout? {
   proved require @first <= @last and period.lasts()
   claim (result is not none) == @has_room_for(period)
-  claim if result is some(schedule) { @is_laid_out(period, schedule) }
+  claim if result is some(layout) { @is_laid_out(period, layout) }
 
   series = match period {
     :rolling(length) => return :any_time(length)
-    :fixed(windows) => return :listed(Timetable(windows))
+    :fixed(windows) => return :listed(windows)
     :calendar_day => Series { origin: @first, length: :days(1), step: :days(1) }
     :calendar_week => Series { origin: try @first_week(), length: :days(7), step: :days(7) }
     :calendar_month => Series { origin: @first.with_day(1), length: :months(1), step: :months(1) }
@@ -73,7 +73,7 @@ internal fn Calendar.schedule(self, period: Period) -> Schedule? {
   prove @is_series_for(period, series)
   prove @has_room_for(period) == not series.overflows_by(@last) by { last_starts(self, series) }
 
-  :listed(try @timetable(series))
+  :listed(try @windows_of(series))
 }
 
 fn Calendar.first_week(self) -> Date? {
@@ -85,10 +85,12 @@ fn Calendar.first_year(self) -> Date { Date { year: @first.year, month: 1, day: 
 // Periods of one length, which start at the origin and at every step after it.
 data Series { origin: Date, length: Length, step: Length }
 
-fn Calendar.timetable(self, series: Series) -> Timetable? {
+fn Calendar.windows_of(self, series: Series) -> List<Window>? {
   proved require series.starts_on(series.origin)
   claim (result is none) == series.overflows_by(@last)
-  claim if result is some(timetable) { @is_timetable_of(series, timetable) }
+  claim if result is some(all) {
+    every window: Window { all.has(window) == @is_in_series(series, window) }
+  }
 
   var windows = List<Window>(), start = series.origin
   while start <= @last {
@@ -102,7 +104,7 @@ fn Calendar.timetable(self, series: Series) -> Timetable? {
     start = next
   }
 
-  Timetable(windows)
+  windows
 }
 
 fn Calendar.days_from(self, start: Date, end: Date) -> Window {

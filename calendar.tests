@@ -1,7 +1,8 @@
 import ./helpers { between, date, utc, year_in }
+import ./schedule { Season }
 
 fn Calendar.window_at(self, period: Period, moment: Str) -> Window? {
-  (try @schedule(period)).window_over(utc(moment), utc(moment))
+  (try @layout(period)).schedule(Season {}).window_over(utc(moment), utc(moment))
 }
 
 test "the small hours belong to the day before, and a day is shorter when the clocks go forward" {
@@ -48,7 +49,8 @@ test "fixed periods fill the term, with no gap or overlap" {
   }
 
   period = each(Period.calendar_day, :calendar_week, :calendar_month, :calendar_year)
-  schedule = calendar.schedule(period) else panic("it's within the calendar")
+  layout = calendar.layout(period) else panic("it's within the calendar")
+  schedule = layout.schedule(Season {})
   term = calendar.term() else panic("it's within the calendar")
   var moment = term.start
   while moment < term.end {
@@ -59,8 +61,8 @@ test "fixed periods fill the term, with no gap or overlap" {
   }
 }
 
-test "a period that reaches past the year 9999 has no schedule" {
-  expect year_in("UTC").schedule(:rolling_days(Int.max_value())) is none
-  expect year_in("UTC").schedule(:rolling_months(Int.max_value())) is none
+test "a period that reaches past the year 9999 has no layout" {
+  expect year_in("UTC").layout(:rolling_days(Int.max_value())) is none
+  expect year_in("UTC").layout(:rolling_months(Int.max_value())) is none
   expect Calendar { first: date("9999-12-01"), last: date("9999-12-31") }.term() is none
 }

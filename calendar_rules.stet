@@ -53,17 +53,9 @@ internal spec fn Calendar.is_in_force_for(self, term: Window) -> Bool {
   any end: Date { are_days_apart(@last, end, 1) and @spans(term, @first, end) }
 }
 
-// The schedule has only the period's windows, and leaves one out only if it has a wider one.
-internal spec fn Calendar.is_laid_out(self, period: Period, schedule: Schedule) -> Bool {
-  match schedule {
-    :any_time(length) => period == :rolling(length)
-    :listed(timetable) => (every kept in timetable.windows { @sells(period, kept) })
-      and every window: Window {
-        if @sells(period, window) {
-          any kept in timetable.windows { kept.contains(window) }
-        }
-      }
-  }
+// The layout has all of the period's windows, and no others.
+internal spec fn Calendar.is_laid_out(self, period: Period, layout: Layout) -> Bool {
+  every window: Window { layout.has(window) == @sells(period, window) }
 }
 
 // Whether each of the period's windows has a moment in it.

@@ -6,21 +6,13 @@ import ./account { Account, Line, same_total }
 import ./calendar { Calendar }
 import ./cover { AssumedPass, Mix, Use, bill, left_to_pay }
 import ./proofs/totals
-import ./schedule { Window }
-import ./tariff { Offer, Pass, Tariff }
+import ./tariff { Pass, Tariff, are_made_of }
 
 // Whether the caller's table has each of these passes, for a window of its period.
 pub spec fn are_on_sale(calendar: Calendar, table: [Pass], passes: [AssumedPass]) -> Bool {
   every pass in passes {
-    any row in table { row_sells(calendar, row, pass) }
+    any row in table { row.sells(calendar, pass) }
   }
-}
-
-pub spec fn row_sells(calendar: Calendar, row: Pass, pass: AssumedPass) -> Bool {
-  pass.name == row.name
-    and pass.price == row.price
-    and pass.level == row.level
-    and calendar.sells(row.period, pass.window)
 }
 
 // The whole promise, in terms of what the caller gave and not of anything worked out from it.

@@ -13,6 +13,13 @@ pub spec fn Window.contains(self, other: Window) -> Bool {
   @start <= other.start and other.end <= @end
 }
 
+// A stretch of time like a window, which may have no start or no end.
+pub data Season { start: Moment? = none, end: Moment? = none }
+
+pub fn Season.has(self, moment: Moment) -> Bool {
+  (@start else moment) <= moment and if @end is some(end) { moment < end } else { true }
+}
+
 // A list of windows that can be searched by time, since none of them lies inside another.
 pub type Timetable { pub readonly windows: List<Window> }
   claim in_order(@windows)
@@ -53,14 +60,49 @@ pub fn Timetable.new(windows: [Window]) -> Timetable {
   Timetable { windows: kept }
 }
 
-pub type Schedule = any_time(Duration) | listed(Timetable)
+// All of a period's windows, including any that lie inside others.
+pub type Layout = any_time(Duration) | listed(List<Window>)
+
+pub spec fn Layout.has(self, window: Window) -> Bool {
+  match self {
+    :any_time(length) => window.end == window.start + length
+    :listed(windows) => windows.has(window)
+  }
+}
+
+// The windows that start in this season. One is left out only if a wider one starts in it too.
+pub fn Layout.schedule(self, season: Season) -> Schedule {
+  claim every window: Window {
+    if result.sells(window) { @has(window) and season.has(window.start) }
+  }
+
+  claim every window: Window {
+    if @has(window) and season.has(window.start) { result.sells(result.around(window)) }
+  }
+
+  match self {
+    :any_time(length) => :any_time(length, season)
+    :listed(windows) => :listed(Timetable(windows.filter(window => season.has(window.start))))
+  }
+}
+
+// The windows for which a pass is sold at one price.
+pub type Schedule = any_time(Duration, Season) | listed(Timetable)
 
 // Whether a pass can be bought for just this window.
 pub spec fn Schedule.sells(self, window: Window) -> Bool {
   match self {
-    :any_time(length) => window.end == window.start + length
+    :any_time(length, season) => window.end == window.start + length and season.has(window.start)
     :listed(timetable) => timetable.windows.has(window)
   }
+}
+
+// A listed window that contains this one, or else this one.
+pub spec fn Schedule.around(self, window: Window) -> Window {
+  claim result.contains(window)
+
+  :listed(timetable) = self else return window
+  timetable.windows.first_where(wider => wider.contains(window)) else window
 }
 
 // Returns the window that starts latest, of those that are sold and have both moments.
@@ -74,7 +116,11 @@ pub fn Schedule.window_over(self, first: Moment, last: Moment) -> Window? {
   }
 
   latest = match self {
-    :any_time(length) => Window { start: first, end: first + length }
+    :any_time(length, season) => {
+      start = if season.end is some(end) { min(first, end - 1us) } else { first }
+      if not season.has(start) { return none }
+      Window { start, end: start + length }
+    }
     :listed(timetable) => {
       started = timetable.windows.partition_point(window => window.start <= first)
       try timetable.windows[..started].last()

@@ -2,9 +2,17 @@
 
 import ./calendar { Calendar, Period, last_date }
 import ./cover { Amount, AssumedPass, Level, Mix, Use, bill }
-import ./schedule { Schedule, Window }
+import ./schedule { Schedule, Season, Window }
 
 pub data Pass { name: Text, price: Amount, level: Level = 0, period: Period }
+
+// Whether this row of the table sells that pass, for a window of its period.
+pub spec fn Pass.sells(self, calendar: Calendar, pass: AssumedPass) -> Bool {
+  pass.name == @name
+    and pass.price == @price
+    and pass.level == @level
+    and calendar.sells(@period, pass.window)
+}
 
 // The cases that hold a text name the pass that's at fault.
 pub type TariffError =
@@ -38,6 +46,29 @@ pub spec fn Offer.sells(self, pass: AssumedPass) -> Bool {
     and @schedule.sells(pass.window)
 }
 
+// Whether it sells this pass, or else the same one for a wider window.
+pub spec fn Offer.matches(self, pass: AssumedPass) -> Bool {
+  @sells(AssumedPass { ..pass, window: @schedule.around(pass.window) })
+}
+
+// The offers sell only what the table does, and leave a pass out only for a wider one at its price.
+pub spec fn are_made_of(offers: [Offer], calendar: Calendar, table: [Pass]) -> Bool {
+  (every offer in offers {
+    every pass: AssumedPass {
+      if offer.sells(pass) {
+        any row in table { row.sells(calendar, pass) }
+      }
+    }
+  })
+    and every row in table {
+      every pass: AssumedPass {
+        if row.sells(calendar, pass) {
+          any offer in offers { offer.matches(pass) }
+        }
+      }
+    }
+}
+
 // Copying a tariff is cheap, so any number of accounts can share one.
 pub type Tariff {
   // The time for which the tariff is in force.
@@ -60,18 +91,8 @@ pub fn Tariff.new(calendar: Calendar, passes: [Pass]) -> Tariff fails TariffErro
 
   claim if succeeds { calendar.is_in_force_for(result.term) }
 
-  // Each pass is offered under its own name, at its own price and level.
-  claim if succeeds {
-    result.offers.size == passes.size and every i, pass in passes {
-      offer = result.offers[i]
-      offer.name == pass.name and offer.price == pass.price and offer.level == pass.level
-    }
-  }
-
-  // Its windows are those of its own period, on this calendar.
-  claim if succeeds {
-    every i, pass in passes { calendar.is_laid_out(pass.period, result.offers[i].schedule) }
-  }
+  // It offers just what the table sells, by this calendar.
+  claim if succeeds { are_made_of(result.offers.value, calendar, passes) }
 
   if calendar.last < calendar.first { fail :no_dates }
   term = calendar.term() else fail :dates_out_of_range
@@ -79,7 +100,8 @@ pub fn Tariff.new(calendar: Calendar, passes: [Pass]) -> Tariff fails TariffErro
   var offers = List<Offer>(), levels = List<Level>()
   for pass in passes {
     if pass.period.is_empty() { fail :empty_period(pass.name) }
-    schedule = calendar.schedule(pass.period) else fail :period_out_of_range(pass.name)
+    layout = calendar.layout(pass.period) else fail :period_out_of_range(pass.name)
+    schedule = layout.schedule(Season {})
     offers.push(Offer { name: pass.name, price: pass.price, level: pass.level, schedule })
     levels.push_unique(pass.level)
   }

@@ -78,11 +78,3 @@ spec fn Calendar.has_all_before(self, series: Series, limit: Date, windows: [Win
     }
   }
 }
-
-spec fn Calendar.is_timetable_of(self, series: Series, timetable: Timetable) -> Bool {
-  (every window in timetable.windows { @is_in_series(series, window) }) and every window: Window {
-    if @is_in_series(series, window) {
-      any kept in timetable.windows { kept.contains(window) }
-    }
-  }
-}

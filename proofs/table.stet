@@ -2,16 +2,6 @@
 
 part of proved
 
-spec fn is_made_of(tariff: Tariff, calendar: Calendar, table: [Pass]) -> Bool {
-  tariff.offers.size == table.size and every i, row in table {
-    offer = tariff.offers[i]
-    offer.name == row.name
-      and offer.price == row.price
-      and offer.level == row.level
-      and calendar.is_laid_out(row.period, offer.schedule)
-  }
-}
-
 proof fn is_cheapest_by_table(
   calendar: Calendar,
   table: [Pass],
@@ -20,7 +10,7 @@ proof fn is_cheapest_by_table(
   uses: [Use],
   total: Int,
 ) {
-  require is_made_of(tariff, calendar, table), tariff.is_cheapest(passes, uses, total)
+  require are_made_of(tariff.offers.value, calendar, table), tariff.is_cheapest(passes, uses, total)
   claim are_on_sale(calendar, table, passes)
   claim every mix: Mix {
     if are_on_sale(calendar, table, mix.passes) { total <= bill(mix.passes, uses) }
@@ -37,24 +27,12 @@ proof fn is_cheapest_by_table(
   }
 }
 
-// A window that the offer sells around this one, or else this one.
-spec fn window_around(offer: Offer, window: Window) -> Window {
-  claim result.contains(window)
-
-  :listed(timetable) = offer.schedule else return window
-  timetable.windows.first_where(wider => wider.contains(window)) else window
-}
-
 // The same pass, for a window that the tariff has kept.
 spec fn widened(tariff: Tariff, pass: AssumedPass) -> AssumedPass {
   claim is_as_good(result, pass)
 
-  offer = tariff.offers.value.first_where(each => each.sells(AssumedPass {
-    ..pass,
-    window: window_around(each, pass.window),
-  })) else return pass
-
-  AssumedPass { ..pass, window: window_around(offer, pass.window) }
+  offer = tariff.offers.value.first_where(each => each.matches(pass)) else return pass
+  AssumedPass { ..pass, window: offer.schedule.around(pass.window) }
 }
 
 spec fn is_as_good(wider: AssumedPass, pass: AssumedPass) -> Bool {
@@ -62,14 +40,9 @@ spec fn is_as_good(wider: AssumedPass, pass: AssumedPass) -> Bool {
 }
 
 proof fn widened_is_sold(calendar: Calendar, table: [Pass], tariff: Tariff, pass: AssumedPass) {
-  require is_made_of(tariff, calendar, table), any row in table { row_sells(calendar, row, pass) }
+  require are_made_of(tariff.offers.value, calendar, table),
+    any row in table { row.sells(calendar, pass) }
   claim tariff.sells([widened(tariff, pass)])
-
-  i = table.find_where(row => row_sells(calendar, row, pass)) else return
-  prove tariff.offers[i].sells(AssumedPass {
-    ..pass,
-    window: window_around(tariff.offers[i], pass.window),
-  })
 }
 
 proof fn wider_is_no_dearer(wider: [AssumedPass], passes: [AssumedPass], uses: [Use]) {
