@@ -111,7 +111,7 @@ fn Calendar.days_from(self, start: Date, end: Date) -> Window {
   Window { start: @start_of(start), end: @start_of(end) }
 }
 
-fn Calendar.start_of(self, date: Date) -> Moment {
+internal fn Calendar.start_of(self, date: Date) -> Moment {
   // A day starts when the clocks first show its starting time, unless they never do.
   spec wall = LocalTime { date, time: @day_starts }
   claim every moment: Moment {

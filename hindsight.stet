@@ -10,6 +10,7 @@ pub module
 import ./account
 import ./calendar
 import ./cover
+import ./prices
 import ./schedule
 import ./tariff
 
@@ -17,6 +18,7 @@ pub type Calendar = calendar.Calendar
 pub type Weekday = calendar.Weekday
 pub type Period = calendar.Period
 pub type Window = schedule.Window
+pub type Change = prices.Change
 pub type Pass = tariff.Pass
 pub type Tariff = tariff.Tariff
 pub type TariffError = tariff.TariffError

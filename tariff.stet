@@ -2,14 +2,24 @@
 
 import ./calendar { Calendar, Period, last_date }
 import ./cover { Amount, AssumedPass, Level, Mix, Use, bill }
-import ./schedule { Schedule, Season, Window }
+import ./prices { Change, is_price_at }
+import ./schedule { Layout, Schedule, Window }
 
-pub data Pass { name: Text, price: Amount, level: Level = 0, period: Period }
+pub data Pass {
+  name: Text,
+  // What it costs until its first change.
+  price: Amount,
+  level: Level = 0,
+  period: Period,
+  // These may be in any order, and outside the calendar's dates.
+  changes: List<Change> = [],
+}
 
-// Whether this row of the table sells that pass, for a window of its period.
+// Whether this row of the table sells that pass, for a window of its period, at the price in force
+// when that window starts.
 pub spec fn Pass.sells(self, calendar: Calendar, pass: AssumedPass) -> Bool {
   pass.name == @name
-    and pass.price == @price
+    and is_price_at(calendar, @price, @changes, pass.window.start, pass.price)
     and pass.level == @level
     and calendar.sells(@period, pass.window)
 }
@@ -20,6 +30,7 @@ pub type TariffError =
   | dates_out_of_range
   | empty_period(Text)
   | period_out_of_range(Text)
+  | two_changes(Text)
 
 TariffError is Shown {
   fn text(self) -> Text {
@@ -28,11 +39,12 @@ TariffError is Shown {
       :dates_out_of_range => "the calendar has to end before 9999-12-31"
       :empty_period(name) => "the pass \"{name}\" has a period that lasts for no time"
       :period_out_of_range(name) => "the pass \"{name}\" reaches outside the years 0 to 9999"
+      :two_changes(name) => "the pass \"{name}\" has two changes on one date"
     }
   }
 }
 
-// A pass, with the windows for which it's sold.
+// A pass at one of its prices, with the windows for which it's sold at that price.
 pub data Offer { name: Text, price: Amount, level: Level, schedule: Schedule }
 
 pub fn Offer.bought_for(self, window: Window) -> AssumedPass {
@@ -83,10 +95,11 @@ pub fn Tariff.new(calendar: Calendar, passes: [Pass]) -> Tariff fails TariffErro
   claim never panics
   claim terminates
 
-  // It's refused just when something is wrong with the dates or with a period.
+  // It's refused just when something is wrong with the dates, a period or a pass's changes.
   claim fails
     == (calendar.last < calendar.first or calendar.last == last_date or any pass in passes {
       not (pass.period.lasts() and calendar.has_room_for(pass.period))
+        or not pass.changes.all_distinct(change => change.on)
     })
 
   claim if succeeds { calendar.is_in_force_for(result.term) }
@@ -101,12 +114,32 @@ pub fn Tariff.new(calendar: Calendar, passes: [Pass]) -> Tariff fails TariffErro
   for pass in passes {
     if pass.period.is_empty() { fail :empty_period(pass.name) }
     layout = calendar.layout(pass.period) else fail :period_out_of_range(pass.name)
-    schedule = layout.schedule(Season {})
-    offers.push(Offer { name: pass.name, price: pass.price, level: pass.level, schedule })
+    if prices.has_two_on_one_date(pass.changes) { fail :two_changes(pass.name) }
+    offers.append(pass.offers(calendar, layout))
     levels.push_unique(pass.level)
   }
 
   Tariff { term, offers: Frozen.of(offers), levels }
+}
+
+fn Pass.offers(self, calendar: Calendar, layout: Layout) -> List<Offer> {
+  proved require calendar.is_laid_out(@period, layout)
+    and @changes.all_distinct(change => change.on)
+  claim are_made_of(result, calendar, [self])
+  claim every offer in result { offer.level == @level }
+
+  var offers = List<Offer>()
+  for price in prices.by_season(calendar, @price, @changes) {
+    amount = price.amount else continue
+    offers.push(Offer {
+      name: @name,
+      price: amount,
+      level: @level,
+      schedule: layout.schedule(price.season),
+    })
+  }
+
+  offers
 }
 
 // Whether every one of these passes could really have been bought.
