@@ -4,7 +4,7 @@
 import time { Date }
 import zone { LocalTime }
 import ./calendar { Calendar, Period }
-import ./cover { AssumedPass, Use }
+import ./cover { Amount, AssumedPass, Use }
 import ./schedule { Window }
 import ./tariff { Pass }
 
@@ -41,9 +41,28 @@ pub fn windows(calendar: Calendar, period: Period, uses: [Use]) -> List<Window> 
 
 // Every pass that someone with these uses could want.
 pub fn on_sale(calendar: Calendar, passes: [Pass], uses: [Use]) -> List<AssumedPass> {
-  passes.flat_map(pass => windows(calendar, pass.period, uses).map(window => {
-    AssumedPass { name: pass.name, price: pass.price, level: pass.level, window }
-  }))
+  passes.flat_map(pass => {
+    var wanted = windows(calendar, pass.period, uses)
+    if pass.period is :rolling(length) {
+      for change in pass.changes {
+        start = dawn(calendar, change.on) - 1us
+        wanted.push(Window { start, end: start + length })
+      }
+    }
+
+    wanted.filter_map(window => {
+      price = try price_at(calendar, pass, window.start)
+      some(AssumedPass { name: pass.name, price, level: pass.level, window })
+    })
+  })
+}
+
+// What the pass costs for a window with this start, or none if it's off sale.
+fn price_at(calendar: Calendar, pass: Pass, start: Moment) -> Amount? {
+  moment = max(start, dawn(calendar, calendar.first))
+  so_far = pass.changes.filter(change => dawn(calendar, change.on) <= moment)
+  latest = so_far.max_by(change => change.on) else return pass.price
+  latest.price
 }
 
 fn pairs(dates: [Date], apart: Int) -> List<(Date, Date)> {

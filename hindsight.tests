@@ -101,8 +101,9 @@ test "amounts may fill an Int, and a use that would overflow one is refused" {
 }
 
 test "the cheapest cover is the same when its amounts are scaled up to fill an Int" {
+  is_dated = each(false, true)
   for seed in 0..300 {
-    (passes, uses) = model.sample(seed)
+    (passes, uses) = model.sample(seed, is_dated)
     scale = Int.max_value() / max(uses.sum(use => use.rate), 12)
     dear = uses.map(use => Use { ..use, rate: use.rate * scale })
     expect Account.resume(model.tariff_of(passes, scale), dear).total()
@@ -111,8 +112,9 @@ test "the cheapest cover is the same when its amounts are scaled up to fill an I
 }
 
 test "every receipt keeps the rules, in whatever order the uses arrive" {
+  is_dated = each(false, true)
   for seed in 0..300 {
-    (passes, uses) = model.sample(seed)
+    (passes, uses) = model.sample(seed, is_dated)
     var account = Account(model.tariff_of(passes)), billed = 0
     for i, use in uses {
       receipt = account.record(use)
@@ -129,8 +131,9 @@ test "every receipt keeps the rules, in whatever order the uses arrive" {
 }
 
 test "a receipt's charge and correction are the changes in the statement" {
+  is_dated = each(false, true)
   for seed in 0..300 {
-    (passes, uses) = model.sample(seed)
+    (passes, uses) = model.sample(seed, is_dated)
     var account = Account(model.tariff_of(passes))
     for use in uses {
       before = account.statement().map(line => Int(line.charge))
@@ -152,8 +155,9 @@ test "a statement gives each use its corrected charge, and the pass that covers 
 }
 
 test "a statement adds up to the total, both by its charges and by what's paid for" {
+  is_dated = each(false, true)
   for seed in 0..300 {
-    (passes, uses) = model.sample(seed)
+    (passes, uses) = model.sample(seed, is_dated)
     account = Account.resume(model.tariff_of(passes), uses)
     lines = account.statement()
     singles = lines.filter(line => line.pass is none).sum(line => line.use.rate)
@@ -169,8 +173,9 @@ test "a statement adds up to the total, both by its charges and by what's paid f
 }
 
 test "a resumed account carries on just as the one that was saved" {
+  is_dated = each(false, true)
   for seed in 0..300 {
-    (passes, uses) = model.sample(seed)
+    (passes, uses) = model.sample(seed, is_dated)
     tariff = model.tariff_of(passes)
     var saved = Account(tariff)
     for use in uses[..7] { _ = saved.record(use) }

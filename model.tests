@@ -1,10 +1,12 @@
 // A small world, and a slow way to find its cheapest cover that's written from the words of
-// SPEC.md. It counts in ticks of six hours, and shares no logic with the package.
+// SPEC.md and NOTES.md. It counts in ticks of six hours, and shares no logic with the package.
 
 import random
+import time { Date }
 import ./calendar { Calendar, Period }
 import ./cover { AssumedPass, Use }
 import ./helpers { date, utc }
+import ./prices { Change }
 import ./schedule { Window }
 import ./tariff { Pass, Tariff }
 
@@ -13,9 +15,18 @@ pub type Ticks = Int where 1 <= it <= 12
 pub type SmallLevel = Int where 0 <= it <= 3
 pub type SmallAmount = Int where 0 <= it <= 12
 
+// The calendar has the days 0 to 3.
+pub type SmallDay = Int where -2 <= it <= 5
+
 pub type SmallPeriod = day | two_days | rolling(Ticks) | fixed(List<(Tick, Ticks)>)
 
-pub data SmallPass { price: SmallAmount, level: SmallLevel, period: SmallPeriod }
+pub data SmallPass {
+  price: SmallAmount,
+  level: SmallLevel,
+  period: SmallPeriod,
+  changes: Map<SmallDay, SmallAmount?> = Map(),
+}
+
 pub data SmallUse { tick: Tick, level: SmallLevel, rate: SmallAmount }
 
 fn moment(tick: Int) -> Moment { utc("2027-01-01 00:00") + 6h * tick }
@@ -36,8 +47,30 @@ pub fn tariff_of(passes: [SmallPass], scale: Int = 1) -> Tariff {
       :fixed(spans) => :fixed(spans.map(((start, length)) => window(start, length)))
     }
 
-    Pass { name: "pass", price: pass.price * scale, level: pass.level, period }
+    changes = pass.changes.map((day, price) => Change {
+      on: Date.from_day_number(calendar.first.day_number() + day),
+      price: price.map(amount => amount * scale),
+    })
+
+    Pass { name: "pass", price: pass.price * scale, level: pass.level, period, changes }
   }))
+}
+
+// What the pass costs for a window with this start, or none if it's off sale.
+fn SmallPass.price_at(self, start: Moment) -> SmallAmount? {
+  var price: SmallAmount? = @price
+  for day in -2..=5 {
+    has_come = day <= 0 or moment(4 * day) <= start
+    if has_come and @changes.has(day) { price = @changes[day] }
+  }
+
+  price
+}
+
+// A rolling window may start at a tick or just before it, when the price may be another.
+fn rolling_windows(length: Int) -> List<Window> {
+  on_ticks = List.filled_by(28, i => window(i - 12, length))
+  on_ticks + on_ticks.map(each => Window { start: each.start - 1us, end: each.end - 1us })
 }
 
 // Every pass that anyone could buy.
@@ -46,15 +79,13 @@ pub fn on_sale(passes: [SmallPass]) -> List<AssumedPass> {
     windows = match pass.period {
       :day => List.filled_by(4, day => window(4 * day, 4))
       :two_days => List.filled_by(4, day => window(4 * day, 8))
-      :rolling(length) => List.filled_by(28, i => window(i - 12, length))
+      :rolling(length) => rolling_windows(length)
       :fixed(spans) => spans.map(((start, length)) => window(start, length))
     }
 
-    windows.map(each => AssumedPass {
-      name: "pass",
-      price: pass.price,
-      level: pass.level,
-      window: each,
+    windows.filter_map(each => {
+      price = try pass.price_at(each.start)
+      some(AssumedPass { name: "pass", price, level: pass.level, window: each })
     })
   })
 }
@@ -97,10 +128,10 @@ pub fn set_cover(passes: [AssumedPass], uses: [Use]) -> Int {
 }
 
 // A busy case that a seed repeats. Its passes cost more as they get longer and wider, so that the
-// cheapest cover often mixes several.
-pub fn sample(seed: Int) -> (List<SmallPass>, List<Use>) {
+// cheapest cover often mixes several. If it's dated, most of them have changes.
+pub fn sample(seed: Int, is_dated: Bool) -> (List<SmallPass>, List<Use>) {
   var rng = random.new(seed)
-  passes = List.filled_by(2 + rng.below(4), _ => {
+  var passes = List.filled_by(2 + rng.below(4), _ => {
     level = rng.below(4)
     length = 1 + rng.below(12 - 2 * level)
     period: SmallPeriod = match rng.below(6) {
@@ -117,6 +148,15 @@ pub fn sample(seed: Int) -> (List<SmallPass>, List<Use>) {
     level = min(rng.below(4), rng.below(4))
     SmallUse { tick: rng.below(16), level, rate: 1 + level + rng.below(5) }.real()
   })
+
+  if is_dated {
+    for edit pass in passes {
+      for _ in 0..rng.below(5) {
+        day = rng.below(6) - 1
+        pass.changes[day] = if rng.below(4) == 0 { none } else { rng.below(13) }
+      }
+    }
+  }
 
   (passes, uses)
 }

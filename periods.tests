@@ -2,9 +2,10 @@
 
 import random
 import time { Date }
+import zone { Zone }
 import ./almanac
 import ./helpers { between, date, utc, year_in }
-import ./hindsight { Account, Calendar, Pass, Period, Tariff, Use, Window }
+import ./hindsight { Account, Calendar, Change, Pass, Period, Tariff, Use, Window }
 import ./model
 
 fn selling(calendar: Calendar, period: Period) -> Tariff {
@@ -106,16 +107,32 @@ fn scattered_uses(edit rng: random.Rng, term: Window) -> List<Use> {
   uses
 }
 
+// Changes in no order, which are each within a few days of a use, so that they often matter.
+fn scattered_changes(edit rng: random.Rng, uses: [Use], price: Int) -> List<Change> {
+  days = List.filled_by(rng.below(5), _ => {
+    near = uses[rng.below(uses.size)].at + 24h * (rng.below(7) - 4)
+    Zone.new_utc().to_local(near).date
+  })
+
+  Set.of(days).map(on => {
+    Change { on, price: if rng.below(4) == 0 { none } else { rng.below(3 * price) } }
+  })
+}
+
 test "the bill is the least that any of the almanac's passes could make it" {
   var rng = random.new(each(0..20))
   calendar = Calendar { ..each(awkward_calendars()), week_starts: 1 + rng.below(7) }
-  passes = prices.map(((price, period)) => {
+  var passes = prices.map(((price, period)) => {
     Pass { name: "{period}", price: price + rng.below(price), level: rng.below(2), period }
   })
 
-  tariff = Tariff(calendar, passes)
-  uses = scattered_uses(edit rng, tariff.term)
-  var account = Account(tariff), billed = 0
+  uses = scattered_uses(edit rng, Tariff(calendar, []).term)
+  is_dated = each(false, true)
+  if is_dated {
+    for edit pass in passes { pass.changes = scattered_changes(edit rng, uses, pass.price) }
+  }
+
+  var account = Account(Tariff(calendar, passes)), billed = 0
   for use in uses {
     receipt = account.record(use)
     billed += receipt.charge + receipt.correction

@@ -1,5 +1,6 @@
 // The cases that the owner gave for dated prices, and some at their edges.
 
+import zone { Offset, Zone }
 import ./helpers { between, daily, date, off_sale, priced, two_weeks, utc, week_pass, year_in }
 import ./hindsight { Account, Pass, Period, Tariff, Use }
 
@@ -126,4 +127,20 @@ test "a price for a date that the clocks skip gives way to the next date's" {
   changes = [priced("2011-12-31", 2400), priced("2011-12-30", 1)]
   tariff = Tariff(samoa, [Pass { ..week_pass(changes), period }])
   expect Account.resume(tariff, daily("2012-01-02", 1, 5000)).total() == 2000
+}
+
+// These clocks jump from 3 March at 00:00 to 4 March at 02:00. So 4 March starts at 12:30 UTC that
+// day, which is two hours after 5 March has.
+test "a change holds from the start of its day, even if an earlier date starts after it" {
+  zone = Zone.from_changes(Offset { seconds: -12 * 3600, name: "West" }, [
+    (utc("2027-03-03 12:00"), Offset { seconds: 14 * 3600, name: "East" }),
+  ])
+
+  changes = [priced("2027-03-04", 2200), priced("2027-03-05", 2400)]
+  tariff = Tariff(Calendar { ..year_in("UTC", "00:30"), zone }, [
+    Pass { ..week_pass(changes), period: :rolling(1m) },
+  ])
+
+  expect Account.resume(tariff, [Use { at: utc("2027-03-04 10:00"), rate: 5000 }]).total() == 2000
+  expect Account.resume(tariff, [Use { at: utc("2027-03-04 11:00"), rate: 5000 }]).total() == 2400
 }

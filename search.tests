@@ -23,8 +23,9 @@ test "it finds the cheapest cover of any small case" (
 }
 
 test "it finds the cheapest cover of cases that mix passes" {
+  is_dated = each(false, true)
   for seed in 0..1500 {
-    (passes, uses) = model.sample(seed)
+    (passes, uses) = model.sample(seed, is_dated)
     expect_cheapest(passes, uses)
   }
 }
