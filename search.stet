@@ -396,6 +396,9 @@ fn Round.longest_reach(self, offer: Offer) -> Reach? {
   claim @is_out_of_reach(offer, result?.from else @uses.size)
 
   last = @uses[@last()].at
+
+  // Most of a pass's prices are past or still to come, and need no search of the uses.
+  if offer.schedule.window_over(last, last) is none { return none }
   from = @uses.partition_point(use => offer.schedule.window_over(use.at, last) is none)
   first = try @uses.get(from)
   Reach { from, window: try offer.schedule.window_over(first.at, last) }

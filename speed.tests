@@ -3,24 +3,28 @@
 
 import random
 import tasks
-import ./helpers { date }
+import ./helpers { date, priced }
 import ./hindsight { Account, Calendar, Pass, Period, Tariff, Use }
 
-// Each level has all of these passes, at a multiple of their price.
-fn tariff_for(prices: [(Int, Period)], levels: Int) -> Tariff {
+// Each level has all of these passes, at a multiple of their price. That rises by 5% on 3 March, in
+// each of the first `rises` years.
+fn tariff_for(prices: [(Int, Period)], levels: Int, rises: Size = 0) -> Tariff {
   var passes = List<Pass>()
   for level in 0..levels {
     for (price, period) in prices {
-      passes.push(Pass { name: "Pass", price: price * (1 + level), level, period })
+      plain = price * (1 + level)
+      changes = List.filled_by(rises, i => priced("{2027 + i}-03-03", plain * (21 + i) / 20))
+      passes.push(Pass { name: "Pass", price: plain, level, period, changes })
     }
   }
 
   Tariff(Calendar { first: date("2027-01-01"), last: date("2036-12-31") }, passes)
 }
 
-// The test fails if this takes more work than the limit, which is at least twice what's needed.
-fn quickly_billed(tariff: Tariff, uses: [Use]) -> Int {
-  tasks.isolated(limits: tasks.Limits { cpu: :total(500ms) }, () => {
+// The test fails if this takes more work than the limit. The default is twice what's needed, or
+// more.
+fn quickly_billed(tariff: Tariff, uses: [Use], limit: Duration = 500ms) -> Int {
+  tasks.isolated(limits: tasks.Limits { cpu: :total(limit) }, () => {
     var account = Account(tariff)
     for use in uses { _ = account.record(use) }
     account.total()
@@ -60,4 +64,18 @@ test "a crowded month is billed quickly, whatever its levels, periods and rates"
 test "a long account is billed quickly, since a use only looks as far back as a pass could" {
   set_time_limit(120s)
   expect_quick(6000, 12h, each(100, 400, 3000))
+}
+
+// With no changes, each of these accounts needs a little more than a third of its limit.
+test "ten years of commuting take at most three times the work, if every price changes yearly" {
+  set_time_limit(120s)
+  (prices, levels, limit) = each((price_lists[2], 1, 80ms), (price_lists[3], 3, 330ms))
+  plain = tariff_for(prices, levels)
+  var rng = random.new(1)
+  uses = List.filled_by(7300, i => {
+    Use { at: plain.term.start + 12h * i, level: rng.below(levels), rate: 400 + rng.below(400) }
+  })
+
+  expect quickly_billed(tariff_for(prices, levels, rises: 10), uses, limit)
+    > quickly_billed(plain, uses, limit / 2)
 }

@@ -1,19 +1,21 @@
 // Times large accounts, and checks that each one's bill, statement and resumed total agree.
 
-import hindsight { Account, Calendar, Pass, Period, Tariff, Use }
+import hindsight { Account, Calendar, Change, Pass, Period, Tariff, Use }
 import random
 import time { Date }
 
-// `rise` says how seldom a use goes up one more level: 4 is one time in four.
+// `rise` says how seldom a use goes up one more level: 4 is one time in four. Each price
+// changes once in each of the first `years`.
 table Workload | count: Size | levels: Int | rise: Int | rate: Int | gap: Duration
-    | is_shuffled: Bool {
-  commuter | 7300    | 3 | 4 | 280 | 12h | false
-  shuffled | 365     | 3 | 4 | 280 | 12h | true
-  zones    | 2000    | 6 | 2 | 280 | 12h | false
-  metered  | 200_000 | 1 | 1 | 2   | 2m  | false
-  tiered   | 10_000  | 2 | 4 | 2   | 2m  | false
-  light    | 10_000  | 3 | 2 | 2   | 20m | false
-  busy     | 5000    | 3 | 2 | 20  | 15m | false
+    | is_shuffled: Bool | years: Size {
+  commuter | 7300    | 3 | 4 | 280 | 12h | false | 0
+  dated    | 7300    | 3 | 4 | 280 | 12h | false | 10
+  shuffled | 365     | 3 | 4 | 280 | 12h | true  | 0
+  zones    | 2000    | 6 | 2 | 280 | 12h | false | 0
+  metered  | 200_000 | 1 | 1 | 2   | 2m  | false | 0
+  tiered   | 10_000  | 2 | 4 | 2   | 2m  | false | 0
+  light    | 10_000  | 3 | 2 | 2   | 20m | false | 0
+  busy     | 5000    | 3 | 2 | 20  | 15m | false | 0
 }
 
 const lengths: List<(Int, Period)> = [
@@ -28,7 +30,12 @@ fn tariff_for(workload: Workload) -> Tariff {
   var passes = List<Pass>()
   for level in 0..workload.levels {
     for (price, period) in lengths {
-      passes.push(Pass { name: "Pass", price: price * (3 + level) / 3, level, period })
+      plain = price * (3 + level) / 3
+      changes = List.filled_by(workload.years, i => {
+        Change { on: Date { year: 2027 + i, month: 3, day: 3 }, price: plain * (31 + i) / 30 }
+      })
+
+      passes.push(Pass { name: "Pass", price: plain, level, period, changes })
     }
   }
 
