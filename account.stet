@@ -17,11 +17,12 @@ pub type Account {
   claim @single_total == @search.uses.sum(use => use.rate)
   claim every use in @search.uses { @search.tariff.term.has(use.at) }
 
-// What to bill for one use, which is `charge + correction`.
+// What to bill for one use or one move, which is `charge + correction`.
 pub type Receipt {
-  // What the use adds to the cheapest cover of the uses up to its own time.
+  // What the use adds to the cheapest cover of the uses up to its own time. It's 0 for a move.
   pub readonly charge: Amount,
-  // How a late record changes the cost of the uses after it. A negative one is a refund.
+  // How a late record changes the cost of the uses after it, or how a move changes the total. A
+  // negative one is a refund.
   pub readonly correction: Int,
   // The account's total, with this receipt.
   pub readonly total: Amount,
@@ -134,6 +135,41 @@ pub fn Account.record(edit self, use: Use) -> Receipt fails RecordError {
   receipt = Receipt {
     charge,
     correction: cheapest.cost - total_before - charge,
+    total: cheapest.cost,
+    plan: cheapest.plan,
+  }
+
+  proof if receipt.passes() returns passes {
+    totals.listed_once(@tariff(), contents(receipt.plan), passes, @uses(), receipt.total)
+  }
+
+  receipt
+}
+
+// Moves the account to another tariff, as though it had had that one all along.
+pub fn Account.move_to(edit self, take tariff: Tariff) -> Receipt fails RecordError {
+  claim never panics
+  claim terminates
+  claim fails == any use in (old self).uses() { not (old tariff).term.has(use.at) }
+  claim if fails { identical(self, old self) }
+  claim if succeeds { identical(@tariff(), old tariff) }
+  claim @uses() == (old self).uses() and @single_total == old @single_total
+
+  // The receipt brings what's been billed to the new cheapest cover, and has that cover's passes.
+  claim if succeeds {
+    result.charge == 0
+      and (old self).total() + result.correction == @total()
+      and result.total == @total()
+      and @tariff().is_cheapest(result.passes(), @uses(), @total())
+  }
+
+  total_before = @total()
+  self = Account.resume(tariff, @uses())
+
+  cheapest = @search.cheapest(@search.uses.size)
+  receipt = Receipt {
+    charge: 0,
+    correction: cheapest.cost - total_before,
     total: cheapest.cost,
     plan: cheapest.plan,
   }

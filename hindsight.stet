@@ -4,6 +4,9 @@
 //     var account = Account(tariff)
 //     receipt = account.record(Use { at, level: 0, rate: 280 })
 //     owed = receipt.charge + receipt.correction
+//
+// A pass's `changes` give its later prices, and `account.move_to(revised)` brings a new tariff to
+// an account that's already running.
 
 pub module
 

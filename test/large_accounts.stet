@@ -26,12 +26,12 @@ const lengths: List<(Int, Period)> = [
   (130_000, :rolling_months(12)),
 ]
 
-fn tariff_for(workload: Workload) -> Tariff {
+fn tariff_for(workload: Workload, years: Size) -> Tariff {
   var passes = List<Pass>()
   for level in 0..workload.levels {
     for (price, period) in lengths {
       plain = price * (3 + level) / 3
-      changes = List.filled_by(workload.years, i => {
+      changes = List.filled_by(years, i => {
         Change { on: Date { year: 2027 + i, month: 3, day: 3 }, price: plain * (31 + i) / 30 }
       })
 
@@ -56,8 +56,19 @@ fn uses_for(workload: Workload, start: Moment) -> List<Use> {
   uses
 }
 
+// Whether an account that began with no changes comes to the same total, once it's moved to them.
+fn moves_in(workload: Workload, uses: [Use], total: Int) -> Bool {
+  var account = Account.resume(tariff_for(workload, 0), uses)
+  billed = account.total()
+  revised = tariff_for(workload, workload.years)
+  started = Clock.monotonic()
+  correction = account.move_to(revised).correction
+  Console.print("{workload.name}: moving cost {correction}, in {Clock.monotonic() - started}")
+  billed + correction == total
+}
+
 fn adds_up(workload: Workload) -> Bool {
-  tariff = tariff_for(workload)
+  tariff = tariff_for(workload, workload.years)
   uses = uses_for(workload, tariff.term.start)
   started = Clock.monotonic()
   var account = Account(tariff), billed = 0
@@ -75,6 +86,7 @@ fn adds_up(workload: Workload) -> Bool {
   singles = account.statement().filter(line => line.pass is none).sum(line => line.use.rate)
   billed == singles + passes.sum(pass => pass.price)
     and billed == Account.resume(tariff, uses.reversed()).total()
+    and (workload.years == 0 or moves_in(workload, uses, billed))
 }
 
 fn main() -> u8 {

@@ -1,0 +1,140 @@
+// Moving an account to a revised tariff, through the package's public calls.
+
+import random
+import ./helpers { daily, date, priced, two_weeks, utc, week_pass, year_in }
+import ./hindsight { Account, Calendar, Change, Tariff, Use }
+import ./model
+
+fn weekly(changes: [Change], first: Str = "2027-01-01", last: Str = "2027-12-31") -> Tariff {
+  Tariff(Calendar { first: date(first), last: date(last) }, [week_pass(changes)])
+}
+
+fn rise() -> List<Change> { [priced("2027-03-03", 2400)] }
+
+fn charges(account: Account) -> List<Int> { account.statement().map(line => Int(line.charge)) }
+
+test "a move to a backdated rise bills the difference, and a move back refunds it" {
+  var account = Account.resume(weekly([]), two_weeks())
+  expect account.total() == 4000
+
+  receipt = account.move_to(weekly(rise()))
+  expect receipt.charge == 0 and receipt.correction == 400 and receipt.total == 4400
+  expect receipt.passes().map(pass => pass.price) == [2000, 2400]
+  expect account.uses() == two_weeks() and account.single_total == 6000
+  expect account.move_to(weekly([])).correction == -400
+}
+
+test "a move to a change that's still to come alters no charge" {
+  var account = Account.resume(weekly([]), two_weeks())
+  before = charges(account)
+  expect account.move_to(weekly([priced("2027-03-13", 100)])).correction == 0
+  expect charges(account) == before
+}
+
+test "a move to a backdated cut is a refund" {
+  var account = Account.resume(weekly([]), two_weeks())
+  receipt = account.move_to(weekly([priced("2027-03-08", 100)]))
+  expect receipt.correction == -1900 and receipt.total == 2100
+  expect charges(account) == [600, 600, 600, 200, 0, 100, 0, 0, 0, 0]
+}
+
+test "a move can extend the calendar, and can't then leave a use outside it" {
+  var account = Account.resume(weekly(rise()), two_weeks())
+  [third, fourth, fifth] = daily("2028-01-03", 3, 600) else panic("there are three")
+  expect account.record(fourth) fails :outside_tariff(_)
+  expect account.move_to(weekly(rise(), last: "2028-12-31")).correction == 0
+  _ = account.record(fourth)
+  expect account.record(third).total == 5600
+
+  shorter = weekly(rise())
+  expect account.move_to(shorter) fails :outside_tariff(_)
+  _ = account.move_to(shorter) catch error { expect error == :outside_tariff(third.at) }
+  expect account.total() == 5600
+  expect account.record(fifth).charge == 600
+}
+
+test "a move that leaves out uses at both ends names the earliest" {
+  var account = Account(weekly([]))
+  for use in two_weeks().reversed() { _ = account.record(use) }
+
+  narrow = weekly([], "2027-03-03", "2027-03-09")
+  expect account.move_to(narrow) fails :outside_tariff(_)
+  _ = account.move_to(narrow) catch error {
+    expect error == :outside_tariff(utc("2027-03-01 08:00"))
+  }
+}
+
+test "an account with no uses moves to any dates" {
+  var account = Account(weekly([]))
+  receipt = account.move_to(weekly([], "2030-01-01", "2030-01-01"))
+  expect receipt.correction == 0 and receipt.total == 0 and receipt.passes().is_empty()
+  expect account.record(two_weeks()[0]) fails :outside_tariff(_)
+}
+
+test "a move leaves other accounts and earlier receipts alone" {
+  tariff = weekly([])
+  var account = Account(tariff), other = Account.resume(tariff, two_weeks()[..9])
+  receipts = two_weeks().map(use => account.record(use))
+  _ = account.move_to(weekly(rise()))
+  expect receipts[9].total == 4000 and receipts[9].passes().map(pass => pass.price) == [2000, 2000]
+  expect other.record(two_weeks()[9]).total == 4000
+}
+
+test "a move can refund or charge as much as an Int holds" {
+  most = Int.max_value()
+  none_sold = Tariff(year_in("UTC"), [])
+  var account = Account.resume(none_sold, daily("2027-03-01", 1, most))
+  expect account.move_to(weekly([priced("2027-03-01", 0)])).correction == -most
+  expect account.move_to(none_sold).correction == most
+}
+
+test "after any moves, an account is one that had its present tariff all along" {
+  for seed in 0..200 {
+    var rng = random.new(seed)
+    (first_passes, uses) = model.sample(seed, true)
+    var passes = first_passes, billed = 0
+    var account = Account(model.tariff_of(passes))
+    for i, use in uses {
+      is_moving = rng.below(3) == 0
+      if is_moving { passes = model.sample(rng.below(10_000), true).0 }
+      var all_along = Account(model.tariff_of(passes))
+      for earlier in uses[..i] { _ = all_along.record(earlier) }
+
+      if is_moving {
+        moved = account.move_to(model.tariff_of(passes))
+        billed += moved.charge + moved.correction
+        expect billed == model.least_cost(passes, uses[..i]) and moved.total == billed
+        expect moved.charge == 0 and moved.passes() == all_along.passes()
+      }
+
+      (a, b) = (account.record(use), all_along.record(use))
+      billed += a.charge + a.correction
+      expect a.charge == b.charge and a.correction == b.correction and a.passes() == b.passes()
+      expect account.statement() == all_along.statement() and account.total() == billed
+    }
+  }
+}
+
+test "a change alters no charge for a use before it, whenever that's reported" {
+  for seed in 0..300 {
+    var rng = random.new(seed)
+    (passes, uses) = model.sample(seed, true)
+    day = 1 + rng.below(3)
+    var revised = copy passes
+    for edit pass in revised {
+      pass.changes[day] = if rng.below(4) == 0 { none } else { rng.below(13) }
+    }
+
+    var kept = Account.resume(model.tariff_of(passes), uses[..5])
+    var moved = copy kept
+    _ = moved.move_to(model.tariff_of(revised))
+    takes_effect = kept.tariff().term.start + 24h * day
+    for use in uses[5..] {
+      (a, b) = (kept.record(use), moved.record(use))
+      expect a.charge == b.charge or use.at >= takes_effect
+    }
+
+    count = uses.count(use => use.at < takes_effect)
+    expect charges(moved)[..count] == charges(kept)[..count]
+  }
+}
