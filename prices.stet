@@ -1,5 +1,7 @@
 // Works out when each of a pass's dated prices is in force.
 
+part proofs/prices
+
 import time { Date }
 import ./calendar { Calendar }
 import ./cover { Amount }
@@ -34,7 +36,13 @@ pub fn has_two_on_one_date(changes: [Change]) -> Bool {
   claim result == not changes.all_distinct(change => change.on)
 
   var dates = Set<Date>()
-  for change in changes {
+  for i, change in changes {
+    invariant every date: Date {
+      dates.has(date) == any j in 0..i { changes[j].on == date }
+    }
+
+    invariant changes[..i].all_distinct(each => each.on)
+
     if dates.has(change.on) { return true }
     dates.add(change.on)
   }
@@ -55,8 +63,13 @@ pub fn by_season(calendar: Calendar, plain: Amount, changes: [Change]) -> List<P
   opening = calendar.start_of(calendar.first)
   by_date = changes.sorted_by(change => change.on)
   var prices = List<Price>(), end: Moment? = none
-  for change in reverse by_date {
+  prove is_by_date(by_date, changes)
+  for i, change in reverse by_date {
+    invariant is_first_start(calendar, by_date, i, end) and Season { end }.has(opening)
+    invariant are_prices_from(prices, calendar, plain, changes, end)
+
     start = calendar.start_of(change.on)
+    proof change_holds(calendar, plain, changes, by_date, i, end)
     if start <= opening {
       return prices + [Price { amount: change.price, season: Season { end } }]
     }
@@ -67,6 +80,7 @@ pub fn by_season(calendar: Calendar, plain: Amount, changes: [Change]) -> List<P
     end = min(start, end else start)
   }
 
+  proof plain_price_holds(calendar, plain, changes, by_date, end)
   prices + [Price { amount: plain, season: Season { end } }]
 }
 

@@ -129,7 +129,24 @@ fn Pass.offers(self, calendar: Calendar, layout: Layout) -> List<Offer> {
   claim every offer in result { offer.level == @level }
 
   var offers = List<Offer>()
-  for price in prices.by_season(calendar, @price, @changes) {
+  seasons = prices.by_season(calendar, @price, @changes)
+  for i, price in seasons {
+    invariant every offer in offers {
+      offer.level == @level and every pass: AssumedPass {
+        if offer.sells(pass) { @sells(calendar, pass) }
+      }
+    }
+
+    invariant every pass: AssumedPass {
+      every j in 0..i {
+        if @sells(calendar, pass)
+            and seasons[j].amount == pass.price
+            and seasons[j].season.has(pass.window.start) {
+          any offer in offers { offer.matches(pass) }
+        }
+      }
+    }
+
     amount = price.amount else continue
     offers.push(Offer {
       name: @name,
