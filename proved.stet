@@ -131,3 +131,83 @@ pub fn resuming_changes_no_receipt(take saved: Account, use: Use) -> Bool {
   proof same_total(saved, resumed)
   a.charge == b.charge and a.correction == b.correction
 }
+
+pub type Event = record(Use) | move_to(Tariff)
+
+// Makes the calls in the order given, and carries on past any that's refused. It returns the sum of
+// what the receipts said to bill, and the account as it ends up.
+pub fn bill_with_moves(first: Tariff, events: [Event]) -> (Int, Account) {
+  // The receipts add up to the cheapest cover under the present tariff.
+  claim result.1.tariff().is_cheapest(result.1.passes(), result.1.uses(), result.0)
+
+  var account = Account(first), billed = 0
+  for event in events {
+    invariant billed == account.total()
+
+    receipt = match event {
+      :record(use) => account.record(use) catch _ { continue }
+      :move_to(tariff) => account.move_to(tariff) catch _ { continue }
+    }
+
+    billed += receipt.charge + receipt.correction
+  }
+
+  (billed, account)
+}
+
+// A move keeps the whole promise too, in terms of the revised table.
+pub fn move_to_table(
+  take account: Account,
+  calendar: Calendar,
+  table: [Pass],
+) -> (Int, List<AssumedPass>) {
+  spec uses = (old account).uses()
+  claim if succeeds {
+    are_on_sale(calendar, table, result.1) and bill(result.1, uses) == result.0
+  }
+
+  claim if succeeds {
+    every mix: Mix {
+      if are_on_sale(calendar, table, mix.passes) { result.0 <= bill(mix.passes, uses) }
+    }
+  }
+
+  billed = account.total()
+  receipt = account.move_to(Tariff(calendar, table))
+  (total, passes) = (billed + receipt.charge + receipt.correction, receipt.passes())
+  proof is_cheapest_by_table(calendar, table, account.tariff(), passes, account.uses(), total)
+  (total, passes)
+}
+
+// A moved account has the total and charges of any other with the same uses and its new tariff.
+pub fn moving_is_as_if_all_along(take moved: Account, other: Account) -> ProofOnly<Bool> {
+  require moved.uses() == other.uses()
+  claim succeeds and result
+
+  _ = moved.move_to(other.tariff())
+  (a, b) = (moved.statement(), other.statement())
+  proof same_total(moved, other)
+  prove every i, line in a { line.charge == b[i].charge } by {
+    totals.adds_one_amount(
+      other.tariff(),
+      other.uses()[..i],
+      other.uses()[i],
+      line.charge,
+      b[i].charge,
+    )
+  }
+
+  proof_only(moved.total() == other.total() and every i, line in a { line.charge == b[i].charge })
+}
+
+// They're billed the same for the next use too, however late it is, and again have the same uses.
+pub fn moving_changes_no_later_receipt(take moved: Account, take other: Account, use: Use) -> Bool {
+  require moved.uses() == other.uses()
+  claim if succeeds { result }
+
+  _ = moved.move_to(other.tariff())
+  proof same_total(moved, other)
+  (a, b) = (moved.record(use), other.record(use))
+  proof same_total(moved, other)
+  a.charge == b.charge and a.correction == b.correction and moved.uses() == other.uses()
+}
