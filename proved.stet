@@ -1,6 +1,6 @@
 // The rules that are about several calls. This file is only here for its proofs.
 
-part proofs/table
+part proofs/revisions, proofs/table
 
 import ./account { Account, Line, same_total }
 import ./calendar { Calendar }
@@ -210,4 +210,64 @@ pub fn moving_changes_no_later_receipt(take moved: Account, take other: Account,
   (a, b) = (moved.record(use), other.record(use))
   proof same_total(moved, other)
   a.charge == b.charge and a.correction == b.correction and moved.uses() == other.uses()
+}
+
+// Whether these tables differ only in changes that take effect at this moment or later.
+pub spec fn agree_before(moment: Moment, calendar: Calendar, a: [Pass], b: [Pass]) -> Bool {
+  a.size == b.size and every i, row in a {
+    (row.name, row.price, row.level, row.period) == (b[i].name, b[i].price, b[i].level, b[i].period)
+      and (every change in row.changes {
+        b[i].changes.has(change) or moment <= calendar.start_of(change.on)
+      })
+      and every change in b[i].changes {
+        row.changes.has(change) or moment <= calendar.start_of(change.on)
+      }
+  }
+}
+
+// Adding, altering or dropping changes makes no difference to the charge for a use before they take
+// effect, whether it's on the statement already or is reported afterward.
+pub fn changes_alter_no_earlier_charge(
+  calendar: Calendar,
+  table: [Pass],
+  revised: [Pass],
+  moment: Moment,
+  uses: [Use],
+  late: Use,
+) -> ProofOnly<Bool> {
+  proved require agree_before(moment, calendar, table, revised)
+  claim if succeeds { result }
+
+  var kept = Account.resume(Tariff(calendar, table), uses)
+  var moved = copy kept
+  _ = moved.move_to(Tariff(calendar, revised))
+  spec (was, now, known) = (kept.tariff(), moved.tariff(), kept.uses())
+  (before, after) = (kept.statement(), moved.statement())
+  prove every i, line in before {
+    if line.use.at < moment { after[i].charge == line.charge }
+  } by {
+    adds_the_same(
+      calendar,
+      table,
+      revised,
+      was,
+      now,
+      moment,
+      known[..i],
+      known[i],
+      line.charge,
+      after[i].charge,
+    )
+  }
+
+  (a, b) = (kept.record(late), moved.record(late))
+  proof if late.at < moment {
+    earlier = known.filter(other => other.at <= late.at)
+    adds_the_same(calendar, table, revised, was, now, moment, earlier, late, a.charge, b.charge)
+  }
+
+  proof_only(
+    (every i, line in before { line.use.at >= moment or after[i].charge == line.charge })
+      and (late.at >= moment or a.charge == b.charge)
+  )
 }
