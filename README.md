@@ -51,10 +51,24 @@ The `Calendar` gives the dates on which the tariff is in force, and a use outsid
 Its days start at midnight UTC and its weeks on Monday, unless you set `zone`, `day_starts` or
 `week_starts`.
 
+## Dated prices
+A pass may have `changes`, in any order. `Change { on: date, price: 2400 }` gives it a new price, and
+`price: none` takes it off sale. Each holds from the start of that day on your calendar until the
+pass's next change. Two on one date are refused, with `:two_changes(name)`.
+
+- A pass costs the price in force when its window starts, and then runs its whole length. An assumed
+  pass shows that price.
+- A rolling pass may be assumed to start just before it rises or goes off sale, ahead of its first use.
+- A window that starts before the calendar's first date goes by that date. So a new product is a pass
+  that's off sale from the first date until its launch.
+- Prices may fall, and may be 0. Changes may be outside the calendar's dates, so one table can serve
+  for years.
+
 ## An account
 | Call | What it gives |
 |-|-|
 | `record(use)` | A receipt. Bill its `charge + correction`. Its `passes()` replace those of earlier receipts. |
+| `move_to(tariff)` | A receipt for changing tariff. Its `charge` is 0, and its `correction` is the new total less the old. |
 | `total()` | The cost of the cheapest cover. `single_total` is the cost with no passes. |
 | `passes()` | The passes that are assumed, each with its window. |
 | `statement()` | Each use, with its corrected charge and the pass that covers it, if any. |
@@ -63,13 +77,79 @@ Its days start at midnight UTC and its weeks on Monday, unless you set `zone`, `
 A late use is charged what it would have cost on time. Its `correction` is the change in the cost of
 the uses after it, and is negative for a refund. A record that's delivered twice counts as two uses.
 
+A moved account keeps its uses and their single rates, and is then just as if it had had the new tariff
+all along. If a use is outside the new calendar's dates, the move fails with `:outside_tariff` and the
+earliest such time, and the account is unchanged.
+
+## A yearly rise
+Add the change to your table, extend the calendar if it needs it, and move each account. Keep the
+calendar's first date, and the earlier changes, since the account's old uses are priced again too.
+
+`resume` gives no receipt. So save which tariff an account was last billed under along with its uses,
+resume it under that one, and then move it. Resuming straight onto the new one would bill no difference.
+
+```stet
+import fares/hindsight { Account, Calendar, Change, Pass, Receipt, Tariff, Use }
+import time { Date }
+
+fn fares(last_year: Int, changes: [Change]) -> Tariff {
+  calendar = Calendar {
+    first: Date { year: 2027, month: 1, day: 1 },
+    last: Date { year: last_year, month: 12, day: 31 },
+  }
+
+  Tariff(calendar, [Pass { name: "Week", price: 2000, period: :calendar_week, changes }])
+}
+
+// Monday to Friday at 600 a day, from this day of March 2027.
+fn commute(edit account: Account, monday: Int) {
+  for day in monday..monday + 5 {
+    morning = Date { year: 2027, month: 3, day }.start_of_day() + 8h
+    _ = account.record(Use { at: morning, rate: 600 })
+  }
+}
+
+fn show(label: Str, receipt: Receipt) {
+  prices = receipt.passes().map(pass => pass.price)
+  owed = receipt.charge + receipt.correction
+  Console.print("{label}: bill {owed}, total {receipt.total}, passes at {prices}")
+}
+
+fn main() {
+  current = fares(2027, [])
+  var running = Account(current), other = Account(current)
+  commute(edit running, 1)
+  commute(edit other, 1)
+  commute(edit other, 8)
+  saved_uses = other.uses()
+
+  // The pass rises on Wednesday 3 March, and the calendar gains a year.
+  revised = fares(2028, [Change { on: Date { year: 2027, month: 3, day: 3 }, price: 2400 }])
+
+  // This account's week began before the rise, so only its next one costs more.
+  show("Running", running.move_to(revised))
+  commute(edit running, 8)
+  Console.print("A week later: total {running.total()}")
+
+  // This one was saved with its second week billed at the old price.
+  var resumed = Account.resume(current, saved_uses)
+  show("Saved", resumed.move_to(revised))  // From now on, resume it under `revised`.
+}
+```
+```text
+Running: bill 0, total 2000, passes at [2000]
+A week later: total 4400
+Saved: bill 400, total 4400, passes at [2000, 2400]
+```
+
 ## Speed and memory
 test/large_accounts.stet times these on one core, with five passes at each level, up to a year long.
 
 | Account | Uses | Time for them all |
 |-|-|-|
 | Ten years of commuting, 3 levels | 7,300 | 0.3 s |
-| Six months of that, arriving in random order | 365 | 0.5 s |
+| The same, with every price changing yearly | 7,300 | 0.4 s |
+| Six months of commuting, arriving in random order | 365 | 0.5 s |
 | Metered calls, 1 level | 200,000 | 1.2 s |
 | Metered calls, 2 levels, all within two weeks | 10,000 | 1.3 s |
 | Metered calls, 3 levels, too cheap for any pass | 10,000 | 3 s |
@@ -81,38 +161,52 @@ With several levels, a record takes more time, and can keep more memory, for eac
 that one lower-level pass could span. So an account's time and memory can grow as the square of those
 uses, and with three or more levels its time can grow as their cube. With a yearly pass at level 0
 and a monthly one at level 1, a year of 4,400 uses at three levels takes 1 s and 75 MB, and twice as
-many take 7 s and 400 MB. `resume` takes as long again.
+many take 7 s and 400 MB. `resume` and `move_to` each take as long again, and a move needs
+memory for both the old account and the new.
 
 If there would be thousands of those uses, add up each level's calls by the day or the hour, and
 record the sums. That gives the same total if every period starts and ends with one of those days or
 hours. A `:rolling` period doesn't, since it can start at any moment, so sums can misprice it.
+
+A record takes a little time for every change in the table, and more for each price at which a pass
+could still be running. Yearly changes take up to twice as long as none, and monthly ones can take ten
+times as long with a yearly pass.
 
 A tariff lists each period's windows for all of its dates, so don't set `last` thousands of years
 ahead. Up to the year 9990, each day pass takes about 1 s and 60 MB.
 
 ## What's proved
 These hold for every calendar, table of passes and stream of uses. proved.stet has the rules that
-span several calls, and calendar_rules.stet says what each period means.
+span several calls, calendar_rules.stet says what each period means, and prices.stet which price is in
+force.
 - Charges and corrections sum to the cheapest cover: no mix of single rates and your table's passes,
-  for their periods on your calendar, costs less. The total is the same whatever order the uses
-  arrived in.
+  for their periods on your calendar and at their dated prices, costs less. The total is the same
+  whatever order the uses arrived in. With the receipts for any moves, they sum to the cheapest cover
+  under the present tariff.
 - Each assumed pass is in your table, and its window is one of its period's, by your calendar's
-  `zone`, `day_starts` and `week_starts`. The passes' prices, and the single rates of the uses that
-  they don't cover, come to exactly the total. Each is listed once, in order of their start.
+  `zone`, `day_starts` and `week_starts`. It was on sale at the price shown when that window started,
+  or on the calendar's first date if that's later. The passes' prices, and the single rates of the uses
+  that they don't cover, come to exactly the total. Each is listed once, in order of their start.
+- On the same calendar, adding, altering or dropping changes doesn't alter the charge for any use before
+  they take effect, whether it's on the statement already or is reported afterward.
 - A use never costs more than its single rate or less than nothing, with or without its correction.
 - A use's charge is what it adds to the cheapest cover of the uses up to its own time. Its correction
-  is the change in the later uses' charges, and the earlier ones don't change. Only a late record has
-  a correction.
+  is the change in the later uses' charges, and the earlier ones don't change. A record only has a
+  correction if it's late.
 - A statement has every use in order of time, with an assumed pass whose period and level cover it, if
   there is one. Each charge is what the use adds to those before it, and they sum to the total.
 - A record is refused just when it's outside the calendar's dates, or the account's single rates would
   overflow an Int. The account is then unchanged. `resume` refuses uses for the same two reasons only.
 - `resume` always accepts an account's own uses, and gives back the same uses and totals. The next use
   that both accept gets the same charge and correction.
-- A tariff is refused just when its calendar has no dates, a period lasts for no time, or it would
-  need a date outside the years 0 to 9999.
-- Making a tariff or an account, `record`, `resume`, `passes` and `statement` finish without a panic,
-  given enough memory.
+- A move keeps the uses and their single rates, charges 0, and corrects by the change in the total. The
+  account then has the total and statement charges of any other with those uses and the new tariff, and
+  the next use that both accept gets the same charge and correction.
+- A move is refused just when a use is outside the new calendar's dates. The account is then unchanged.
+- A tariff is refused just when its calendar has no dates, a period lasts for no time, a pass has two
+  changes on one date, or it would need a date outside the years 0 to 9999.
+- Making a tariff or an account, `record`, `move_to`, `resume`, `passes` and `statement` finish without
+  a panic, given enough memory.
 
 The proofs take Stet's dates and time zones as right. These are only tested:
 - When a day starts if the clocks skip its starting time, or if it's in the year 0 or 9999. Any other
@@ -121,12 +215,15 @@ The proofs take Stet's dates and time zones as right. These are only tested:
   date. The proofs count those that start on one of its dates, and the calendar periods that include
   one.
 - Which error a refusal gives, and which pass or time it names.
-- That a resumed account assumes the same passes, where several covers are equally cheap.
-- The defaults: level 0, and midnight UTC with weeks from Monday.
+- That a resumed or moved account assumes the same passes, where several covers are equally cheap.
+- That a move leaves other accounts and earlier receipts alone.
+- The defaults: level 0, no changes, and midnight UTC with weeks from Monday.
 
 No limit on time or memory is proved. speed.tests limits the work for crowded and for long accounts,
-whose uses arrive in order and whose levels all have the same periods. The rest is only measured.
+whose uses arrive in order and whose levels all have the same periods. It also holds ten years of yearly
+changes to three times the work of none, for two tables. The rest is only measured.
 
-The tests also compare thousands of small cases with a general set cover, and each period's windows
+The tests also compare thousands of small cases with a general set cover, with and without changes,
+and each period's windows
 with an almanac, over a leap year and in zones with awkward clock changes. Neither shares any logic
 with the package. The top of search.stet explains the method.

@@ -24,6 +24,16 @@ test "a move to a backdated rise bills the difference, and a move back refunds i
   expect account.move_to(weekly([])).correction == -400
 }
 
+test "a saved account is resumed under its old tariff, and then billed by the move" {
+  var running = Account(weekly([]))
+  for use in two_weeks() { _ = running.record(use) }
+
+  var resumed = Account.resume(weekly([]), running.uses())
+  revised = weekly(rise(), last: "2028-12-31")
+  expect resumed.move_to(revised).correction == 400
+  expect Account.resume(revised, resumed.uses()).total() == 4400
+}
+
 test "a move to a change that's still to come alters no charge" {
   var account = Account.resume(weekly([]), two_weeks())
   before = charges(account)
