@@ -94,7 +94,6 @@ fn Calendar.windows_of(self, series: Series) -> List<Window>? {
 
   var windows = List<Window>(), start = series.origin
   while start <= @last {
-    invariant every window in windows { @is_in_series(series, window) }
     invariant @has_all_before(series, start, windows)
     decreases epoch_day(last_date) - epoch_day(start)
 

@@ -41,8 +41,6 @@ pub fn has_two_on_one_date(changes: [Change]) -> Bool {
       dates.has(date) == any j in 0..i { changes[j].on == date }
     }
 
-    invariant changes[..i].all_distinct(each => each.on)
-
     if dates.has(change.on) { return true }
     dates.add(change.on)
   }
@@ -63,8 +61,8 @@ pub fn by_season(calendar: Calendar, plain: Amount, changes: [Change]) -> List<P
   opening = calendar.start_of(calendar.first)
   by_date = changes.sorted_by(change => change.on)
   var prices = List<Price>(), end: Moment? = none
-  prove is_by_date(by_date, changes)
   for i, change in reverse by_date {
+    // The prices from `end` on are done. That's when the first of the later changes takes effect.
     invariant is_first_start(calendar, by_date, i, end) and Season { end }.has(opening)
     invariant are_prices_from(prices, calendar, plain, changes, end)
 
@@ -80,7 +78,6 @@ pub fn by_season(calendar: Calendar, plain: Amount, changes: [Change]) -> List<P
     end = min(start, end else start)
   }
 
-  proof plain_price_holds(calendar, plain, changes, by_date, end)
   prices + [Price { amount: plain, season: Season { end } }]
 }
 

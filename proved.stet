@@ -187,15 +187,6 @@ pub fn moving_is_as_if_all_along(take moved: Account, other: Account) -> ProofOn
   _ = moved.move_to(other.tariff())
   (a, b) = (moved.statement(), other.statement())
   proof same_total(moved, other)
-  prove every i, line in a { line.charge == b[i].charge } by {
-    totals.adds_one_amount(
-      other.tariff(),
-      other.uses()[..i],
-      other.uses()[i],
-      line.charge,
-      b[i].charge,
-    )
-  }
 
   proof_only(moved.total() == other.total() and every i, line in a { line.charge == b[i].charge })
 }

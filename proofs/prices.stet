@@ -58,22 +58,3 @@ proof fn change_holds(
     }
   }
 }
-
-proof fn plain_price_holds(
-  calendar: Calendar,
-  plain: Amount,
-  changes: [Change],
-  by_date: [Change],
-  end: Moment?,
-) {
-  require is_by_date(by_date, changes), is_first_start(calendar, by_date, 0, end)
-  require Season { end }.has(calendar.start_of(calendar.first))
-
-  claim every start: Moment {
-    every amount: Amount {
-      if Season { end }.has(start) {
-        is_price_at(calendar, plain, changes, start, amount) == (amount == plain)
-      }
-    }
-  }
-}

@@ -34,8 +34,6 @@ proof fn adds_the_same(
   require was.adds(earlier, use, a), now.adds(earlier, use, b)
   claim a == b
 
-  prove agree_before(moment, calendar, revised, table)
-
   is_no_dearer(calendar, table, revised, was, now, moment, earlier)
   is_no_dearer(calendar, revised, table, now, was, moment, earlier)
   is_no_dearer(calendar, table, revised, was, now, moment, earlier + [use])

@@ -18,9 +18,7 @@ proof fn is_cheapest_by_table(
     wider = Mix { passes: mix.passes.map(pass => widened(tariff, pass)) }
 
     // The tariff may have left a pass's window out, but only for a wider one at the same price.
-    prove every pass in mix.passes { tariff.sells([widened(tariff, pass)]) } by {
-      widened_is_sold(calendar, table, tariff, pass)
-    }
+    prove every pass in mix.passes { tariff.sells([widened(tariff, pass)]) }
 
     prove tariff.sells(wider.passes)
     wider_is_no_dearer(wider.passes, mix.passes, uses)
@@ -37,12 +35,6 @@ spec fn widened(tariff: Tariff, pass: AssumedPass) -> AssumedPass {
 
 spec fn is_as_good(wider: AssumedPass, pass: AssumedPass) -> Bool {
   wider.price == pass.price and wider.level == pass.level and wider.window.contains(pass.window)
-}
-
-proof fn widened_is_sold(calendar: Calendar, table: [Pass], tariff: Tariff, pass: AssumedPass) {
-  require are_made_of(tariff.offers.value, calendar, table),
-    any row in table { row.sells(calendar, pass) }
-  claim tariff.sells([widened(tariff, pass)])
 }
 
 proof fn wider_is_no_dearer(wider: [AssumedPass], passes: [AssumedPass], uses: [Use]) {
