@@ -169,8 +169,8 @@ record the sums. That gives the same total if every period starts and ends with 
 hours. A `:rolling` period doesn't, since it can start at any moment, so sums can misprice it.
 
 A record takes a little time for every change in the table, and more for each price at which a pass
-could still be running. Yearly changes take up to twice as long as none, and monthly ones can take ten
-times as long with a yearly pass.
+could still be running. Ten years of commuting take up to twice as long with ten yearly changes as with
+none, and up to four times with a hundred. Monthly changes to a yearly pass can make that ten times.
 
 A tariff lists each period's windows for all of its dates, so don't set `last` thousands of years
 ahead. Up to the year 9990, each day pass takes about 1 s and 60 MB.
