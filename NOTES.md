@@ -1,20 +1,23 @@
 # Notes
 
 ## Open questions
-- **May `TariffError` gain a case?** Two changes on one date are refused as `:two_changes(name)`. Stet
-  wants a `match` to cover every case, so a program that lists all of that type's cases, with no
-  `else`, needs one more arm even if it gives no changes. The alternative is to report it as
-  `:empty_period`, which needs no edit but names the wrong fault.
+- **Should a withdrawal pay back the use's whole charge, even when later uses then cost more?** With a
+  day pass at 700, five uses at 280 are charged 280, 280, 140, 0 and 0. Without the first, the other
+  four still cost 700, so paying back its 280 and nothing else would break rule 1. So the receipt has a
+  charge of -280 and a correction of 280, and bills 0. It can go the other way too: withdrawing a use
+  that was charged 0 pays something back if it had made later uses dearer. Paying back just the charge
+  would need rule 1 to change, and a saved account to hold more than its uses.
 
 ## Rules that must always hold
-1. My receipts, with their corrections and with those for moves, add up to the cheapest way to pay
-   for my uses under my present tariff: no mix of passes and single rates would have cost less.
+1. My receipts, with their corrections and with those for moves and withdrawals, add up to the
+   cheapest way to pay for my uses under my present tariff: no mix of passes and single rates would
+   have cost less.
 2. The order in which my uses were reported makes no difference to that total.
 3. A new use never costs me more than its single rate, even with the correction that it causes.
 4. Each of my uses is paid singly, or lies within the period and coverage of an assumed pass.
 5. The passes assumed are ones that I could really have bought, none is listed twice, and they and the
    single rates add up to exactly what I was charged.
-6. A record or a move that's refused changes nothing.
+6. A record, a move or a withdrawal that's refused changes nothing.
 7. A late use is charged what it would have cost on time, and its correction is just the change in
    my later uses' charges. My statement's charges add up to my total.
 8. My account can always be resumed from its uses, and that changes nothing that I'm charged.
@@ -24,13 +27,26 @@
     before the calendar's first date goes by that first date.
 11. Once my account is moved, its total, statement and receipts are those of an account that had the
     new tariff all along. Other accounts, and the receipts that I already have, stay as they were.
+12. A withdrawal takes away exactly one of my uses, so I can't have a use refunded more often than it
+    was recorded. Other accounts, and the receipts that I already have, stay as they were.
+13. Withdrawing a use never costs me anything, even with the correction that it causes.
 
 ## Other rules
 - A late use is *charged* what it would have cost on time, and its *correction* is the change in what
   the uses after it should have cost. That's usually a refund, but it can be a further charge.
 - Each use carries its own single rate, which no price change or move alters. A tariff has only passes.
 - A use is one instant. A hire or a stay that's charged by the hour is one use for each hour.
-- A record that's delivered twice is two uses. The caller has to drop repeats.
+- A record that's delivered twice is two uses, until the caller withdraws one. A withdrawal that's
+  delivered twice takes away two uses, if two match.
+- A withdrawal names a use, however old, by its exact time, level and single rate. Of several that
+  match, it takes the one that was recorded last. The others keep their order.
+- A withdrawal's receipt has a charge of minus the use's charge on the statement just beforehand. Its
+  correction is the change in the charges of the uses after it, including those at the same moment.
+- A withdrawal that matches no use is refused as `:no_such_use`, naming the time that it gave, even if
+  that's outside the calendar's dates.
+- A withdrawn use leaves no trace on the account. If it's recorded again, it's a new use.
+- A new kind of refusal may have an error of its own, even if a program that lists every error then
+  needs one more line.
 - A change takes effect when its day starts on the tariff's calendar, and holds until the pass's next
   change. If the clocks skip a whole date, so that two take effect together, the later date's holds.
 - A pass that has started runs its whole length, and may be assumed to start before its first use. A
@@ -62,3 +78,4 @@
   lower-level pass may take seconds and hundreds of megabytes.
 - Ten years of commuting, with every price changing yearly, take at most three times as long as with
   no changes.
+- A withdrawal takes about as long as reporting that use late would.
