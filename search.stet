@@ -67,18 +67,26 @@ pub fn Search.insert(edit self, use: Use) -> Size {
   @uses.insert(position, use)
   @columns.truncate(position + 1)
   proof stay_right(@columns, @tariff, old @uses, @uses)
-
-  for last in position..@uses.size {
-    // Each column is worked out from those before it, which are already right.
-    invariant @columns.size == last + 1 and are_right(@columns, @tariff, @uses)
-
-    proof covers.fewer_rates_fit(@uses, last + 1)
-    column = Round { tariff: @tariff, uses: @uses[..last + 1], columns: @columns }.next_column()
-    @columns.push(column)
-    proof stay_right(@columns, @tariff, @uses[..last + 1], @uses)
-  }
-
+  add_missing_columns(edit @columns, @tariff, @uses)
   position
+}
+
+// Works out a column for each use that doesn't have one.
+fn add_missing_columns(edit columns: List<Column>, tariff: Tariff, uses: [Use]) {
+  proved require in_time_order(uses) and rates_fit(uses)
+  proved require 0 < columns.size <= uses.size + 1 and are_right(columns, tariff, uses)
+  claim columns.size == uses.size + 1 and are_right(columns, tariff, uses)
+
+  first = columns.size - 1
+  for last in first..uses.size {
+    // Each column is worked out from those before it, which are already right.
+    invariant columns.size == last + 1 and are_right(columns, tariff, uses)
+
+    proof covers.fewer_rates_fit(uses, last + 1)
+    column = Round { tariff, uses: uses[..last + 1], columns }.next_column()
+    columns.push(column)
+    proof stay_right(columns, tariff, uses[..last + 1], uses)
+  }
 }
 
 // The search as it meets one more use, which is the last of `uses` and has no column yet.
