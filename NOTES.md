@@ -3,10 +3,10 @@
 ## Open questions
 - **Should a withdrawal pay back the use's whole charge, even when later uses then cost more?** With a
   day pass at 700, five uses at 280 are charged 280, 280, 140, 0 and 0. Without the first, the other
-  four still cost 700, so paying back its 280 and nothing else would break rule 1. So the receipt has a
-  charge of -280 and a correction of 280, and bills 0. It can go the other way too: withdrawing a use
-  that was charged 0 pays something back if it had made later uses dearer. Paying back just the charge
-  would need rule 1 to change, and a saved account to hold more than its uses.
+  four still cost 700, so paying back its 280 would break rule 1. The rule wins: the receipt shows a
+  `withdrawn_charge` of 280, and refunds 0. It can go the other way too: a use that was charged 0 gets a
+  refund if it had made later uses dearer. Always paying back just the charge would need rule 1 to
+  change, and a saved account to hold more than its uses.
 
 ## Rules that must always hold
 1. My receipts, with their corrections and with those for moves and withdrawals, add up to the
@@ -29,7 +29,7 @@
     new tariff all along. Other accounts, and the receipts that I already have, stay as they were.
 12. A withdrawal takes away exactly one of my uses, so I can't have a use refunded more often than it
     was recorded. Other accounts, and the receipts that I already have, stay as they were.
-13. Withdrawing a use never costs me anything, even with the correction that it causes.
+13. Withdrawing a use never costs me anything, even if my later uses' charges go up.
 
 ## Other rules
 - A late use is *charged* what it would have cost on time, and its *correction* is the change in what
@@ -40,8 +40,9 @@
   delivered twice takes away two uses, if two match.
 - A withdrawal names a use, however old, by its exact time, level and single rate. Of several that
   match, it takes the one that was recorded last. The others keep their order.
-- A withdrawal's receipt has a charge of minus the use's charge on the statement just beforehand. Its
-  correction is the change in the charges of the uses after it, including those at the same moment.
+- A withdrawal's receipt has a charge of 0, and its correction is the new total less the old. That
+  refunds the use's charge on the statement just beforehand, which it shows as `withdrawn_charge`, and
+  bills any change in the charges of the uses after it, including those at the same moment.
 - A withdrawal that matches no use is refused as `:no_such_use`, naming the time that it gave, even if
   that's outside the calendar's dates.
 - A withdrawn use leaves no trace on the account. If it's recorded again, it's a new use.

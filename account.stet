@@ -17,13 +17,17 @@ pub type Account {
   claim @single_total == @search.uses.sum(use => use.rate)
   claim every use in @search.uses { @search.tariff.term.has(use.at) }
 
-// What to bill for one use or one move, which is `charge + correction`.
+// What to bill for one use, move or withdrawal, which is `charge + correction`.
 pub type Receipt {
-  // What the use adds to the cheapest cover of the uses up to its own time. It's 0 for a move.
+  // What the use adds to the cheapest cover of the uses up to its own time. It's 0 for a move or
+  // a withdrawal.
   pub readonly charge: Amount,
-  // How a late record changes the cost of the uses after it, or how a move changes the total. A
-  // negative one is a refund.
+  // How a late record changes the cost of the uses after it, or how a move or a withdrawal changes
+  // the total. A negative one is a refund.
   pub readonly correction: Int,
+  // The charge that a withdrawn use had on the statement, and 0 on any other receipt. Don't pay it
+  // separately: the correction includes it, along with any change in the later uses' charges.
+  pub readonly withdrawn_charge: Amount = 0,
   // The account's total, with this receipt.
   pub readonly total: Amount,
   plan: Plan,
@@ -38,13 +42,14 @@ pub data Line {
   pass: AssumedPass?,
 }
 
-pub type RecordError = outside_tariff(Moment) | total_too_large
+pub type RecordError = outside_tariff(Moment) | total_too_large | no_such_use(Moment)
 
 RecordError is Shown {
   fn text(self) -> Text {
     match self {
       :outside_tariff(moment) => "the tariff isn't in force at {moment}"
       :total_too_large => "the account's single rates add up to more than 2^63 - 1"
+      :no_such_use(moment) => "the account has no use at {moment} with that level and single rate"
     }
   }
 }
@@ -144,6 +149,28 @@ pub fn Account.record(edit self, use: Use) -> Receipt fails RecordError {
   }
 
   receipt
+}
+
+// Takes back the use with this time, level and rate, and refunds its charge. If there are several,
+// it's the one that was recorded last.
+pub fn Account.withdraw(edit self, use: Use) -> Receipt fails RecordError {
+  position = @search.find_last(use) else fail :no_such_use(use.at)
+
+  total_before = @total()
+  withdrawn_charge = @charge_at(position)
+  @search.remove(position)
+  @single_total -= use.rate
+
+  // Refunding just the use's charge could leave the receipts out of step with the total, since the
+  // later uses may now have to make up the price of a pass.
+  cheapest = @search.cheapest(@search.uses.size)
+  Receipt {
+    charge: 0,
+    correction: cheapest.cost - total_before,
+    withdrawn_charge,
+    total: cheapest.cost,
+    plan: cheapest.plan,
+  }
 }
 
 // Moves the account to another tariff, as though it had had that one all along.

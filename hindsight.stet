@@ -6,7 +6,8 @@
 //     owed = receipt.charge + receipt.correction
 //
 // A pass's `changes` give its later prices, and `account.move_to(revised)` brings a new tariff to
-// an account that's already running.
+// an account that's already running. `account.withdraw(use)` takes back a use that was recorded by
+// mistake.
 
 pub module
 

@@ -71,6 +71,20 @@ pub fn Search.insert(edit self, use: Use) -> Size {
   position
 }
 
+// The position of the last use that's equal to this one.
+pub fn Search.find_last(self, use: Use) -> Size? {
+  first = @uses.partition_point(other => other.at < use.at)
+  end = @uses.partition_point(other => other.at <= use.at)
+  first + try @uses[first..end].find_last_where(other => other == use)
+}
+
+// Takes out one use. The columns from there on are worked out again.
+pub fn Search.remove(edit self, position: Size) {
+  @uses.remove(position)
+  @columns.truncate(position + 1)
+  add_missing_columns(edit @columns, @tariff, @uses)
+}
+
 // Works out a column for each use that doesn't have one.
 fn add_missing_columns(edit columns: List<Column>, tariff: Tariff, uses: [Use]) {
   proved require in_time_order(uses) and rates_fit(uses)
