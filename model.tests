@@ -127,6 +127,20 @@ pub fn set_cover(passes: [AssumedPass], uses: [Use]) -> Int {
   costs[costs.size - 1]
 }
 
+// Each use with its charge, in order of time. The uses are given in the order they were recorded.
+pub fn statement(passes: [SmallPass], recorded: [Use]) -> List<(Use, Int)> {
+  uses = recorded.sorted_by(use => use.at)
+  costs = List.filled_by(uses.size + 1, count => least_cost(passes, uses[..count]))
+  List.filled_by(uses.size, i => (uses[i], costs[i + 1] - costs[i]))
+}
+
+// Takes out the match that was recorded last, and returns the charge that it had on the statement.
+pub fn withdraw(passes: [SmallPass], edit recorded: List<Use>, use: Use) -> Int? {
+  (_, charge) = try statement(passes, recorded).last_where(line => line.0 == use)
+  recorded.remove(try recorded.find_last_where(other => other == use))
+  charge
+}
+
 // A busy case that a seed repeats. Its passes cost more as they get longer and wider, so that the
 // cheapest cover often mixes several. If it's dated, most of them have changes.
 pub fn sample(seed: Int, is_dated: Bool) -> (List<SmallPass>, List<Use>) {

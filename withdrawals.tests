@@ -1,7 +1,9 @@
 // Taking back a use, through the package's public calls.
 
+import random
 import ./helpers { date, priced, utc }
 import ./hindsight { Account, Calendar, Change, Pass, Receipt, Tariff, Use }
+import ./model
 
 fn day_tariff(changes: [Change] = [], last: Str = "2027-12-31") -> Tariff {
   Tariff(Calendar { first: date("2027-01-01"), last: date(last) }, [
@@ -152,4 +154,46 @@ test "a withdrawal can refund as much as an Int holds, which makes room for othe
 test "a refusal's message has the time that was given" {
   expect "{hindsight.RecordError.no_such_use(utc("2027-01-04 08:00"))}"
     == "the account has no use at 2027-01-04T08:00:00.000Z with that level and single rate"
+}
+
+test "any mix of records, withdrawals, moves and resumes agrees with a plain list of uses" {
+  set_time_limit(120s)
+  is_dated = each(false, true)
+  for seed in 0..150 {
+    var rng = random.new(seed)
+    (first_passes, pool) = model.sample(seed, is_dated)
+    var passes = first_passes, recorded = List<Use>(), billed = 0
+    var account = Account(model.tariff_of(passes))
+    for _ in 0..30 {
+      // The pool is small, so a use is often recorded twice, or withdrawn when it isn't there.
+      use = pool[rng.below(pool.size)]
+      match rng.below(10) {
+        0 => account = Account.resume(account.tariff(), account.uses())
+        1 => {
+          passes = model.sample(rng.below(10_000), is_dated).0
+          billed += account.move_to(model.tariff_of(passes)).correction
+        }
+        2..=6 if recorded.size < 9 => {
+          recorded.push(use)
+          receipt = account.record(use)
+          billed += receipt.charge + receipt.correction
+        }
+        else => if model.withdraw(passes, edit recorded, use) is some(charge) {
+          receipt = account.withdraw(use)
+          billed += receipt.charge + receipt.correction
+          expect receipt.withdrawn_charge == charge and receipt.total == billed
+          expect -use.rate <= receipt.charge + receipt.correction <= 0
+          expect model.cost_with(receipt.passes(), recorded) == billed
+        } else {
+          expect_refused(edit account, use)
+        }
+      }
+
+      lines = account.statement().map(line => (line.use, Int(line.charge)))
+      expect lines == model.statement(passes, recorded)
+      expect billed == model.least_cost(passes, recorded) and account.total() == billed
+      expect account.single_total == recorded.sum(other => other.rate)
+      expect account.passes() == account_with(recorded, account.tariff()).passes()
+    }
+  }
 }
