@@ -79,3 +79,22 @@ test "ten years of commuting take at most three times the work, if every price c
   expect quickly_billed(tariff_for(prices, levels, rises: 10), uses, limit)
     > quickly_billed(plain, uses, limit / 2)
 }
+
+// Reporting them late needs about half of the limit.
+test "withdrawing uses takes about as much work as reporting them late, whether old or recent" {
+  set_time_limit(120s)
+  tariff = tariff_for(price_lists[2], 2)
+  uses = List.filled_by(2000, i => Use { at: tariff.term.start + 12h * i, level: i % 2, rate: 500 })
+  chosen = each(uses[..10], uses[1800..])
+  is_withdrawing = each(false, true)
+  count = tasks.isolated(limits: tasks.Limits { cpu: :total(350ms) }, () => {
+    var account = Account.resume(tariff, uses)
+    for use in chosen {
+      _ = if is_withdrawing { account.withdraw(use) } else { account.record(use) }
+    }
+
+    account.uses().size
+  })
+
+  expect count == if is_withdrawing { uses.size - chosen.size } else { uses.size + chosen.size }
+}

@@ -67,6 +67,23 @@ fn moves_in(workload: Workload, uses: [Use], total: Int) -> Bool {
   billed + correction == total
 }
 
+// Whether withdrawing the oldest use gives the total of an account that never had it, and reporting
+// it again charges just what was refunded.
+fn takes_back(workload: Workload, edit account: Account) -> Bool {
+  oldest = copy account.uses()[0]
+  started = Clock.monotonic()
+  refund = account.withdraw(oldest)
+  withdrawn = Clock.monotonic()
+  late = account.record(oldest)
+  late_took = Clock.monotonic() - withdrawn
+  Console.print(
+    "{workload.name}: withdrawing took {withdrawn - started}, and reporting late {late_took}"
+  )
+
+  refund.charge + refund.correction == -(late.charge + late.correction)
+    and refund.total == Account.resume(account.tariff(), account.uses()[1..]).total()
+}
+
 fn adds_up(workload: Workload) -> Bool {
   tariff = tariff_for(workload, workload.years)
   uses = uses_for(workload, tariff.term.start)
@@ -87,6 +104,7 @@ fn adds_up(workload: Workload) -> Bool {
   billed == singles + passes.sum(pass => pass.price)
     and billed == Account.resume(tariff, uses.reversed()).total()
     and (workload.years == 0 or moves_in(workload, uses, billed))
+    and takes_back(workload, edit account)
 }
 
 fn main() -> u8 {
