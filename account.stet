@@ -154,23 +154,59 @@ pub fn Account.record(edit self, use: Use) -> Receipt fails RecordError {
 // Takes back the use with this time, level and rate, and refunds its charge. If there are several,
 // it's the one that was recorded last.
 pub fn Account.withdraw(edit self, use: Use) -> Receipt fails RecordError {
+  claim never panics
+  claim terminates
+  claim fails == not (old self).uses().has(use)
+  claim if fails { identical(self, old self) }
+  claim identical(@tariff(), (old self).tariff())
+  claim if succeeds { is_permutation(@uses() + [use], (old self).uses()) }
+  claim if succeeds { @single_total == old @single_total - use.rate }
+
+  // The receipt brings what's been billed down to the cheapest cover, and has that cover's passes.
+  claim if succeeds {
+    result.charge == 0
+      and (old self).total() + result.correction == @total()
+      and result.total == @total()
+      and @tariff().is_cheapest(result.passes(), @uses(), @total())
+  }
+
+  // A withdrawal never costs anything, and never pays out more than the use's single rate.
+  claim if succeeds { -use.rate <= result.charge + result.correction <= 0 }
+
+  // The last match goes and the others keep their order. The receipt shows what it added to those
+  // before it.
+  spec last_match = (old self).uses().find_last_where(other => other == use)
+  claim if succeeds {
+    last_match is some(at)
+      and @uses() == (old self).uses().without(at)
+      and @tariff().adds((old self).uses()[..at], use, result.withdrawn_charge)
+  }
+
   position = @search.find_last(use) else fail :no_such_use(use.at)
 
   total_before = @total()
   withdrawn_charge = @charge_at(position)
+  spec before = @search
   @search.remove(position)
   @single_total -= use.rate
+  proof one_more_use(@search, before, position)
 
   // Refunding just the use's charge could leave the receipts out of step with the total, since the
   // later uses may now have to make up the price of a pass.
   cheapest = @search.cheapest(@search.uses.size)
-  Receipt {
+  receipt = Receipt {
     charge: 0,
     correction: cheapest.cost - total_before,
     withdrawn_charge,
     total: cheapest.cost,
     plan: cheapest.plan,
   }
+
+  proof if receipt.passes() returns passes {
+    totals.listed_once(@tariff(), contents(receipt.plan), passes, @uses(), receipt.total)
+  }
+
+  receipt
 }
 
 // Moves the account to another tariff, as though it had had that one all along.

@@ -73,6 +73,11 @@ pub fn Search.insert(edit self, use: Use) -> Size {
 
 // The position of the last use that's equal to this one.
 pub fn Search.find_last(self, use: Use) -> Size? {
+  claim (result is none) == not @uses.has(use)
+  claim if result is some(position) {
+    position < @uses.size and @uses[position] == use and not @uses[position + 1..].has(use)
+  }
+
   first = @uses.partition_point(other => other.at < use.at)
   end = @uses.partition_point(other => other.at <= use.at)
   first + try @uses[first..end].find_last_where(other => other == use)
@@ -80,8 +85,13 @@ pub fn Search.find_last(self, use: Use) -> Size? {
 
 // Takes out one use. The columns from there on are worked out again.
 pub fn Search.remove(edit self, position: Size) {
+  proved require position < @uses.size and rates_fit(@uses)
+  claim @uses == (old @uses).without(position)
+  claim identical(@tariff, old @tariff)
+
   @uses.remove(position)
   @columns.truncate(position + 1)
+  proof stay_right(@columns, @tariff, old @uses, @uses)
   add_missing_columns(edit @columns, @tariff, @uses)
 }
 
