@@ -132,11 +132,11 @@ pub fn resuming_changes_no_receipt(take saved: Account, use: Use) -> Bool {
   a.charge == b.charge and a.correction == b.correction
 }
 
-pub type Event = record(Use) | move_to(Tariff)
+pub type Event = record(Use) | move_to(Tariff) | withdraw(Use)
 
 // Makes the calls in the order given, and carries on past any that's refused. It returns the sum of
 // what the receipts said to bill, and the account as it ends up.
-pub fn bill_with_moves(first: Tariff, events: [Event]) -> (Int, Account) {
+pub fn bill_events(first: Tariff, events: [Event]) -> (Int, Account) {
   // The receipts add up to the cheapest cover under the present tariff.
   claim result.1.tariff().is_cheapest(result.1.passes(), result.1.uses(), result.0)
 
@@ -147,12 +147,91 @@ pub fn bill_with_moves(first: Tariff, events: [Event]) -> (Int, Account) {
     receipt = match event {
       :record(use) => account.record(use) catch _ { continue }
       :move_to(tariff) => account.move_to(tariff) catch _ { continue }
+      :withdraw(use) => account.withdraw(use) catch _ { continue }
     }
 
     billed += receipt.charge + receipt.correction
   }
 
   (billed, account)
+}
+
+// Makes the calls like `bill_events`, and returns how often this use was recorded and withdrawn.
+pub fn count_refunds(first: Tariff, events: [Event], use: Use) -> (Int, Int) {
+  // No use is refunded more often than it was recorded.
+  claim result.1 <= result.0
+
+  var account = Account(first), recorded = 0, withdrawn = 0
+  for event in events {
+    invariant recorded - withdrawn == account.uses().count_of(use)
+
+    match event {
+      :record(other) => {
+        _ = account.record(other) catch _ { continue }
+        if other == use { recorded += 1 }
+      }
+      :move_to(tariff) => _ = account.move_to(tariff) catch _ { continue }
+      :withdraw(other) => {
+        _ = account.withdraw(other) catch _ { continue }
+        if other == use { withdrawn += 1 }
+      }
+    }
+  }
+
+  (recorded, withdrawn)
+}
+
+// A withdrawal refunds the charge on the use's line in the statement. The lines before it keep
+// their charges, and the rest of what it bills is the change in those after it.
+pub fn withdrawal_explains_statement(take account: Account, use: Use) -> ProofOnly<Bool> {
+  claim if succeeds { result }
+
+  before = account.statement()
+  spec uses = account.uses()
+  spec position = uses.find_last_where(other => other == use) else 0
+  receipt = account.withdraw(use)
+  after = account.statement()
+
+  prove account.uses()[..position] == uses[..position]
+  prove every i in 0..position { after[i].charge == before[i].charge } by {
+    prove account.uses()[..i] == uses[..i]
+    totals.adds_one_amount(account.tariff(), uses[..i], uses[i], after[i].charge, before[i].charge)
+  }
+
+  proof totals.adds_one_amount(
+    account.tariff(),
+    uses[..position],
+    use,
+    before[position].charge,
+    receipt.withdrawn_charge,
+  )
+  prove charges(after[..position]) == charges(before[..position])
+  prove charges(before)
+    == charges(before[..position]) + receipt.withdrawn_charge + charges(before[position + 1..])
+
+  spec later_change = charges(after[position..]) - charges(before[position + 1..])
+  proof_only(
+    (every i in 0..position { after[i].charge == before[i].charge })
+      and before[position].use == use
+      and before[position].charge == receipt.withdrawn_charge
+      and receipt.charge + receipt.correction == later_change - receipt.withdrawn_charge
+  )
+}
+
+// A use that has just been recorded can always be withdrawn. That pays back just what its receipt
+// billed, and leaves the uses as they were.
+pub fn withdrawing_undoes_recording(take account: Account, use: Use) -> Bool {
+  claim result
+
+  before = copy account
+  billed = account.record(use) catch _ { return true }
+  spec position = before.uses().filter(other => other.at <= use.at).size
+  prove account.uses()[position] == use
+  prove every i in position + 1..account.uses().size { use.at < account.uses()[i].at }
+  refund = account.withdraw(use) catch _ { return false }
+  prove account.uses() == before.uses()
+  proof same_total(account, before)
+  account.uses() == before.uses() and refund.correction == -(billed.charge + billed.correction)
 }
 
 // A move keeps the whole promise too, in terms of the revised table.
