@@ -79,4 +79,5 @@
   lower-level pass may take seconds and hundreds of megabytes.
 - Ten years of commuting, with every price changing yearly, take at most three times as long as with
   no changes.
-- A withdrawal takes about as long as reporting that use late would.
+- A withdrawal takes about as long as reporting that use late would. It also has to price again any
+  uses at the same moment that were recorded after it, which a late record doesn't.

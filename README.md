@@ -68,6 +68,7 @@ pass's next change. Two on one date are refused, with `:two_changes(name)`.
 | Call | What it gives |
 |-|-|
 | `record(use)` | A receipt. Bill its `charge + correction`. Its `passes()` replace those of earlier receipts. |
+| `withdraw(use)` | A receipt for taking back a use. Its `charge` is 0, and its `correction` is the refund, as a negative amount or 0. |
 | `move_to(tariff)` | A receipt for changing tariff. Its `charge` is 0, and its `correction` is the new total less the old. |
 | `total()` | The cost of the cheapest cover. `single_total` is the cost with no passes. |
 | `passes()` | The passes that are assumed, each with its window. |
@@ -80,6 +81,50 @@ the uses after it, and is negative for a refund. A record that's delivered twice
 A moved account keeps its uses and their single rates, and is then just as if it had had the new tariff
 all along. If a use is outside the new calendar's dates, the move fails with `:outside_tariff` and the
 earliest such time, and the account is unchanged.
+
+## Taking back a use
+`withdraw` takes a use with just the time, level and single rate that you recorded, however long ago.
+If several match, it takes the one that was recorded last. If none does, it fails with `:no_such_use`
+and the time that you gave, and the account is unchanged. Save `uses()` again afterward.
+
+Bill the receipt's `charge + correction`, as always. That refunds the use's charge on the statement,
+which the receipt shows as `withdrawn_charge`, along with any change in the later uses' charges. So the
+refund is smaller if later uses now have to make up the price of a pass, and larger if the use had made
+them dearer. It's always the fall in the total, so a withdrawal never costs the customer anything.
+
+```stet
+import fares/hindsight { Account, Calendar, Pass, Tariff, Use }
+import time { Date }
+
+fn main() {
+  day = Date { year: 2027, month: 1, day: 4 }
+  tariff = Tariff(Calendar { first: day, last: day }, [
+    Pass { name: "Day", price: 700, period: :calendar_day },
+  ])
+
+  var account = Account(tariff)
+  for hour in [8h, 12h, 18h, 20h] {  // These are charged 280, 280, 140 and 0.
+    _ = account.record(Use { at: day.start_of_day() + hour, rate: 280 })
+  }
+
+  for hour in [8h, 20h, 20h] {
+    receipt = account.withdraw(Use { at: day.start_of_day() + hour, rate: 280 }) catch error {
+      Console.print("Refused: {error}")
+      continue
+    }
+
+    owed = receipt.charge + receipt.correction
+    Console.print("Was charged {receipt.withdrawn_charge}: bill {owed}, total {receipt.total}")
+  }
+}
+```
+```text
+Was charged 280: bill 0, total 700
+Was charged 140: bill -140, total 560
+Refused: the account has no use at 2027-01-04T20:00:00.000Z with that level and single rate
+```
+The first withdrawal refunds nothing, since the other three uses still need the pass. The one at 20:00
+is then charged 140, and gets that back.
 
 ## A yearly rise
 Add the change to your table, extend the calendar if it needs it, and move each account. Keep the
@@ -155,7 +200,9 @@ test/large_accounts.stet times these on one core, with five passes at each level
 | Metered calls, 3 levels, too cheap for any pass | 10,000 | 3 s |
 
 A late record takes as long as recording all the uses after it again, so sort a batch by time before
-you record it. Two years of commuting take 25 s if they're recorded newest first.
+you record it. Two years of commuting take 25 s if they're recorded newest first. A withdrawal takes
+as long as recording the uses after it again too, including any at the same moment, so withdraw a batch
+newest first.
 
 With several levels, a record takes more time, and can keep more memory, for each higher-level use
 that one lower-level pass could span. So an account's time and memory can grow as the square of those
@@ -181,8 +228,8 @@ span several calls, calendar_rules.stet says what each period means, and prices.
 force.
 - Charges and corrections sum to the cheapest cover: no mix of single rates and your table's passes,
   for their periods on your calendar and at their dated prices, costs less. The total is the same
-  whatever order the uses arrived in. With the receipts for any moves, they sum to the cheapest cover
-  under the present tariff.
+  whatever order the uses arrived in. With the receipts for any moves and withdrawals, they sum to the
+  cheapest cover of the remaining uses under the present tariff.
 - Each assumed pass is in your table, and its window is one of its period's, by your calendar's
   `zone`, `day_starts` and `week_starts`. It was on sale at the price shown when that window started,
   or on the calendar's first date if that's later. The passes' prices, and the single rates of the uses
@@ -203,10 +250,16 @@ force.
   account then has the total and statement charges of any other with those uses and the new tariff, and
   the next use that both accept gets the same charge and correction.
 - A move is refused just when a use is outside the new calendar's dates. The account is then unchanged.
+- A withdrawal takes away exactly one use, the last of those that match, and the others keep their
+  order. Its rate leaves `single_total`. No use is withdrawn more often than it was recorded.
+- A withdrawal never costs anything, and never refunds more than the use's single rate. It refunds the
+  use's charge on the statement, and bills the change in the later uses' charges. The earlier ones don't
+  change. Withdrawing a use straight after recording it refunds just what that billed.
+- A withdrawal is refused just when no use matches. The account is then unchanged.
 - A tariff is refused just when its calendar has no dates, a period lasts for no time, a pass has two
   changes on one date, or it would need a date outside the years 0 to 9999.
-- Making a tariff or an account, `record`, `move_to`, `resume`, `passes` and `statement` finish without
-  a panic, given enough memory.
+- Making a tariff or an account, `record`, `withdraw`, `move_to`, `resume`, `passes` and `statement`
+  finish without a panic, given enough memory.
 
 The proofs take Stet's dates and time zones as right. These are only tested:
 - When a day starts if the clocks skip its starting time, or if it's in the year 0 or 9999. Any other
@@ -216,14 +269,14 @@ The proofs take Stet's dates and time zones as right. These are only tested:
   one.
 - Which error a refusal gives, and which pass or time it names.
 - That a resumed or moved account assumes the same passes, where several covers are equally cheap.
-- That a move leaves other accounts and earlier receipts alone.
+- That a move or a withdrawal leaves other accounts and earlier receipts alone.
 - The defaults: level 0, no changes, and midnight UTC with weeks from Monday.
 
 No limit on time or memory is proved. speed.tests limits the work for crowded and for long accounts,
 whose uses arrive in order and whose levels all have the same periods. It also holds ten years of yearly
-changes to three times the work of none, for two tables. The rest is only measured.
+changes to three times the work of none, for two tables, and withdrawals to about twice the work of late
+records, for one. The rest is only measured.
 
-The tests also compare thousands of small cases with a general set cover, with and without changes,
-and each period's windows
-with an almanac, over a leap year and in zones with awkward clock changes. Neither shares any logic
-with the package. The top of search.stet explains the method.
+The tests also compare thousands of small cases with a general set cover, with and without changes and
+withdrawals, and each period's windows with an almanac, over a leap year and in zones with awkward clock
+changes. Neither shares any logic with the package. The top of search.stet explains the method.
