@@ -192,10 +192,8 @@ pub fn withdrawal_explains_statement(take account: Account, use: Use) -> ProofOn
   receipt = account.withdraw(use)
   after = account.statement()
 
-  prove account.uses()[..position] == uses[..position]
   prove every i in 0..position { after[i].charge == before[i].charge } by {
     prove account.uses()[..i] == uses[..i]
-    totals.adds_one_amount(account.tariff(), uses[..i], uses[i], after[i].charge, before[i].charge)
   }
 
   proof totals.adds_one_amount(
@@ -206,8 +204,6 @@ pub fn withdrawal_explains_statement(take account: Account, use: Use) -> ProofOn
     receipt.withdrawn_charge,
   )
   prove charges(after[..position]) == charges(before[..position])
-  prove charges(before)
-    == charges(before[..position]) + receipt.withdrawn_charge + charges(before[position + 1..])
 
   spec later_change = charges(after[position..]) - charges(before[position + 1..])
   proof_only(
@@ -226,7 +222,6 @@ pub fn withdrawing_undoes_recording(take account: Account, use: Use) -> Bool {
   before = copy account
   billed = account.record(use) catch _ { return true }
   spec position = before.uses().filter(other => other.at <= use.at).size
-  prove account.uses()[position] == use
   prove every i in position + 1..account.uses().size { use.at < account.uses()[i].at }
   refund = account.withdraw(use) catch _ { return false }
   prove account.uses() == before.uses()

@@ -106,6 +106,7 @@ fn add_missing_columns(edit columns: List<Column>, tariff: Tariff, uses: [Use]) 
     // Each column is worked out from those before it, which are already right.
     invariant columns.size == last + 1 and are_right(columns, tariff, uses)
 
+    // No sum overflows in this round, since its rates are only some of the account's.
     proof covers.fewer_rates_fit(uses, last + 1)
     column = Round { tariff, uses: uses[..last + 1], columns }.next_column()
     columns.push(column)
