@@ -1,0 +1,70 @@
+# Reviews
+
+## 2027-01-08, at 385b080
+No wrong amount, lost use or panic was found. There's one bug, in time and memory.
+
+### Bug: a year of hourly uses takes a minute and 2 GB
+**Input.** The calendar is all of 2027, in UTC, and these are the passes:
+
+| Level | Period | Price |
+|-|-|-|
+| 0 | `:calendar_year` | 130,000 |
+| 1 | `:calendar_year` | 170,000 |
+| 2 | `:rolling_months(1)` | 20,000 |
+| 3 | `:rolling(2h)` | 400 |
+
+One account records a use each hour, in order, as a year's hire would:
+```stet
+for i in 0..8760 {
+  level = [3, 3, 3, 3, 2, 1, 0][i % 7]
+  _ = account.record(Use { at: tariff.term.start + 1h * i, level, rate: 140 + 70 * level })
+}
+```
+**Right answer.** Seconds, and hundreds of megabytes. That's what NOTES.md allows for "thousands of
+higher-level uses within one lower-level pass", and this has about 7,500. README.md does warn of square
+and cube growth, but its figure for a year of this many uses is 7 s and 400 MB. The table that it describes
+gave just that.
+
+**What it did.** Built with `stet build`, it took 58 s and 2.0 GB to reach its total of 1,241,550.
+Withdrawing the first use took another 57 s.
+
+Two more inputs, on the same calendar:
+- Three levels take 2.0 GB too, in 6 s. Drop the monthly pass, put the two-hour one at level 2, and use
+  the levels `[2, 2, 2, 2, 2, 1, 0]`.
+- README.md's remedy, recording hourly sums, takes 82 s and 1.1 GB for a year at three levels. The passes
+  are a `:calendar_year` at level 0 for 130,000 and a `:calendar_month` at level 1 for 20,000. Each hour
+  `i` has a use at level 0, 1 and 2, with a rate of `20 * (1 + level) + i % 5`. That's 26,280 uses, which
+  is more than the sizes promised, but it's what the advice leads to.
+
+### For the owner to decide
+Each of these is documented, and was tried. The first four use a day pass at 700 and uses at 280.
+1. **A withdrawal may not pay back the use's charge,** which the ticket asks for. The first of five uses
+   in a day is charged 280, and withdrawing it refunds 0. It's the open question in NOTES.md.
+2. **A withdrawal that's delivered twice refunds twice.** If a use was recorded twice by mistake, a retried
+   withdrawal takes the real one too, and the total is 0. Neither call is refused.
+3. **Resuming under another tariff silently puts the receipts out of step.** Five uses billed 700, resumed
+   with the pass at 600, and one more use the next day give receipts of 980 and a total of 880. The saved
+   uses don't say which tariff billed them, so nothing can notice.
+4. **A skipped day start costs an extra fare.** In London, with days from 01:30, four uses from 02:10 on
+   28 March 2027 cost 980 and not 700. The owner has accepted this rule.
+5. **Withdrawing the first of many uses at one moment is slower than the ticket asks.** With 200,000 of
+   them, at various rates and with five passes, it took 0.7 s, against 8 µs to report it.
+6. **A move to a later first date can reprice a pass that was already held.** A `:calendar_month` pass
+   rises from 2000 to 2400 on 3 March, and there's a use at 600 on each of 10 to 14 March. Moving to the
+   same table with a calendar that starts on 5 March is accepted, and bills 400.
+7. **A price change can alter the bill for a late use from before it,** through its correction. With 7
+   rolling days at 2000 and uses at 700 on 3, 4 and 5 March, a late one on 2 March bills 0. If the pass falls
+   to 100 on 3 March, it bills 700. Its `charge` is 700 either way, and rule 9 is only true of that.
+
+### What was tried
+- 10,000 random accounts, each with 24 records, withdrawals, moves and resumes, through a program that
+  imports the package. Receipts, passes and statements were compared with a new set cover in Python. They
+  had every kind of period, dated prices, ties, uses a microsecond from a boundary, and clock changes in 17
+  zones. All agreed in 15 zones. The rest were in Havana and Casablanca, where the two sides' zone data
+  differ (2026f and 2025b), so those two went unchecked.
+- The largest amounts, levels, moments and durations, the years 0 and 9999, uses saved as JSON, eight
+  tasks sharing a tariff, and README.md's three examples.
+- 1,500,000 passes on one account, free passes, zero rates, nine levels, daily price changes, records
+  newest first, and 500 random tables of 4,000 uses, which led to the bug.
+- Ten years of commuting on 150 tables. Yearly changes took at most 2.3 times as long as none, within the 3
+  that's allowed.
