@@ -226,36 +226,50 @@ ahead. Up to the year 9990, each day pass takes about 1 s and 60 MB.
 These hold for every calendar, table of passes and stream of uses. proved.stet has the rules that
 span several calls, calendar_rules.stet says what each period means, and prices.stet which price is in
 force.
-- Charges and corrections sum to the cheapest cover: no mix of single rates and your table's passes,
-  for their periods on your calendar and at their dated prices, costs less. The total is the same
-  whatever order the uses arrived in. With the receipts for any moves and withdrawals, they sum to the
-  cheapest cover of the remaining uses under the present tariff.
+
+**The total and its passes**
+- The receipts, including those for moves and withdrawals, add up to the cheapest cover of the account's
+  uses under its present tariff. No mix of single rates and your table's passes costs less.
+- The total is the same whatever order the uses arrived in.
 - Each assumed pass is in your table, and its window is one of its period's, by your calendar's
   `zone`, `day_starts` and `week_starts`. It was on sale at the price shown when that window started,
-  or on the calendar's first date if that's later. The passes' prices, and the single rates of the uses
-  that they don't cover, come to exactly the total. Each is listed once, in order of their start.
-- On the same calendar, adding, altering or dropping changes doesn't alter the charge for any use before
-  they take effect, whether it's on the statement already or is reported afterward.
+  or on the calendar's first date if that's later.
+- The assumed passes' prices, and the single rates of the uses that they don't cover, come to exactly the
+  total. Each pass is listed once, in order of start.
+
+**Charges**
 - A use never costs more than its single rate or less than nothing, with or without its correction.
 - A use's charge is what it adds to the cheapest cover of the uses up to its own time. Its correction
   is the change in the later uses' charges, and the earlier ones don't change. A record only has a
   correction if it's late.
-- A statement has every use in order of time, with an assumed pass whose period and level cover it, if
-  there is one. Each charge is what the use adds to those before it, and they sum to the total.
-- A record is refused just when it's outside the calendar's dates, or the account's single rates would
-  overflow an Int. The account is then unchanged. `resume` refuses uses for the same two reasons only.
-- `resume` always accepts an account's own uses, and gives back the same uses and totals. The next use
-  that both accept gets the same charge and correction.
+- On the same calendar, adding, altering or dropping a price change doesn't alter the charge for any use
+  before it takes effect, even one that's reported late. It can alter that late use's correction, and so
+  what its receipt bills.
+- A statement has every use in order of time, with an assumed pass that covers it, if there is one. Each
+  charge is what the use adds to those before it, and they sum to the total.
+
+**Resuming and moving**
+- Under the same tariff, `resume` always accepts an account's `uses()`, and gives back the same uses and
+  totals. Under another, the total can change with no receipt, and the receipts then no longer add up to it.
 - A move keeps the uses and their single rates, charges 0, and corrects by the change in the total. The
-  account then has the total and statement charges of any other with those uses and the new tariff, and
-  the next use that both accept gets the same charge and correction.
-- A move is refused just when a use is outside the new calendar's dates. The account is then unchanged.
+  total and the statement's charges are then those of an account that had the new tariff all along.
+- Resuming makes no difference to the next use's charge and correction. After a move, they're what they
+  would be if the account had had the new tariff all along.
+
+**Withdrawing**
 - A withdrawal takes away exactly one use, the last of those that match, and the others keep their
   order. Its rate leaves `single_total`. No use is withdrawn more often than it was recorded.
-- A withdrawal never costs anything, and never refunds more than the use's single rate. It refunds the
-  use's charge on the statement, and bills the change in the later uses' charges. The earlier ones don't
-  change. Withdrawing a use straight after recording it refunds just what that billed.
-- A withdrawal is refused just when no use matches. The account is then unchanged.
+- A withdrawal never costs anything, and never refunds more than the use's single rate.
+- The refund is the fall in the total, which may be more or less than the use's charge on the statement.
+  The difference is the change in the later uses' charges. The earlier ones don't change.
+- Withdrawing a use straight after recording it refunds just what that billed.
+
+**Refusals**
+- A record is refused just when it's outside the calendar's dates, or the account's single rates would
+  overflow an Int. `resume` refuses uses for the same two reasons only.
+- A move is refused just when a use is outside the new calendar's dates.
+- A withdrawal is refused just when no use matches.
+- A refused record, move or withdrawal leaves the account unchanged.
 - A tariff is refused just when its calendar has no dates, a period lasts for no time, a pass has two
   changes on one date, or it would need a date outside the years 0 to 9999.
 - Making a tariff or an account, `record`, `withdraw`, `move_to`, `resume`, `passes` and `statement`
@@ -265,17 +279,17 @@ The proofs take Stet's dates and time zones as right. These are only tested:
 - When a day starts if the clocks skip its starting time, or if it's in the year 0 or 9999. Any other
   day is proved to start when the clocks first show that time.
 - That a pass of rolling days or months would save nothing by starting before the calendar's first
-  date. The proofs count those that start on one of its dates, and the calendar periods that include
-  one.
+  date. The proofs only count those that start on one of its dates.
 - Which error a refusal gives, and which pass or time it names.
 - That a resumed or moved account assumes the same passes, where several covers are equally cheap.
 - That a move or a withdrawal leaves other accounts and earlier receipts alone.
 - The defaults: level 0, no changes, and midnight UTC with weeks from Monday.
 
-No limit on time or memory is proved. speed.tests limits the work for crowded and for long accounts,
-whose uses arrive in order and whose levels all have the same periods. It also holds ten years of yearly
-changes to three times the work of none, for two tables, and withdrawals to about twice the work of late
-records, for one. The rest is only measured.
+No limit on time or memory is proved. speed.tests checks that these stay quick, and the rest is only
+measured:
+- Crowded and long accounts, whose uses arrive in order and whose levels all have the same periods.
+- Ten years of yearly price changes, against three times the work of none, for two tables.
+- Withdrawals, against about twice the work of late records, for one table.
 
 The tests also compare thousands of small cases with a general set cover, with and without changes and
 withdrawals, and each period's windows with an almanac, over a leap year and in zones with awkward clock
