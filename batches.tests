@@ -1,5 +1,6 @@
 // Recording and withdrawing many uses at once, through the package's public calls.
 
+import random
 import tasks
 import ./helpers { date }
 import ./hindsight { Account, Calendar, Pass, RecordError, Tariff, Use }
@@ -58,4 +59,38 @@ test "a large account's first day is withdrawn quickly, in either order" {
   })
 
   expect total == 110_800
+}
+
+test "any batch takes about the work of pricing the uses from its earliest on, just once" {
+  set_time_limit(120s)
+  tariff = metered_tariff()
+  var rng = random.new(each(0..12))
+  uses = if each(false, true) {
+    readings(tariff.term.start, 4000)
+  } else {
+    List.filled_by(4000, i => Use { at: tariff.term.start + 24h * (i / 2000), rate: 1 + i })
+  }
+
+  // The batch is some of the uses from `first` on, in any order.
+  first = rng.below(2) * 2000
+  share = 1 + rng.below(10)
+  var batch = uses[first..].filter(_ => rng.below(10) < share)
+  rng.shuffle(edit batch)
+
+  is_withdrawing = each(false, true)
+  account = Account.resume(tariff, uses)
+  priced_count = uses.size - first + if is_withdrawing { 0 } else { batch.size }
+  count = within(8us * priced_count, () => {
+    var billed = copy account
+    in_order = batch.sorted_by(use => use.at)
+    if is_withdrawing {
+      for use in reverse in_order { _ = billed.withdraw(use) }
+    } else {
+      for use in in_order { _ = billed.record(use) }
+    }
+
+    billed.uses().size
+  })
+
+  expect count == if is_withdrawing { uses.size - batch.size } else { uses.size + batch.size }
 }
