@@ -2,6 +2,7 @@
 
 part proofs/account
 
+import ./batch { Entry, earliest, mixed_in }
 import ./cover { Amount, AssumedPass, Mix, Use, are_same_passes }
 import ./plan { Plan, contents }
 import ./proofs/covers { in_time_order }
@@ -17,10 +18,10 @@ pub type Account {
   claim @single_total == @search.uses.sum(use => use.rate)
   claim every use in @search.uses { @search.tariff.term.has(use.at) }
 
-// What to bill for one use, move or withdrawal, which is `charge + correction`.
+// What to bill for one use, batch, move or withdrawal, which is `charge + correction`.
 pub type Receipt {
-  // What the use adds to the cheapest cover of the uses up to its own time. It's 0 for a move or
-  // a withdrawal.
+  // What the use adds to the cheapest cover of the uses up to its own time, or the sum of that for
+  // a batch's uses. It's 0 for a move or a withdrawal.
   pub readonly charge: Amount,
   // How a late record changes the cost of the uses after it, or how a move or a withdrawal changes
   // the total. A negative one is a refund.
@@ -135,20 +136,25 @@ pub fn Account.record(edit self, use: Use) -> Receipt fails RecordError {
   proof one_more_use(before, @search, position)
   proof earlier_uses_come_first(before.uses, use, position)
 
-  charge = @charge_at(position)
-  cheapest = @search.cheapest(@search.uses.size)
-  receipt = Receipt {
-    charge,
-    correction: cheapest.cost - total_before - charge,
-    total: cheapest.cost,
-    plan: cheapest.plan,
-  }
+  @receipt(total_before, @charge_at(position))
+}
 
-  proof if receipt.passes() returns passes {
-    totals.listed_once(@tariff(), contents(receipt.plan), passes, @uses(), receipt.total)
-  }
+// Records the uses as `record` would one by one, but prices the later uses again only once. The
+// receipt's charge is the sum of the new uses' charges on the statement afterward.
+pub fn Account.record_batch(edit self, batch: [Use]) -> Receipt fails RecordError {
+  outside = batch.filter(use => not @search.tariff.term.has(use.at))
+  if earliest(outside) is some(moment) { fail :outside_tariff(moment) }
+  var single_total = @single_total
+  for use in batch { single_total = single_total.checked_add(use.rate) else fail :total_too_large }
 
-  receipt
+  total_before = @total()
+  start = earliest(batch) else return @receipt(total_before)
+  first = @uses().partition_point(use => use.at <= start)
+  entries = mixed_in(@uses()[first..], batch)
+  @search.replace_from(first, entries.map(entry => entry.use))
+  @single_total = single_total
+
+  @receipt(total_before, @batch_charge(first, entries))
 }
 
 // Takes back the use with this time, level and rate, and refunds its charge. If there are several,
@@ -193,20 +199,7 @@ pub fn Account.withdraw(edit self, use: Use) -> Receipt fails RecordError {
 
   // Refunding just the use's charge could leave the receipts out of step with the total, since the
   // later uses may now have to make up the price of a pass.
-  cheapest = @search.cheapest(@search.uses.size)
-  receipt = Receipt {
-    charge: 0,
-    correction: cheapest.cost - total_before,
-    withdrawn_charge,
-    total: cheapest.cost,
-    plan: cheapest.plan,
-  }
-
-  proof if receipt.passes() returns passes {
-    totals.listed_once(@tariff(), contents(receipt.plan), passes, @uses(), receipt.total)
-  }
-
-  receipt
+  @receipt(total_before, withdrawn_charge: withdrawn_charge)
 }
 
 // Moves the account to another tariff, as though it had had that one all along.
@@ -228,20 +221,7 @@ pub fn Account.move_to(edit self, take tariff: Tariff) -> Receipt fails RecordEr
 
   total_before = @total()
   self = Account.resume(tariff, @uses())
-
-  cheapest = @search.cheapest(@search.uses.size)
-  receipt = Receipt {
-    charge: 0,
-    correction: cheapest.cost - total_before,
-    total: cheapest.cost,
-    plan: cheapest.plan,
-  }
-
-  proof if receipt.passes() returns passes {
-    totals.listed_once(@tariff(), contents(receipt.plan), passes, @uses(), receipt.total)
-  }
-
-  receipt
+  @receipt(total_before)
 }
 
 // The cost of the cheapest cover, which is the sum of all the charges and corrections.
@@ -313,6 +293,46 @@ pub fn Receipt.passes(self) -> List<AssumedPass> {
   claim in_start_order(result) and result.all_distinct(pass => pass)
 
   by_start(@plan)
+}
+
+// Whatever the charge leaves of the change in the total is the correction.
+fn Account.receipt(
+  self,
+  total_before: Amount,
+  charge: Amount = 0,
+  withdrawn_charge: Amount = 0,
+) -> Receipt {
+  proved require charge <= @total()
+  claim result.charge == charge and result.withdrawn_charge == withdrawn_charge
+  claim total_before + charge + result.correction == @total() and result.total == @total()
+  claim @tariff().is_cheapest(result.passes(), @uses(), @total())
+
+  cheapest = @search.cheapest(@search.uses.size)
+  receipt = Receipt {
+    charge,
+    correction: cheapest.cost - total_before - charge,
+    withdrawn_charge,
+    total: cheapest.cost,
+    plan: cheapest.plan,
+  }
+
+  proof if receipt.passes() returns passes {
+    totals.listed_once(@tariff(), contents(receipt.plan), passes, @uses(), receipt.total)
+  }
+
+  receipt
+}
+
+// The sum of the batch's charges, where the entries are the account's uses from `first` on.
+fn Account.batch_charge(self, first: Size, entries: [Entry]) -> Amount {
+  proved require first + entries.size == @uses().size
+
+  var sum = 0
+  for i, entry in entries {
+    if entry.is_in_batch { sum += @charge_at(first + i) }
+  }
+
+  sum
 }
 
 fn Account.charge_at(self, position: Size) -> Amount {

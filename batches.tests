@@ -2,8 +2,9 @@
 
 import random
 import tasks
-import ./helpers { date }
-import ./hindsight { Account, Calendar, Pass, RecordError, Tariff, Use }
+import ./helpers { date, utc }
+import ./hindsight { Account, Calendar, Pass, Receipt, RecordError, Tariff, Use }
+import ./model
 
 fn tariff_of(passes: [Pass]) -> Tariff {
   Tariff(Calendar { first: date("2027-01-01"), last: date("2027-12-31") }, passes)
@@ -22,6 +23,91 @@ fn readings(first: Moment, count: Size) -> List<Use> {
   List.filled_by(count, i => Use { at: first + 2m * i, rate: 2 })
 }
 
+fn day_account(uses: [Use]) -> Account {
+  Account.resume(tariff_of([Pass { name: "Day", price: 700, period: :calendar_day }]), uses)
+}
+
+fn ride(time: Str, rate: Int = 280, day: Str = "2027-01-04") -> Use {
+  Use { at: utc("{day} {time}"), rate }
+}
+
+fn rides(times: [Str]) -> List<Use> { times.map(time => ride(time)) }
+
+// The charge, the correction and the new total.
+fn amounts(receipt: Receipt) -> (Int, Int, Int) {
+  (receipt.charge, receipt.correction, receipt.total)
+}
+
+fn expect_not_recorded(edit account: Account, batch: [Use], reason: RecordError) {
+  (lines, single_total) = (account.statement(), account.single_total)
+  expect account.record_batch(batch) fails
+  _ = account.record_batch(batch) catch error { expect error == reason }
+  expect account.statement() == lines and account.single_total == single_total
+}
+
+test "a batch is charged what its uses are on the statement, and corrects the others" {
+  var account = day_account(rides(["12:00", "18:00"]))
+  expect account.total() == 560
+
+  receipt = account.record_batch([ride("08:00", day: "2027-01-05"), ride("08:00")])
+  expect amounts(receipt) == (560, -140, 980) and receipt.withdrawn_charge == 0
+  expect receipt.passes().map(pass => pass.name) == ["Day"]
+
+  empty = account.record_batch([])
+  expect amounts(empty) == (0, 0, 980) and empty.passes() == receipt.passes()
+
+  batch = ["2027-01-06", "2028-01-02", "2026-12-31"].map(day => ride("08:00", day: day))
+  expect_not_recorded(edit account, batch, :outside_tariff(utc("2026-12-31 08:00")))
+  expect account.uses().size == 4
+}
+
+test "a batch's uses at one moment come after the account's, in the order given" {
+  var account = day_account([ride("08:00", 300)])
+  expect amounts(account.record_batch([ride("08:00", 350), ride("08:00", 200)])) == (400, 0, 700)
+  expect account.statement().map(line => (Int(line.use.rate), Int(line.charge)))
+    == [(300, 300), (350, 350), (200, 50)]
+}
+
+test "a batch may fill an Int but not overflow it, and a use outside the calendar is named first" {
+  most = Int.max_value()
+  var account = day_account([ride("12:00")])
+  dear = Use { ..ride("08:00", most - 560), level: 1 }
+  expect_not_recorded(edit account, [dear, ride("09:00", 281)], :total_too_large)
+
+  outside = ride("08:00", day: "2028-01-02")
+  expect_not_recorded(edit account, [dear, dear, outside], :outside_tariff(outside.at))
+  expect amounts(account.record_batch([dear, ride("09:00")])) == (most - 280, 0, most)
+}
+
+test "recording any batch is recording its uses one by one" {
+  is_dated = each(false, true)
+  for seed in 0..200 {
+    var rng = random.new(seed)
+    (passes, pool) = model.sample(seed, is_dated)
+
+    // The pool is small, so uses often match or share a moment.
+    known = List.filled_by(rng.below(5), _ => pool[rng.below(pool.size)])
+    batch = List.filled_by(rng.below(6), _ => pool[rng.below(pool.size)])
+    var account = Account.resume(model.tariff_of(passes), known)
+    var singly = copy account
+    billed = batch.map(use => singly.record(use)).sum(each => each.charge + each.correction)
+
+    receipt = account.record_batch(batch)
+    expect receipt.charge + receipt.correction == billed and receipt.total == singly.total()
+    expect account.statement() == singly.statement() and receipt.passes() == singly.passes()
+    expect account.single_total == singly.single_total
+
+    // Of the uses that match, the new ones are the last.
+    var lines = model.statement(passes, known + batch), charge = 0
+    for use in batch {
+      position = lines.find_last_where(line => line.0 == use) else panic("it was recorded")
+      charge += lines.remove(position).1
+    }
+
+    expect receipt.charge == charge
+  }
+}
+
 // The test fails if this takes more work than the limit. Under the metered tariff, a rebuild needs
 // about 5 ms for each thousand uses.
 fn within<T: Copy + Owned>(limit: Duration, work: fn() -> T fails RecordError) -> T {
@@ -35,13 +121,12 @@ test "a second meter's two weeks are billed quickly, in either order" {
   account = Account.resume(tariff, readings(tariff.term.start, 10_080))
   expect account.total() == 7900
 
-  total = within(150ms, () => {
+  receipt = within(150ms, () => {
     var billed = copy account
-    for use in batch.sorted_by(use => use.at) { _ = billed.record(use) }
-    billed.total()
+    billed.record_batch(batch)
   })
 
-  expect total == 7900
+  expect amounts(receipt) == (3950, -3950, 7900)
 }
 
 test "a large account's first day is withdrawn quickly, in either order" {
@@ -86,7 +171,7 @@ test "any batch takes about the work of pricing the uses from its earliest on, j
     if is_withdrawing {
       for use in reverse in_order { _ = billed.withdraw(use) }
     } else {
-      for use in in_order { _ = billed.record(use) }
+      _ = billed.record_batch(batch)
     }
 
     billed.uses().size

@@ -95,6 +95,20 @@ pub fn Search.remove(edit self, position: Size) {
   add_missing_columns(edit @columns, @tariff, @uses)
 }
 
+// Puts other uses in place of those from `first` on. The columns from there on are worked out again.
+pub fn Search.replace_from(edit self, first: Size, later: [Use]) {
+  proved require first <= @uses.size
+  proved require in_time_order(@uses[..first] + later) and rates_fit(@uses[..first] + later)
+  claim @uses == (old @uses)[..first] + later
+  claim identical(@tariff, old @tariff)
+
+  @uses.truncate(first)
+  @uses.extend(later)
+  @columns.truncate(first + 1)
+  proof stay_right(@columns, @tariff, old @uses, @uses)
+  add_missing_columns(edit @columns, @tariff, @uses)
+}
+
 // Works out a column for each use that doesn't have one.
 fn add_missing_columns(edit columns: List<Column>, tariff: Tariff, uses: [Use]) {
   proved require in_time_order(uses) and rates_fit(uses)
