@@ -1,23 +1,18 @@
 # Notes
 
 ## Open questions
-- **Should a withdrawal pay back the use's whole charge, even when later uses then cost more?** With a
-  day pass at 700, five uses at 280 are charged 280, 280, 140, 0 and 0. Without the first, the other
-  four still cost 700, so paying back its 280 would break rule 1. The rule wins: the receipt shows a
-  `withdrawn_charge` of 280, and refunds 0. It can go the other way too: a use that was charged 0 gets a
-  refund if it had made later uses dearer. Always paying back just the charge would need rule 1 to
-  change, and a saved account to hold more than its uses.
+None.
 
 ## Rules that must always hold
-1. My receipts, with their corrections and with those for moves and withdrawals, add up to the
-   cheapest way to pay for my uses under my present tariff: no mix of passes and single rates would
-   have cost less.
+1. My receipts, with their corrections and with those for batches, moves and withdrawals, add up to
+   the cheapest way to pay for my uses under my present tariff: no mix of passes and single rates
+   would have cost less. That comes before speed.
 2. The order in which my uses were reported makes no difference to that total.
 3. A new use never costs me more than its single rate, even with the correction that it causes.
 4. Each of my uses is paid singly, or lies within the period and coverage of an assumed pass.
 5. The passes assumed are ones that I could really have bought, none is listed twice, and they and the
    single rates add up to exactly what I was charged.
-6. A record, a move or a withdrawal that's refused changes nothing.
+6. A record, a batch, a move or a withdrawal that's refused changes nothing.
 7. A late use is charged what it would have cost on time, and its correction is just the change in
    my later uses' charges. My statement's charges add up to my total.
 8. My account can always be resumed from its uses, and that changes nothing that I'm charged.
@@ -30,6 +25,7 @@
 12. A withdrawal takes away exactly one of my uses, so I can't have a use refunded more often than it
     was recorded. Other accounts, and the receipts that I already have, stay as they were.
 13. Withdrawing a use never costs me anything, even if my later uses' charges go up.
+14. A batch bills me just what its uses would have one by one, and leaves me the same statement charges.
 
 ## Other rules
 - A late use is *charged* what it would have cost on time, and its *correction* is the change in what
@@ -43,6 +39,9 @@
 - A withdrawal's receipt has a charge of 0, and its correction is the new total less the old. That
   refunds the use's charge on the statement just beforehand, which it shows as `withdrawn_charge`, and
   bills any change in the charges of the uses after it, including those at the same moment.
+- A batch of records that has a use outside the calendar's dates is refused as `:outside_tariff`, even
+  if its single rates would also overflow.
+- A batch of withdrawals needs a match for each time that it lists a use.
 - A withdrawal that matches no use is refused as `:no_such_use`, naming the time that it gave, even if
   that's outside the calendar's dates.
 - A withdrawn use leaves no trace on the account. If it's recorded again, it's a new use.
@@ -81,3 +80,4 @@
   no changes.
 - A withdrawal takes about as long as reporting that use late would. It also has to price again any
   uses at the same moment that were recorded after it, which a late record doesn't.
+- A batch takes about as long as one rebuild of the account, at most.

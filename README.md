@@ -69,6 +69,7 @@ pass's next change. Two on one date are refused, with `:two_changes(name)`.
 |-|-|
 | `record(use)` | A receipt. Bill its `charge + correction`. Its `passes()` replace those of earlier receipts. |
 | `withdraw(use)` | A receipt for taking back a use. Its `charge` is 0, and its `correction` is the refund, as a negative amount or 0. |
+| `record_batch(uses)`, `withdraw_batch(uses)` | One receipt for many of either, in any order. |
 | `move_to(tariff)` | A receipt for changing tariff. Its `charge` is 0, and its `correction` is the new total less the old. |
 | `total()` | The cost of the cheapest cover. `single_total` is the cost with no passes. |
 | `passes()` | The passes that are assumed, each with its window. |
@@ -125,6 +126,44 @@ Refused: the account has no use at 2027-01-04T20:00:00.000Z with that level and 
 ```
 The first withdrawal refunds nothing, since the other three uses still need the pass. The one at 20:00
 is then charged 140, and gets that back.
+
+## Batches
+Give a late upload to `record_batch`, and take back many uses with `withdraw_batch`. The account ends
+just as if you had made the calls one by one in the order given, but the later uses are only priced
+again once. Bill the one receipt's `charge + correction`, which is 0 for an empty batch.
+
+- For records, the `charge` is the sum of the new uses' charges on the statement afterward, and the
+  `correction` is the change in the other uses' charges.
+- For withdrawals, the `charge` is 0, and the `correction` is the new total less the old. The
+  `withdrawn_charge` is the sum of those uses' charges on the statement just beforehand.
+- If any of its uses would be refused, the whole batch is, and the account is unchanged. The error
+  names the earliest time that's at fault.
+
+```stet
+import fares/hindsight { Account, Calendar, Pass, Tariff, Use }
+import time { Date }
+
+fn main() {
+  day = Date { year: 2027, month: 1, day: 4 }
+  tariff = Tariff(Calendar { first: day, last: day }, [
+    Pass { name: "Day", price: 700, period: :calendar_day },
+  ])
+
+  var account = Account(tariff)
+  _ = account.record(Use { at: day.start_of_day() + 18h, rate: 280 })
+
+  upload = [12h, 8h].map(hour => Use { at: day.start_of_day() + hour, rate: 280 })
+  late = account.record_batch(upload)
+  Console.print("charge {late.charge}, correction {late.correction}, total {late.total}")
+
+  refund = account.withdraw_batch(upload)
+  Console.print("charge {refund.charge}, correction {refund.correction}, total {refund.total}")
+}
+```
+```text
+charge 560, correction -140, total 700
+charge 0, correction -420, total 280
+```
 
 ## A yearly rise
 Add the change to your table, extend the calendar if it needs it, and move each account. Keep the
@@ -199,10 +238,9 @@ test/large_accounts.stet times these on one core, with five passes at each level
 | Metered calls, 2 levels, all within two weeks | 10,000 | 1.3 s |
 | Metered calls, 3 levels, too cheap for any pass | 10,000 | 3 s |
 
-A late record takes as long as recording all the uses after it again, so sort a batch by time before
-you record it. Two years of commuting take 25 s if they're recorded newest first. A withdrawal takes
-as long as recording the uses after it again too, including any at the same moment, so withdraw a batch
-newest first.
+A late record takes as long as recording all the uses after it again. So does a withdrawal, including
+any uses at the same moment. Many of either can take minutes, in whatever order you make them, so make
+them one batch. That takes as long as recording the uses from its earliest on, just once.
 
 With several levels, a record takes more time, and can keep more memory, for each higher-level use
 that one lower-level pass could span. So an account's time and memory can grow as the square of those

@@ -2,7 +2,7 @@
 
 part proofs/account
 
-import ./batch { Entry, earliest, mixed_in }
+import ./batch { Entry, earliest, mixed_in, picked_out }
 import ./cover { Amount, AssumedPass, Mix, Use, are_same_passes }
 import ./plan { Plan, contents }
 import ./proofs/covers { in_time_order }
@@ -26,7 +26,7 @@ pub type Receipt {
   // How a late record changes the cost of the uses after it, or how a move or a withdrawal changes
   // the total. A negative one is a refund.
   pub readonly correction: Int,
-  // The charge that a withdrawn use had on the statement, and 0 on any other receipt. Don't pay it
+  // What the withdrawn uses were charged on the statement, and 0 on any other receipt. Don't pay it
   // separately: the correction includes it, along with any change in the later uses' charges.
   pub readonly withdrawn_charge: Amount = 0,
   // The account's total, with this receipt.
@@ -145,7 +145,9 @@ pub fn Account.record_batch(edit self, batch: [Use]) -> Receipt fails RecordErro
   outside = batch.filter(use => not @search.tariff.term.has(use.at))
   if earliest(outside) is some(moment) { fail :outside_tariff(moment) }
   var single_total = @single_total
-  for use in batch { single_total = single_total.checked_add(use.rate) else fail :total_too_large }
+  for use in batch {
+    single_total = single_total.checked_add(use.rate) else fail :total_too_large
+  }
 
   total_before = @total()
   start = earliest(batch) else return @receipt(total_before)
@@ -199,6 +201,25 @@ pub fn Account.withdraw(edit self, use: Use) -> Receipt fails RecordError {
 
   // Refunding just the use's charge could leave the receipts out of step with the total, since the
   // later uses may now have to make up the price of a pass.
+  @receipt(total_before, withdrawn_charge: withdrawn_charge)
+}
+
+// Takes back the uses as `withdraw` would one by one, but prices the later uses again only once.
+// The receipt's withdrawn charge is the sum of their charges on the statement just beforehand.
+pub fn Account.withdraw_batch(edit self, batch: [Use]) -> Receipt fails RecordError {
+  total_before = @total()
+  start = earliest(batch) else return @receipt(total_before)
+  first = @uses().partition_point(use => use.at < start)
+  (entries, unmatched) = picked_out(@uses()[first..], batch)
+  if earliest(unmatched) is some(moment) { fail :no_such_use(moment) }
+
+  withdrawn_charge = @batch_charge(first, entries)
+  @search.replace_from(
+    first,
+    entries.filter(entry => not entry.is_in_batch).map(entry => entry.use),
+  )
+  @single_total -= batch.sum(use => use.rate)
+
   @receipt(total_before, withdrawn_charge: withdrawn_charge)
 }
 

@@ -96,15 +96,64 @@ test "recording any batch is recording its uses one by one" {
     expect receipt.charge + receipt.correction == billed and receipt.total == singly.total()
     expect account.statement() == singly.statement() and receipt.passes() == singly.passes()
     expect account.single_total == singly.single_total
+    expect receipt.charge == model.batch_charge(passes, known + batch, batch)
+  }
+}
 
-    // Of the uses that match, the new ones are the last.
-    var lines = model.statement(passes, known + batch), charge = 0
+fn expect_not_withdrawn(edit account: Account, batch: [Use], moment: Moment) {
+  (lines, single_total) = (account.statement(), account.single_total)
+  expect account.withdraw_batch(batch) fails
+  _ = account.withdraw_batch(batch) catch error { expect error == :no_such_use(moment) }
+  expect account.statement() == lines and account.single_total == single_total
+}
+
+test "a withdrawn batch shows its uses' charges, and refunds the fall in the total" {
+  var account = day_account(rides(["08:00", "12:00", "18:00", "20:00", "22:00"]))
+  expect_not_withdrawn(edit account, rides(["12:00", "18:00", "18:00"]), ride("18:00").at)
+  expect amounts(account.withdraw_batch([])) == (0, 0, 700)
+
+  receipt = account.withdraw_batch(rides(["20:00", "08:00", "22:00"]))
+  expect amounts(receipt) == (0, -140, 560) and receipt.withdrawn_charge == 280
+  expect account.uses() == rides(["12:00", "18:00"]) and receipt.passes().is_empty()
+}
+
+test "a batch that can't be withdrawn names its earliest use at fault, even outside the calendar" {
+  var account = day_account(rides(["08:00", "12:00"]))
+  batch = [ride("18:00"), ride("08:00"), ride("12:00", 300)]
+  expect_not_withdrawn(edit account, batch, ride("12:00").at)
+
+  outside = ride("08:00", Int.max_value(), "2026-12-31")
+  expect_not_withdrawn(edit account, batch[..] + [outside, outside], outside.at)
+}
+
+test "withdrawing any batch is withdrawing its uses one by one" {
+  is_dated = each(false, true)
+  for seed in 0..300 {
+    var rng = random.new(seed)
+    (passes, pool) = model.sample(seed, is_dated)
+    known = List.filled_by(9, _ => pool[rng.below(6)])
+    batch = List.filled_by(rng.below(5), _ => pool[rng.below(6)])
+    var account = Account.resume(model.tariff_of(passes), known)
+    var singly = copy account, billed = 0, refused = List<Moment>()
     for use in batch {
-      position = lines.find_last_where(line => line.0 == use) else panic("it was recorded")
-      charge += lines.remove(position).1
+      receipt = singly.withdraw(use) catch _ {
+        refused.push(use.at)
+        continue
+      }
+
+      billed += receipt.charge + receipt.correction
     }
 
-    expect receipt.charge == charge
+    if refused.min() is some(moment) {
+      expect_not_withdrawn(edit account, batch, moment)
+      continue
+    }
+
+    receipt = account.withdraw_batch(batch)
+    expect amounts(receipt) == (0, billed, singly.total())
+    expect account.statement() == singly.statement() and receipt.passes() == singly.passes()
+    expect account.single_total == singly.single_total
+    expect receipt.withdrawn_charge == model.batch_charge(passes, known, batch)
   }
 }
 
@@ -137,13 +186,12 @@ test "a large account's first day is withdrawn quickly, in either order" {
   account = Account.resume(tariff, uses)
   expect account.total() == 111_000
 
-  total = within(1.5s, () => {
+  receipt = within(1.5s, () => {
     var billed = copy account
-    for use in batch.sorted_by(use => use.at).reversed() { _ = billed.withdraw(use) }
-    billed.total()
+    billed.withdraw_batch(batch)
   })
 
-  expect total == 110_800
+  expect amounts(receipt) == (0, -200, 110_800) and receipt.withdrawn_charge == 700
 }
 
 test "any batch takes about the work of pricing the uses from its earliest on, just once" {
@@ -167,13 +215,7 @@ test "any batch takes about the work of pricing the uses from its earliest on, j
   priced_count = uses.size - first + if is_withdrawing { 0 } else { batch.size }
   count = within(8us * priced_count, () => {
     var billed = copy account
-    in_order = batch.sorted_by(use => use.at)
-    if is_withdrawing {
-      for use in reverse in_order { _ = billed.withdraw(use) }
-    } else {
-      _ = billed.record_batch(batch)
-    }
-
+    _ = if is_withdrawing { billed.withdraw_batch(batch) } else { billed.record_batch(batch) }
     billed.uses().size
   })
 

@@ -7,7 +7,7 @@
 //
 // A pass's `changes` give its later prices, and `account.move_to(revised)` brings a new tariff to
 // an account that's already running. `account.withdraw(use)` takes back a use that was recorded by
-// mistake.
+// mistake. For many late records or withdrawals, use `record_batch` or `withdraw_batch`.
 
 pub module
 

@@ -141,6 +141,17 @@ pub fn withdraw(passes: [SmallPass], edit recorded: List<Use>, use: Use) -> Int?
   charge
 }
 
+// The sum of a batch's charges on the statement. Of the uses that match, the batch's are the last.
+pub fn batch_charge(passes: [SmallPass], recorded: [Use], batch: [Use]) -> Int {
+  var lines = statement(passes, recorded), sum = 0
+  for use in batch {
+    position = lines.find_last_where(line => line.0 == use) else panic("it was never recorded")
+    sum += lines.remove(position).1
+  }
+
+  sum
+}
+
 // A busy case that a seed repeats. Its passes cost more as they get longer and wider, so that the
 // cheapest cover often mixes several. If it's dated, most of them have changes.
 pub fn sample(seed: Int, is_dated: Bool) -> (List<SmallPass>, List<Use>) {

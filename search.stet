@@ -95,7 +95,8 @@ pub fn Search.remove(edit self, position: Size) {
   add_missing_columns(edit @columns, @tariff, @uses)
 }
 
-// Puts other uses in place of those from `first` on. The columns from there on are worked out again.
+// Puts other uses in place of those from `first` on. The columns from there on are worked out
+// again.
 pub fn Search.replace_from(edit self, first: Size, later: [Use]) {
   proved require first <= @uses.size
   proved require in_time_order(@uses[..first] + later) and rates_fit(@uses[..first] + later)
