@@ -1,8 +1,8 @@
 // Moving an account to a revised tariff, through the package's public calls.
 
 import random
-import ./helpers { daily, date, priced, two_weeks, utc, week_pass, year_in }
-import ./hindsight { Account, Calendar, Change, Tariff, Use }
+import ./helpers { daily, date, off_sale, priced, two_weeks, utc, week_pass, year_in }
+import ./hindsight { Account, Calendar, Change, Pass, Tariff, Use }
 import ./model
 
 fn weekly(changes: [Change], first: Str = "2027-01-01", last: Str = "2027-12-31") -> Tariff {
@@ -72,6 +72,26 @@ test "a move that leaves out uses at both ends names the earliest" {
   _ = account.move_to(narrow) catch error {
     expect error == :outside_tariff(utc("2027-03-01 08:00"))
   }
+}
+
+// The changes that launch a pass, in the way that README.md gives.
+fn launch(day: Str, price: Int) -> List<Change> { [off_sale("2027-01-01"), priced(day, price)] }
+
+fn yearly(changes: [Change], first: Str) -> Tariff {
+  Tariff(Calendar { first: date(first), last: date("2027-12-31") }, [
+    Pass { name: "Year", price: 2000, period: :rolling_months(12), changes },
+  ])
+}
+
+test "a launched pass isn't sold early when the first date moves back for a late record" {
+  changes = launch("2027-09-01", 2000)
+  var account = Account.resume(yearly(changes, "2027-01-01"), daily("2027-03-08", 5, 600))
+  expect account.total() == 3000
+
+  receipt = account.move_to(yearly(changes, "2026-12-31"))
+  expect receipt.charge == 0 and receipt.correction == 0
+  expect account.record(Use { at: utc("2026-12-31 08:00"), rate: 600 }).total == 3600
+  expect account.passes().is_empty()
 }
 
 test "an account with no uses moves to any dates" {
