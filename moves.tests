@@ -1,8 +1,8 @@
 // Moving an account to a revised tariff, through the package's public calls.
 
 import random
-import ./helpers { daily, date, off_sale, priced, two_weeks, utc, week_pass, year_in }
-import ./hindsight { Account, Calendar, Change, Pass, Tariff, Use }
+import ./helpers { between, daily, date, off_sale, priced, two_weeks, utc, week_pass, year_in }
+import ./hindsight { Account, Calendar, Change, Pass, Period, Tariff, Use }
 import ./model
 
 fn weekly(changes: [Change], first: Str = "2027-01-01", last: Str = "2027-12-31") -> Tariff {
@@ -92,6 +92,28 @@ test "a launched pass isn't sold early when the first date moves back for a late
   expect receipt.charge == 0 and receipt.correction == 0
   expect account.record(Use { at: utc("2026-12-31 08:00"), rate: 600 }).total == 3600
   expect account.passes().is_empty()
+}
+
+test "no first date before a launch sells the pass early, or alters the total" {
+  period = each(
+    Period.calendar_week,
+    :calendar_year,
+    :rolling(8760h),
+    :rolling_days(400),
+    :rolling_months(12),
+    :fixed([between("2020-01-01 00:00", "2030-01-01 00:00")]),
+  )
+
+  pass = Pass { name: "New", price: 2000, period, changes: launch("2027-09-01", 2000) }
+  uses = daily("2027-08-31", 14, 600)
+  calendar = year_in(each("UTC", "Pacific/Auckland"), "04:30")
+  var account = Account.resume(Tariff(calendar, [pass]), uses)
+  var rng = random.new(1)
+  for _ in 0..20 {
+    first = date("2027-08-31").plus_days(-rng.below(1000)) else panic("it's a recent date")
+    expect account.move_to(Tariff(Calendar { ..calendar, first }, [pass])).correction == 0
+    expect account.passes().all(assumed => assumed.window.start > uses[0].at)
+  }
 }
 
 test "an account with no uses moves to any dates" {
