@@ -59,10 +59,24 @@ pass's next change. Two on one date are refused, with `:two_changes(name)`.
 - A pass costs the price in force when its window starts, and then runs its whole length. An assumed
   pass shows that price.
 - A rolling pass may be assumed to start just before it rises or goes off sale, ahead of its first use.
-- A window that starts before the calendar's first date goes by that date. So a new product is a pass
-  that's off sale from the first date until its launch.
+- A window that starts before the calendar's first date goes by that date.
 - Prices may fall, and may be 0. Changes may be outside the calendar's dates, so one table can serve
   for years.
+
+To launch a pass, take it off sale from the earliest date that there is. It's then never sold for a
+window that starts before its launch, however far back you move the calendar's first date.
+
+```stet
+changes = [
+  Change { on: Date { year: 0, month: 1, day: 1 }, price: none },
+  Change { on: Date { year: 2027, month: 9, day: 1 }, price: 2000 },
+]
+```
+
+**Moving the first date across a change, either way, can alter the total.** Moving it back puts the pass
+on sale at the price from before that change, which may give a refund. So don't launch a pass by taking
+it off sale only from the first date. Moving it forward to a change's date or beyond, even a launch's,
+gives the new price to windows that had already started, and can bill for a pass that's already held.
 
 ## An account
 | Call | What it gives |

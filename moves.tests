@@ -75,7 +75,7 @@ test "a move that leaves out uses at both ends names the earliest" {
 }
 
 // The changes that launch a pass, in the way that README.md gives.
-fn launch(day: Str, price: Int) -> List<Change> { [off_sale("2027-01-01"), priced(day, price)] }
+fn launch(day: Str, price: Int) -> List<Change> { [off_sale("0000-01-01"), priced(day, price)] }
 
 fn yearly(changes: [Change], first: Str) -> Tariff {
   Tariff(Calendar { first: date(first), last: date("2027-12-31") }, [
@@ -114,6 +114,15 @@ test "no first date before a launch sells the pass early, or alters the total" {
     expect account.move_to(Tariff(Calendar { ..calendar, first }, [pass])).correction == 0
     expect account.passes().all(assumed => assumed.window.start > uses[0].at)
   }
+}
+
+test "moving the first date back across a change can refund, and forward can bill" {
+  stopped = [off_sale("2027-01-01")]
+  var account = Account.resume(yearly(stopped, "2027-01-01"), daily("2027-03-08", 5, 600))
+  expect account.move_to(yearly(stopped, "2026-12-31")).correction == -1000
+
+  var holder = Account.resume(weekly(rise()), daily("2027-03-04", 4, 700))
+  expect holder.move_to(weekly(rise(), "2027-03-04")).correction == 400
 }
 
 test "an account with no uses moves to any dates" {
