@@ -3,7 +3,7 @@
 
 import random
 import tasks
-import ./helpers { date, priced }
+import ./helpers { date, priced, utc }
 import ./hindsight { Account, Calendar, Pass, Period, Tariff, Use }
 
 // Each level has all of these passes, at a multiple of their price. That rises by 5% on 3 March, in
@@ -78,6 +78,36 @@ test "ten years of commuting take at most three times the work, if every price c
 
   expect quickly_billed(tariff_for(prices, levels, rises: 10), uses, limit)
     > quickly_billed(plain, uses, limit / 2)
+}
+
+// Three levels have a pass of this period, whose price changes by each of these percentages of its
+// first one in turn, on 3 March of every year.
+fn commuter_tariff(price: Int, period: Period, percentages: [Int]) -> Tariff {
+  passes = List.filled_by(3, level => {
+    plain = price * (2 + level) / 2
+    changes = List.filled_by(percentages.size, i => {
+      priced("{2027 + i}-03-03", plain + plain * percentages[..i + 1].sum() / 100)
+    })
+
+    Pass { name: "Pass", price: plain, level, period, changes }
+  })
+
+  Tariff(Calendar { first: date("2027-01-01"), last: date("2036-12-31") }, passes)
+}
+
+fn commutes(count: Size, gap: Duration) -> List<Use> {
+  List.filled_by(count, i => {
+    level = [0, 0, 1, 0, 0, 2, 0][i % 7]
+    Use { at: utc("2027-01-01 00:00") + gap * i, level, rate: 280 + 140 * level }
+  })
+}
+
+// With no changes, this needs a little more than a third of the limit for rises.
+test "with five-year passes, yearly rises take at most three times the work of none" {
+  set_time_limit(120s)
+  (rises, limit, total) = each((0, 900ms, 2_182_140), (10, 2250ms, 2_269_140))
+  tariff = commuter_tariff(580_000, :rolling_months(60), List.filled(rises, 3))
+  expect quickly_billed(tariff, commutes(7300, 12h), limit) == total
 }
 
 // Reporting them late needs about half of the limit.
