@@ -110,6 +110,24 @@ test "with five-year passes, yearly rises take at most three times the work of n
   expect quickly_billed(tariff, commutes(7300, 12h), limit) == total
 }
 
+// `work` is about what each account needs with no changes.
+test "yearly changes take at most three times the work, for any long pass and in any direction" {
+  set_time_limit(120s)
+  (price, period, work) = each(
+    (580_000, Period.rolling_months(120), 68ms),
+    (20_000, Period.rolling_months(60), 30ms),
+    (60_000, Period.rolling(26_280h), 33ms),
+  )
+
+  uses = commutes(1825, 48h)
+  plain_total = quickly_billed(commuter_tariff(price, period, []), uses, work * 5 / 4)
+  var rng = random.new(1)
+  (least, most) = each((1, 5), (-5, -1), (-5, 5))
+  percentages = List.filled_by(10, _ => least + rng.below(most - least + 1))
+  total = quickly_billed(commuter_tariff(price, period, percentages), uses, work * 3)
+  expect (least < 0 or total >= plain_total) and (most > 0 or total <= plain_total)
+}
+
 // Reporting them late needs about half of the limit.
 test "withdrawing uses takes about as much work as reporting them late, whether old or recent" {
   set_time_limit(120s)
