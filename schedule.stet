@@ -129,3 +129,29 @@ pub fn Schedule.window_over(self, first: Moment, last: Moment) -> Window? {
 
   if latest.has(last) { latest } else { none }
 }
+
+// Returns the window that starts earliest, of those that are sold and have this moment.
+pub fn Schedule.first_window(self, moment: Moment) -> Window? {
+  claim every window: Window {
+    if @sells(window) and window.has(moment) {
+      result is some(first) and first.start <= window.start
+    }
+  }
+
+  claim if result is some(window) { @sells(window) and window.has(moment) }
+
+  earliest = match self {
+    :any_time(length, season) => {
+      longest_ago = moment - (length - 1us)
+      start = max(longest_ago, season.start else longest_ago)
+      if not season.has(start) { return none }
+      Window { start, end: start + length }
+    }
+    :listed(timetable) => {
+      ended = timetable.windows.partition_point(window => window.end <= moment)
+      try timetable.windows.get(ended)
+    }
+  }
+
+  if earliest.has(moment) { earliest } else { none }
+}

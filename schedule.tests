@@ -51,3 +51,14 @@ test "a window that lies inside another is kept if they start in different seaso
   expect layout.schedule(Season { end: at(3) }).window_over(at(4), at(4)) == hours(1, 9)
   expect layout.schedule(Season { start: at(3) }).window_over(at(4), at(4)) == hours(3, 5)
 }
+
+test "the first window that has a moment is the earliest that's sold" {
+  rolling = Layout.any_time(4h).schedule(Season { start: at(2), end: at(6) })
+  expect rolling.first_window(at(3)) == hours(2, 6)
+  expect rolling.first_window(at(8) - 1us) == hours(4, 8)
+  expect [1, 10].all(hour => rolling.first_window(at(hour)) is none)
+
+  listed = Schedule.listed(Timetable([hours(1, 4), hours(2, 6), hours(8, 9)]))
+  expect listed.first_window(at(3)) == hours(1, 4) and listed.first_window(at(4)) == hours(2, 6)
+  expect [0, 6, 9].all(hour => listed.first_window(at(hour)) is none)
+}

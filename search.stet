@@ -151,10 +151,25 @@ fn Round.best_endings(self) -> Stairs {
 
   use = @uses[@last()]
   var endings: Stairs = [Step { from: @last(), payment: Payment.without_passes(use.rate) }]
+  var previous: Tried? = none
   for i, offer in @tariff.offers.value {
     invariant every j in 0..i { @has_endings_for(endings, @tariff.offers[j]) }
 
-    endings = @with_endings_for(offer, endings)
+    if offer.level < use.level { continue }
+    reach = @longest_reach(offer) else continue
+
+    // A dearer pass at the same level is only worth trying where it reaches further back.
+    until = if previous is some(tried)
+        and tried.level == offer.level
+        and tried.price <= offer.price {
+      tried.from
+    } else {
+      @uses.size
+    }
+
+    if until <= reach.from { continue }
+    endings = @with_endings_for(offer, reach, until, endings)
+    previous = Tried { level: offer.level, price: offer.price, from: reach.from }
     prove every j in 0..i { @has_endings_for(endings, @tariff.offers[j]) }
   }
 
@@ -162,20 +177,28 @@ fn Round.best_endings(self) -> Stairs {
   endings
 }
 
-fn Round.with_endings_for(self, offer: Offer, take endings: Stairs) -> Stairs {
+// An offer whose endings are known, and the first use that it reaches.
+data Tried { level: Level, price: Amount, from: Size }
+
+// Adds the offer's endings that start before the position `until`.
+fn Round.with_endings_for(
+  self,
+  offer: Offer,
+  reach: Reach,
+  until: Size,
+  take endings: Stairs,
+) -> Stairs {
   proved require @tariff.offers.value.has(offer) and @are_endings(endings)
   claim @are_endings(result) and @has_endings_for(result, offer)
   claim every step in old endings { reaches(result, step.from, step.payment.cost) }
 
-  if offer.level < @uses[@last()].level { return endings }
-  reach = @longest_reach(offer) else return endings
   tier = @tariff.levels.find(offer.level) else panic("a tariff lists the level of each pass")
   pass = offer.bought_for(reach.window)
   purchase = Payment { cost: offer.price, plan: plan.of(pass) }
-  steps = @all_steps(tier, reach.from)
+  steps = @all_steps(tier, reach.from, until)
   more = merged(endings, steps, purchase, reach.from)
 
-  proof offer_is_merged(self, tier, offer, reach, purchase, steps, endings, more)
+  proof offer_is_merged(self, tier, offer, reach, purchase, steps, old endings, more)
   more
 }
 
@@ -252,9 +275,7 @@ fn Round.stairs_above(self, tier: Size, endings: [Step], horizon: Size) -> Stair
   for i, ending in endings {
     invariant every j in 0..i { @has_joined_outer(stairs, tier, endings[j], horizon) }
 
-    // Merging copies the stairs, which is too slow to do for every ending.
     corners = @outer_corners(ending, tier, horizon)
-    if corners.is_empty() { continue }
     spec before = stairs
     stairs = merged(stairs, corners, ending.payment, horizon)
     prove every step in stairs { step.from < @uses.size and @pays(step, level) } by {
@@ -266,14 +287,15 @@ fn Round.stairs_above(self, tier: Size, endings: [Step], horizon: Size) -> Stair
   // to a horizon may be out of order.
   by_cost = endings.sorted_by(ending => ending.payment.cost)
   nothing = Payment.without_passes(0)
+  spec outer = stairs
   all = merged(stairs, by_cost, nothing, horizon)
   prove every step in all { step.from < @uses.size and @pays(step, level) } by {
-    if not stairs.has(step) {
+    if not outer.has(step) {
       lone_ending_pays(self, level, by_cost, nothing, horizon, step)
     }
   }
 
-  proof all_are_joined(self, tier, endings, horizon, stairs, all)
+  proof all_are_joined(self, tier, endings, horizon, outer, all)
   all
 }
 
@@ -331,24 +353,26 @@ fn Round.corners_of(self, stairs: [Step], tier: Size, singles: Amount) -> Stairs
   corners
 }
 
-// Puts back the steps between the previous column's corners, as far as the horizon.
-fn Round.all_steps(self, tier: Size, horizon: Size) -> Stairs {
-  proved require tier < @tariff.levels.size
+// Puts back the steps between the previous column's corners, for the positions `horizon..until`.
+fn Round.all_steps(self, tier: Size, horizon: Size, until: Size) -> Stairs {
+  proved require tier < @tariff.levels.size and horizon < until <= @uses.size
   spec level = @tariff.levels[tier]
   claim every step in result {
     pays(step.payment, @tariff, @uses, level, step.from, @last())
   }
 
-  claim every from in horizon..@uses.size {
+  claim every from in horizon..until {
     every corner in @columns[@last()].above[tier].corners {
       reaches(result, from, stretched(corner, @uses, level, from))
     }
   }
 
-  corners = @columns[@last()].above[tier].corners
+  // Once a corner reaches the horizon, the dearer ones are of no use.
+  all = @columns[@last()].above[tier].corners
+  corners = all.first_items(all.partition_point(corner => horizon < corner.from) + 1)
   var steps = Stairs()
   for i, corner in corners {
-    invariant every at in horizon..@uses.size {
+    invariant every at in horizon..until {
       every j in 0..i {
         cost = stretched(corners[j], @uses, level, at)
         reaches(steps, at, cost)
@@ -356,15 +380,23 @@ fn Round.all_steps(self, tier: Size, horizon: Size) -> Stairs {
       }
     }
 
-    @stretch(edit steps, corner, corners.get(i + 1), tier, horizon)
+    @stretch(edit steps, corner, corners.get(i + 1), tier, horizon, until)
   }
 
   steps
 }
 
 // Adds the corner's own step, and those that stretch it back until the `next` corner is better.
-fn Round.stretch(self, edit steps: Stairs, corner: Step, next: Step?, tier: Size, horizon: Size) {
-  proved require tier < @tariff.levels.size
+fn Round.stretch(
+  self,
+  edit steps: Stairs,
+  corner: Step,
+  next: Step?,
+  tier: Size,
+  horizon: Size,
+  until: Size,
+) {
+  proved require tier < @tariff.levels.size and horizon < until <= @uses.size
   spec level = @tariff.levels[tier]
   proved require pays(corner.payment, @tariff, @uses, level, corner.from, @last())
   proved require stretched(corner, @uses, level, 0) <= Int.max_value()
@@ -377,26 +409,27 @@ fn Round.stretch(self, edit steps: Stairs, corner: Step, next: Step?, tier: Size
   }
 
   claim (old steps).is_prefix_of(steps)
-  claim every at in horizon..@uses.size {
+  claim every at in horizon..until {
     cost = stretched(corner, @uses, level, at)
     reaches(steps, at, cost)
       or (next is some(better) and stretched(better, @uses, level, at) <= cost)
   }
 
-  var from = corner.from, cost = corner.payment.cost
+  var from = min(corner.from, until - 1)
   loop {
-    invariant from <= corner.from and cost == stretched(corner, @uses, level, from)
+    invariant from <= corner.from
 
-    invariant every at in horizon..@uses.size {
+    invariant every at in horizon..until {
       reaches(steps, at, stretched(corner, @uses, level, at))
-        or cost <= stretched(corner, @uses, level, at)
+        or stretched(corner, @uses, level, from) <= stretched(corner, @uses, level, at)
     }
 
     decreases from
 
     prove @columns[from].above[tier].is_right(@tariff, @uses, level, from)
+    cost = @cost_from(corner, tier, from)
+    if next is some(better) and @cost_from(better, tier, from) <= cost { return }
     from = @columns[from].above[tier].end
-    if next is some(better) and better.beats(from, cost) { return }
     steps.push(Step { from, payment: Payment { cost, plan: corner.payment.plan } })
     proof covers.owes_no_more(
       contents(corner.payment.plan),
@@ -409,8 +442,18 @@ fn Round.stretch(self, edit steps: Stairs, corner: Step, next: Step?, tier: Size
     )
     if from <= horizon { return }
     from -= 1
-    cost += @uses[from].rate
   }
+}
+
+// What a corner costs once single rates have stretched it back to `from`.
+fn Round.cost_from(self, corner: Step, tier: Size, from: Size) -> Amount {
+  proved require tier < @tariff.levels.size and corner.from < @uses.size and from < @uses.size
+  spec level = @tariff.levels[tier]
+  proved require stretched(corner, @uses, level, 0) <= Int.max_value()
+  claim result == stretched(corner, @uses, level, from)
+
+  between = @columns[corner.from].above[tier].singles - @columns[from].above[tier].singles
+  corner.payment.cost + max(0, between)
 }
 
 // It costs nothing to pay for no uses.
@@ -444,10 +487,8 @@ fn Round.longest_reach(self, offer: Offer) -> Reach? {
   claim @is_out_of_reach(offer, result?.from else @uses.size)
 
   last = @uses[@last()].at
-
-  // Most of a pass's prices are past or still to come, and need no search of the uses.
-  if offer.schedule.window_over(last, last) is none { return none }
-  from = @uses.partition_point(use => offer.schedule.window_over(use.at, last) is none)
+  earliest = try offer.schedule.first_window(last)
+  from = @uses.partition_point(use => use.at < earliest.start)
   first = try @uses.get(from)
   Reach { from, window: try offer.schedule.window_over(first.at, last) }
 }

@@ -26,22 +26,27 @@ pub fn Step.beats(self, from: Size, cost: Amount) -> Bool {
 
 // Merges the `steps` into the `stairs`, with the `extra` payment added to each. Reaching back past
 // the `horizon` is worth nothing, so a step that does is cut short there.
-pub fn merged(stairs: [Step], steps: [Step], extra: Payment, horizon: Size) -> Stairs {
+pub fn merged(take stairs: Stairs, steps: [Step], extra: Payment, horizon: Size) -> Stairs {
   // Nothing is made up.
-  claim every step in result { is_from(step, stairs, steps, extra, horizon) }
+  claim every step in result { is_from(step, old stairs, steps, extra, horizon) }
 
   // A step is only left out if another is as good, or its cost overflows.
-  claim every step in stairs { reaches(result, step.from, step.payment.cost) }
+  claim every step in old stairs { reaches(result, step.from, step.payment.cost) }
   claim every step in steps { is_merged(result, step, extra, horizon) }
 
-  spec are_in_order = in_cost_order(stairs) and in_cost_order(steps)
+  spec are_in_order = in_cost_order(old stairs) and in_cost_order(steps)
   claim if are_in_order { in_cost_order(result) }
 
-  var kept = Stairs(), next: Size = 0
+  // The stairs that are cheaper than all the new steps stay in place, since copying them is slow.
+  first = steps.first() else return stairs
+  rest = stairs.split_off(
+    stairs.partition_point(step => step.payment.cost - extra.cost < first.payment.cost)
+  )
+  var kept = stairs, next: Size = 0
   for i, step in steps {
     invariant if are_in_order {
       in_cost_order(kept) and every each in kept {
-        (next >= stairs.size or each.payment.cost <= stairs[next].payment.cost)
+        (next >= rest.size or each.payment.cost <= rest[next].payment.cost)
           and (i >= steps.size or each.payment.cost <= steps[i].payment.cost + extra.cost)
       }
     }
@@ -50,8 +55,8 @@ pub fn merged(stairs: [Step], steps: [Step], extra: Payment, horizon: Size) -> S
     // cover.
     cost = step.payment.cost.checked_add(extra.cost) else continue
     from = max(step.from, horizon)
-    while next < stairs.size and (stairs[next].payment.cost, stairs[next].from) <= (cost, from) {
-      keep(edit kept, stairs[next])
+    while next < rest.size and (rest[next].payment.cost, rest[next].from) <= (cost, from) {
+      keep(edit kept, rest[next])
       next += 1
     }
 
@@ -60,7 +65,7 @@ pub fn merged(stairs: [Step], steps: [Step], extra: Payment, horizon: Size) -> S
     }
   }
 
-  for step in stairs[next..] { keep(edit kept, step) }
+  for step in rest[next..] { keep(edit kept, step) }
   kept
 }
 

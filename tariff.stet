@@ -156,7 +156,8 @@ fn Pass.offers(self, calendar: Calendar, layout: Layout) -> List<Offer> {
     })
   }
 
-  offers
+  // The search does less work for a price if it has just tried a lower one.
+  offers.sorted_by(offer => offer.price)
 }
 
 // Whether every one of these passes could really have been bought.
