@@ -3,7 +3,7 @@
 
 import random
 import tasks
-import ./helpers { date, priced, utc }
+import ./helpers { date, priced, utc, year_in }
 import ./hindsight { Account, Calendar, Pass, Period, Tariff, Use }
 
 // Each level has all of these passes, at a multiple of their price. That rises by 5% on 3 March, in
@@ -145,4 +145,47 @@ test "withdrawing uses takes about as much work as reporting them late, whether 
   })
 
   expect count == if is_withdrawing { uses.size - chosen.size } else { uses.size + chosen.size }
+}
+
+fn pass_at(level: Int, price: Int, period: Period) -> Pass {
+  Pass { name: "Pass", price, level, period }
+}
+
+// One use each hour, whose levels repeat.
+fn hire(first: Moment, hours: Size, levels: [Int]) -> List<Use> {
+  List.filled_by(hours, i => {
+    level = levels[i % levels.size]
+    Use { at: first + 1h * i, level, rate: 140 + 70 * level }
+  })
+}
+
+test "a year of hourly hire is billed quickly, at four levels or three" {
+  set_time_limit(120s)
+  years = [pass_at(0, 130_000, :calendar_year), pass_at(1, 170_000, :calendar_year)]
+  (shorter, levels, total) = each<(List<Pass>, List<Int>, Int)>(
+    (
+      [pass_at(2, 20_000, :rolling_months(1)), pass_at(3, 400, :rolling(2h))],
+      [3, 3, 3, 3, 2, 1, 0],
+      1_241_550,
+    ),
+    ([pass_at(2, 400, :rolling(2h))], [2, 2, 2, 2, 2, 1, 0], 1_521_760),
+  )
+
+  tariff = Tariff(year_in("UTC"), years[..] + shorter)
+  expect quickly_billed(tariff, hire(tariff.term.start, 8760, levels), 3s) == total
+}
+
+test "a year of hourly sums at three levels is billed quickly" {
+  set_time_limit(120s)
+  tariff = Tariff(year_in("UTC"), [
+    pass_at(0, 130_000, :calendar_year),
+    pass_at(1, 20_000, :calendar_month),
+  ])
+
+  uses = List.filled_by(3 * 8760, i => {
+    (hour, level) = (i / 3, i % 3)
+    Use { at: tariff.term.start + 1h * hour, level, rate: 20 * (1 + level) + hour % 5 }
+  })
+
+  expect quickly_billed(tariff, uses, 3s) == 783_120
 }
