@@ -3,7 +3,7 @@
 
 import random
 import tasks
-import ./helpers { date, priced, utc, year_in }
+import ./helpers { between, date, priced, utc, year_in }
 import ./hindsight { Account, Calendar, Pass, Period, Tariff, Use }
 
 // Each level has all of these passes, at a multiple of their price. That rises by 5% on 3 March, in
@@ -21,10 +21,10 @@ fn tariff_for(prices: [(Int, Period)], levels: Int, rises: Size = 0) -> Tariff {
   Tariff(Calendar { first: date("2027-01-01"), last: date("2036-12-31") }, passes)
 }
 
-// The test fails if this takes more work than the limit. The default is twice what's needed, or
-// more.
+// The test fails if this takes more work than the limit, or more than 500 MB. The default is twice
+// what's needed, or more.
 fn quickly_billed(tariff: Tariff, uses: [Use], limit: Duration = 500ms) -> Int {
-  tasks.isolated(limits: tasks.Limits { cpu: :total(limit) }, () => {
+  tasks.isolated(limits: tasks.Limits { cpu: :total(limit), memory: 500 << 20 }, () => {
     var account = Account(tariff)
     for use in uses { _ = account.record(use) }
     account.total()
@@ -188,4 +188,37 @@ test "a year of hourly sums at three levels is billed quickly" {
   })
 
   expect quickly_billed(tariff, uses, 3s) == 783_120
+}
+
+// Passes of up to a month, each at a price that an hourly hire makes worth paying.
+const short_passes: List<(Int, Period)> = [
+  (400, :rolling(2h)),
+  (1500, :calendar_day),
+  (2000, :rolling(24h)),
+  (6000, :calendar_week),
+  (7000, :rolling_days(7)),
+  (20_000, :calendar_month),
+  (20_000, :rolling_months(1)),
+]
+
+test "a year under calendar or fixed passes is billed quickly, whatever short passes go with them" {
+  set_time_limit(120s)
+  var rng = random.new(each(0..12))
+  years = [
+    between("2027-01-01 00:00", "2028-01-01 00:00"),
+    between("2028-01-01 00:00", "2029-01-01 00:00"),
+  ]
+
+  long: Period = if rng.below(2) == 0 { :calendar_year } else { :fixed(years) }
+  var passes = List.filled_by(1 + rng.below(2), level => pass_at(level, 130_000 + level, long))
+  for level in [rng.below(4), 2, 3] {
+    (price, period) = short_passes[rng.below(short_passes.size)]
+    passes.push(pass_at(level, price, period))
+  }
+
+  // The hire may begin late in one year, so that a short pass can run on into the next.
+  tariff = Tariff(Calendar { first: date("2027-01-01"), last: date("2028-12-31") }, passes)
+  first = utc(if rng.below(2) == 0 { "2027-01-01 00:00" } else { "2027-12-01 00:00" })
+  uses = hire(first, 8760, List.filled_by(23, _ => rng.below(4)))
+  expect quickly_billed(tariff, uses, 3s) <= uses.sum(use => use.rate)
 }
