@@ -109,9 +109,9 @@ pub spec fn Schedule.around(self, window: Window) -> Window {
 pub fn Schedule.window_over(self, first: Moment, last: Moment) -> Window? {
   require first <= last
   claim if result is some(window) { @sells(window) and window.has(first) and window.has(last) }
-  claim if result is none {
-    every window: Window {
-      not (@sells(window) and window.has(first) and window.has(last))
+  claim every window: Window {
+    if @sells(window) and window.has(first) and window.has(last) {
+      result is some(latest) and window.start <= latest.start and window.end <= latest.end
     }
   }
 

@@ -6,7 +6,8 @@
 //
 // So after each use, the search keeps a column with two things: the cheapest cover so far, and for
 // each level, the best ways to pay for the recent uses above it. The second is the same problem for
-// fewer levels, and is solved from the same endings.
+// fewer levels, and is solved from the same endings. It's only solved from the positions at which a
+// pass may have to start paying, which starts.stet finds.
 
 part proofs/search
 
@@ -15,6 +16,7 @@ import ./plan { contents }
 import ./proofs/covers { all_levels, in_time_order, owed, part_bill, rates_fit }
 import ./schedule { Window }
 import ./stairs { Payment, Stairs, Step, in_cost_order, in_reach_order, merged, reaches }
+import ./starts { Gap, Starts, is_before_takeover, is_start, takes_over }
 import ./tariff { Offer, Tariff }
 
 // `above` has an entry for each of the tariff's levels. A *tier* is a position in those lists.
@@ -29,6 +31,8 @@ data Above {
   // Any step can be stretched further back by paying single rates. These are the steps that can't
   // be made that way. Keeping all the others too would take memory in the square of the uses.
   corners: Stairs,
+  // No pass needs to start at these positions, so the corners may not be the best from there.
+  gap: Gap,
 }
 
 // `columns[n]` is about the first n uses.
@@ -39,7 +43,8 @@ pub type Search { pub readonly tariff: Tariff, pub readonly uses: List<Use>, col
 pub fn Search.new(take tariff: Tariff) -> Search {
   claim identical(result.tariff, old tariff) and result.uses.is_empty()
 
-  above = tariff.levels.map(_ => Frozen.of(Above { end: 0, singles: 0, corners: [first_step(0)] }))
+  empty = Above { end: 0, singles: 0, corners: [first_step(0)], gap: Gap { after: 0, before: 0 } }
+  above = tariff.levels.map(_ => Frozen.of(empty))
   Search { tariff, uses: [], columns: [Column { cheapest: Payment.without_passes(0), above }] }
 }
 
@@ -153,52 +158,60 @@ fn Round.best_endings(self) -> Stairs {
   var endings: Stairs = [Step { from: @last(), payment: Payment.without_passes(use.rate) }]
   var previous: Tried? = none
   for i, offer in @tariff.offers.value {
+    invariant @are_endings(endings) and reaches(endings, @last(), use.rate)
     invariant every j in 0..i { @has_endings_for(endings, @tariff.offers[j]) }
+    invariant if previous is some(tried) {
+      tried.from < @uses.size and @has_endings_from(endings, tried.level, tried.price, tried.from)
+    }
 
     if offer.level < use.level { continue }
     reach = @longest_reach(offer) else continue
 
     // A dearer pass at the same level is only worth trying where it reaches further back.
-    until = if previous is some(tried)
-        and tried.level == offer.level
-        and tried.price <= offer.price {
+    end = if previous is some(tried) and tried.level == offer.level and tried.price <= offer.price {
       tried.from
     } else {
       @uses.size
     }
 
-    if until <= reach.from { continue }
-    endings = @with_endings_for(offer, reach, until, endings)
+    prove @has_endings_from(endings, offer.level, offer.price, end)
+    if end <= reach.from { continue }
+    spec before = endings
+    endings = @with_endings_for(offer, reach, end, endings)
     previous = Tried { level: offer.level, price: offer.price, from: reach.from }
+    proof endings_are_kept(self, before, endings)
+    prove @has_endings_from(endings, offer.level, offer.price, reach.from)
     prove every j in 0..i { @has_endings_for(endings, @tariff.offers[j]) }
   }
 
-  proof best_of_all(self, endings)
   endings
 }
 
 // An offer whose endings are known, and the first use that it reaches.
 data Tried { level: Level, price: Amount, from: Size }
 
-// Adds the offer's endings that start before the position `until`.
+// Adds the offer's endings that start before the position `end`.
 fn Round.with_endings_for(
   self,
   offer: Offer,
   reach: Reach,
-  until: Size,
+  end: Size,
   take endings: Stairs,
 ) -> Stairs {
-  proved require @tariff.offers.value.has(offer) and @are_endings(endings)
-  claim @are_endings(result) and @has_endings_for(result, offer)
+  proved require @tariff.offers.value.has(offer) and @uses[@last()].level <= offer.level
+  proved require offer.schedule.sells(reach.window) and @holds(reach.window, reach.from)
+  proved require reach.from < end <= @uses.size and @are_endings(endings)
+  claim @are_endings(result)
+  claim every from in reach.from..end { @has_endings_at(result, offer.level, offer.price, from) }
   claim every step in old endings { reaches(result, step.from, step.payment.cost) }
 
   tier = @tariff.levels.find(offer.level) else panic("a tariff lists the level of each pass")
-  pass = offer.bought_for(reach.window)
-  purchase = Payment { cost: offer.price, plan: plan.of(pass) }
-  steps = @all_steps(tier, reach.from, until)
+  purchase = Payment { cost: offer.price, plan: plan.of(offer.bought_for(reach.window)) }
+  starts = Starts { first: reach.from, end, gap: @columns[@last()].above[tier].gap }
+  steps = @all_steps(tier, starts)
   more = merged(endings, steps, purchase, reach.from)
 
-  proof offer_is_merged(self, tier, offer, reach, purchase, steps, old endings, more)
+  proof offer_is_merged(self, tier, offer, starts, purchase, steps, old endings, more)
   more
 }
 
@@ -206,7 +219,6 @@ fn Round.cheapest_cover(self, endings: [Step]) -> Payment {
   proved require @are_best_endings(endings)
   claim is_cheapest(result, @tariff, @uses, @uses.size)
 
-  prove @has_ending_of(endings, Mix { passes: [] }.passes, @last())
   best = endings.min_by(ending => i128(@columns[ending.from].cheapest.cost) + ending.payment.cost)
     else panic("a use can always be paid singly")
   proof covers.singles_fit(@uses, all_levels, @uses.size)
@@ -246,20 +258,20 @@ fn Round.next_above(self, tier: Size, endings: [Step]) -> Frozen<Above> {
     return previous
   }
 
-  horizon = @horizon(level)
-  stairs = @stairs_above(tier, endings, horizon)
+  starts = Starts(@tariff, @uses, level)
+  stairs = @stairs_above(tier, endings, starts.first)
   proof covers.singles_fit(@uses, level, @uses.size)
   singles = previous.singles + use.rate
-  above = Above { end: @uses.size, singles, corners: @corners_of(stairs, tier, singles) }
+  corners = @corners_of(stairs, tier, starts, singles)
   prove every from in 0..@uses.size + 1 {
     every mix: Mix {
-      answers(above.corners, @tariff, @uses, level, from, @uses.size, mix.passes)
+      answers(corners, @tariff, @uses, level, from, @uses.size, mix.passes)
     }
   } by {
-    corners_answer(self, tier, endings, horizon, stairs, above.corners, from, mix.passes)
+    corners_answer(self, tier, endings, starts, stairs, corners, from, mix.passes)
   }
 
-  Frozen.of(above)
+  Frozen.of(Above { end: @uses.size, singles, corners, gap: starts.gap })
 }
 
 // The best ways to pay for the uses above a tier, which are each an ending and a corner before it.
@@ -269,7 +281,10 @@ fn Round.stairs_above(self, tier: Size, endings: [Step], horizon: Size) -> Stair
   proved require level < @uses[@last()].level
   claim in_cost_order(result)
   claim every step in result { step.from < @uses.size and @pays(step, level) }
-  claim every ending in endings { @has_joined(result, tier, ending, horizon) }
+  claim every ending in endings {
+    @has_joined_outer(result, tier, ending, horizon)
+      and reaches(result, max(ending.from, horizon), ending.payment.cost)
+  }
 
   var stairs = Stairs()
   for i, ending in endings {
@@ -295,7 +310,6 @@ fn Round.stairs_above(self, tier: Size, endings: [Step], horizon: Size) -> Stair
     }
   }
 
-  proof all_are_joined(self, tier, endings, horizon, outer, all)
   all
 }
 
@@ -315,7 +329,7 @@ fn Round.outer_corners(self, ending: Step, tier: Size, horizon: Size) -> [Step] 
 }
 
 // A corner saves more on the single rates than any cheaper step does.
-fn Round.corners_of(self, stairs: [Step], tier: Size, singles: Amount) -> Stairs {
+fn Round.corners_of(self, stairs: [Step], tier: Size, starts: Starts, singles: Amount) -> Stairs {
   proved require tier < @tariff.levels.size
   spec level = @tariff.levels[tier]
   proved require singles == owed([], @uses, level, @uses.size)
@@ -324,16 +338,13 @@ fn Round.corners_of(self, stairs: [Step], tier: Size, singles: Amount) -> Stairs
   claim in_cost_order(result) and in_reach_order(result)
   claim every corner in result { @pays(corner, level) }
   claim every corner in result { stretched(corner, @uses, level, 0) <= singles }
-  claim has_corner_for(result, @uses, level, @uses.size, 0)
-  claim every step in stairs {
-    has_corner_for(result, @uses, level, step.from, step.payment.cost)
-  }
+  claim serves(result, @uses, level, @uses.size, 0)
+  claim every step in stairs { @stand_in_for(result, step, level, starts) }
 
   var corners: Stairs = [first_step(@uses.size)], last_cost = 0, last_saving = 0
   for i, step in stairs {
-    invariant every j in 0..i {
-      has_corner_for(corners, @uses, level, stairs[j].from, stairs[j].payment.cost)
-    }
+    invariant every j in 0..i { @stand_in_for(corners, stairs[j], level, starts) }
+    invariant corners.size > 0 and corners[0].payment.cost == 0
 
     invariant corners.last() is some(last)
       and last.payment.cost == last_cost
@@ -345,7 +356,14 @@ fn Round.corners_of(self, stairs: [Step], tier: Size, singles: Amount) -> Stairs
       covers.owed_grows([], @uses, level, last.from, step.from)
     }
 
+    // A corner isn't needed if there's no start between the one before it and this step.
+    spec before = corners
+    if corners.size > 1 and starts.gap.has_all_between(step.from, corners[corners.size - 2].from) {
+      _ = corners.pop()
+    }
+
     corners.push(step)
+    proof corner_is_added(self, level, starts, before, corners)
     last_cost = step.payment.cost
     last_saving = saving
   }
@@ -353,53 +371,50 @@ fn Round.corners_of(self, stairs: [Step], tier: Size, singles: Amount) -> Stairs
   corners
 }
 
-// Puts back the steps between the previous column's corners, for the positions `horizon..until`.
-fn Round.all_steps(self, tier: Size, horizon: Size, until: Size) -> Stairs {
-  proved require tier < @tariff.levels.size and horizon < until <= @uses.size
+// Puts back the steps between the previous column's corners, for each of the starts.
+fn Round.all_steps(self, tier: Size, starts: Starts) -> Stairs {
+  proved require tier < @tariff.levels.size and starts.first < starts.end <= @uses.size
   spec level = @tariff.levels[tier]
   claim every step in result {
     pays(step.payment, @tariff, @uses, level, step.from, @last())
   }
 
-  claim every from in horizon..until {
+  claim every from in 0..@uses.size {
     every corner in @columns[@last()].above[tier].corners {
-      reaches(result, from, stretched(corner, @uses, level, from))
+      if starts.has(from) { reaches(result, from, stretched(corner, @uses, level, from)) }
     }
   }
 
-  // Once a corner reaches the horizon, the dearer ones are of no use.
+  // Once a corner reaches the first start, the dearer ones are of no use.
   all = @columns[@last()].above[tier].corners
-  corners = all.first_items(all.partition_point(corner => horizon < corner.from) + 1)
+  corners = all.first_items(all.partition_point(corner => starts.first < corner.from) + 1)
   var steps = Stairs()
   for i, corner in corners {
-    invariant every at in horizon..until {
+    invariant every at in 0..@uses.size {
       every j in 0..i {
         cost = stretched(corners[j], @uses, level, at)
-        reaches(steps, at, cost)
+        not starts.has(at)
+          or reaches(steps, at, cost)
           or (i < corners.size and stretched(corners[i], @uses, level, at) <= cost)
       }
     }
 
-    @stretch(edit steps, corner, corners.get(i + 1), tier, horizon, until)
+    @stretch(edit steps, corner, corners.get(i + 1), tier, starts)
   }
 
   steps
 }
 
 // Adds the corner's own step, and those that stretch it back until the `next` corner is better.
-fn Round.stretch(
-  self,
-  edit steps: Stairs,
-  corner: Step,
-  next: Step?,
-  tier: Size,
-  horizon: Size,
-  until: Size,
-) {
-  proved require tier < @tariff.levels.size and horizon < until <= @uses.size
+fn Round.stretch(self, edit steps: Stairs, corner: Step, next: Step?, tier: Size, starts: Starts) {
+  proved require tier < @tariff.levels.size and starts.first < starts.end <= @uses.size
   spec level = @tariff.levels[tier]
   proved require pays(corner.payment, @tariff, @uses, level, corner.from, @last())
   proved require stretched(corner, @uses, level, 0) <= Int.max_value()
+  proved require if next is some(better) {
+    better.from < @uses.size and stretched(better, @uses, level, 0) <= Int.max_value()
+  }
+
   proved require every step in steps {
     pays(step.payment, @tariff, @uses, level, step.from, @last())
   }
@@ -409,18 +424,20 @@ fn Round.stretch(
   }
 
   claim (old steps).is_prefix_of(steps)
-  claim every at in horizon..until {
+  claim every at in 0..@uses.size {
     cost = stretched(corner, @uses, level, at)
-    reaches(steps, at, cost)
+    not starts.has(at)
+      or reaches(steps, at, cost)
       or (next is some(better) and stretched(better, @uses, level, at) <= cost)
   }
 
-  var from = min(corner.from, until - 1)
+  var from = min(corner.from, starts.end - 1)
   loop {
     invariant from <= corner.from
 
-    invariant every at in horizon..until {
-      reaches(steps, at, stretched(corner, @uses, level, at))
+    invariant every at in 0..@uses.size {
+      not starts.has(at)
+        or reaches(steps, at, stretched(corner, @uses, level, at))
         or stretched(corner, @uses, level, from) <= stretched(corner, @uses, level, at)
     }
 
@@ -440,8 +457,8 @@ fn Round.stretch(
       from,
       corner.from,
     )
-    if from <= horizon { return }
-    from -= 1
+    if from <= starts.first { return }
+    from = starts.gap.step_back(from)
   }
 }
 
@@ -458,21 +475,6 @@ fn Round.cost_from(self, corner: Step, tier: Size, from: Size) -> Amount {
 
 // It costs nothing to pay for no uses.
 fn first_step(count: Size) -> Step { Step { from: count, payment: Payment.without_passes(0) } }
-
-// A position that no pass at this level can reach back past, if it's to last until the new use.
-fn Round.horizon(self, level: Level) -> Size {
-  claim result < @uses.size
-  claim every from in 0..result { not is_spanned(@tariff, @uses, level, from, @uses.size) }
-
-  var earliest = @last()
-  for offer in @tariff.offers.value {
-    if offer.level == level and @longest_reach(offer) is some(reach) {
-      earliest = min(earliest, reach.from)
-    }
-  }
-
-  earliest
-}
 
 data Reach { from: Size, window: Window }
 

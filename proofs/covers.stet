@@ -72,31 +72,32 @@ pub proof fn singles_fit(uses: [Use], level: Int, count: Int) {
   claim owed([], uses, level, count) <= Int.max_value()
 }
 
-// Whether a pass above `level` is in force at both moments.
-spec fn is_bridged(passes: [AssumedPass], level: Int, a: Moment, b: Moment) -> Bool {
-  any pass in passes {
-    pass.level > level and pass.window.has(a) and pass.window.has(b)
-  }
+// The use is before the window of `last`, or else its highest pass is above that one and began
+// first.
+spec fn is_early(passes: [AssumedPass], last: AssumedPass, use: Use) -> Bool {
+  index = highest(passes, use)
+  use.at < last.window.start
+    or (index >= 0
+      and passes[index].level > last.level
+      and passes[index].window.start < last.window.start)
 }
 
-// Finds where the ending that `last` gives starts: at the first use in its window that no higher
-// pass ties to the use before.
-spec fn cut(passes: [AssumedPass], last: AssumedPass, uses: [Use], from: Int, at: Int) -> Int {
-  require 0 <= from <= at < uses.size
-  decreases uses.size - at
-  claim at <= result < uses.size
-  claim result == uses.size - 1 or is_cut(passes, last, uses, from, result)
-  claim every i in at..result { not is_cut(passes, last, uses, from, i) }
+// Finds where the ending that `last` gives starts, which is just after the last early use before
+// `to`.
+spec fn cut(passes: [AssumedPass], last: AssumedPass, uses: [Use], from: Int, to: Int) -> Int {
+  require 0 <= from <= to <= uses.size
+  decreases to
+  claim from <= result <= to
+  claim result == from or is_early(passes, last, uses[result - 1])
+  claim every i in result..to { not is_early(passes, last, uses[i]) }
 
-  if at == uses.size - 1 or is_cut(passes, last, uses, from, at) { return at }
-  cut(passes, last, uses, from, at + 1)
+  if to == from or is_early(passes, last, uses[to - 1]) { return to }
+  cut(passes, last, uses, from, to - 1)
 }
 
-spec fn is_cut(passes: [AssumedPass], last: AssumedPass, uses: [Use], from: Int, at: Int) -> Bool {
-  require 0 <= from <= at < uses.size
-
-  last.window.has(uses[at].at)
-    and (at == from or not is_bridged(passes, last.level, uses[at - 1].at, uses[at].at))
+// Whether this pass is the higher, or else begins first.
+spec fn outranks(a: AssumedPass, b: AssumedPass) -> Bool {
+  a.level > b.level or (a.level == b.level and a.window.start < b.window.start)
 }
 
 // The position of the highest pass that covers the use, or -1.
@@ -104,12 +105,12 @@ spec fn highest(passes: [AssumedPass], use: Use) -> Int {
   claim -1 <= result < passes.size
   claim result == -1 or passes[result].covers(use)
   claim every pass in passes {
-    if pass.covers(use) { result >= 0 and pass.level <= passes[result].level }
+    if pass.covers(use) { result >= 0 and not outranks(pass, passes[result]) }
   }
 
   last = passes.last() else return -1
   best = highest(passes[..passes.size - 1], use)
-  if last.covers(use) and (best < 0 or passes[best].level < last.level) {
+  if last.covers(use) and (best < 0 or outranks(last, passes[best])) {
     passes.size - 1
   } else {
     best
@@ -138,18 +139,17 @@ pub spec fn split(passes: [AssumedPass], uses: [Use], from: Int) -> Split {
 
   last = passes[index]
   others = passes.without(index)
-  at = cut(passes, last, uses, from, from)
+  at = cut(passes, last, uses, from, uses.size - 1)
   Split {
     from: at,
     last,
-    inner: others.filter(pass => is_inner(pass, last, uses, from, at)),
-    before: others.filter(pass => not is_inner(pass, last, uses, from, at)),
+    inner: others.filter(pass => is_inner(pass, last, uses[at])),
+    before: others.filter(pass => not is_inner(pass, last, uses[at])),
   }
 }
 
-spec fn is_inner(pass: AssumedPass, last: AssumedPass, uses: [Use], from: Int, at: Int) -> Bool {
-  pass.level > last.level
-    and (not (0 <= from < at < uses.size) or uses[at - 1].at < pass.window.start)
+spec fn is_inner(pass: AssumedPass, last: AssumedPass, first: Use) -> Bool {
+  pass.level > last.level and last.window.start <= pass.window.start and first.at < pass.window.end
 }
 
 pub spec fn is_part(part: [AssumedPass], passes: [AssumedPass]) -> Bool {
@@ -157,7 +157,7 @@ pub spec fn is_part(part: [AssumedPass], passes: [AssumedPass]) -> Bool {
 }
 
 pub proof fn split_is_valid(passes: [AssumedPass], uses: [Use], from: Int) {
-  require 0 <= from < uses.size
+  require 0 <= from < uses.size, in_time_order(uses)
 
   spec parts = split(passes, uses, from)
   claim from <= parts.from < uses.size
@@ -166,6 +166,14 @@ pub proof fn split_is_valid(passes: [AssumedPass], uses: [Use], from: Int) {
     passes.has(last) and last.covers(uses[uses.size - 1]) and last.window.has(uses[parts.from].at)
   } else {
     parts.from == uses.size - 1
+  }
+
+  // An ending only starts within its window if a higher pass that began earlier hands over to it.
+  claim if parts.last is some(last) and from < parts.from {
+    moment = uses[parts.from - 1].at
+    moment < last.window.start or any pass in passes {
+      pass.level > last.level and pass.window.start < last.window.start and pass.window.has(moment)
+    }
   }
 }
 
@@ -181,26 +189,40 @@ pub proof fn split_is_no_dearer(passes: [AssumedPass], uses: [Use], level: Int, 
     index = highest(passes, uses[uses.size - 1])
     others = passes.without(index)
     at = parts.from
-    prove is_cut(passes, last, uses, from, at)
+    prove every i in at..uses.size { not is_early(passes, last, uses[i]) }
     prove every pass in passes { pass == last or others.has(pass) }
     prove price(passes) == last.price + price(others)
     prove price(others) == price(parts.inner) + price(parts.before)
 
     prove every i in from..at {
-      every pass in passes {
-        if pass.covers(uses[i]) {
-          any other in parts.before { other.covers(uses[i]) }
-        }
-      }
+      top = highest(passes, uses[i])
+      top < 0 or parts.before.has(passes[top])
+    } by {
+      if highest(passes, uses[i]) >= 0 { is_before(passes, last, uses[i], uses[at - 1], uses[at]) }
     }
 
     prove every i in at..uses.size {
-      every pass in passes {
-        if pass.covers(uses[i]) and uses[i].level > last.level { parts.inner.has(pass) }
-      }
+      top = highest(passes, uses[i])
+      top < 0 or uses[i].level <= last.level or parts.inner.has(passes[top])
+    }
+
+    prove every i in from..at {
+      share(parts.before, uses[i], level) <= share(passes, uses[i], level)
+    }
+
+    prove every i in at..uses.size {
+      share(parts.inner, uses[i], last.level) <= share(passes, uses[i], level)
     }
 
     owes_no_more(parts.before, level, passes, level, uses, from, at)
     owes_no_more(parts.inner, last.level, passes, level, uses, at, uses.size)
   }
+}
+
+// Up to an early use, no use's highest pass is `last` or one that's needed after that use.
+proof fn is_before(passes: [AssumedPass], last: AssumedPass, use: Use, early: Use, next: Use) {
+  require use.at <= early.at <= next.at, is_early(passes, last, early), highest(passes, use) >= 0
+
+  spec top = passes[highest(passes, use)]
+  claim top != last and not is_inner(top, last, next)
 }

@@ -34,14 +34,9 @@ spec fn stretched(step: Step, uses: [Use], level: Int, from: Int) -> Int {
   step.payment.cost + max(0, owed([], uses, level, step.from) - owed([], uses, level, from))
 }
 
-// One pass at this level could last over all of these uses.
-spec fn is_spanned(tariff: Tariff, uses: [Use], level: Int, from: Int, to: Int) -> Bool {
-  from == to
-    or (0 <= from < to <= uses.size and any offer in tariff.offers.value {
-      offer.level == level and any window: Window {
-        offer.schedule.sells(window) and window.has(uses[from].at) and window.has(uses[to - 1].at)
-      }
-    })
+// One of the steps stretches back to `from` for no more than `cost`.
+spec fn serves(steps: [Step], uses: [Use], level: Int, from: Int, cost: Int) -> Bool {
+  any step in steps { stretched(step, uses, level, from) <= cost }
 }
 
 // If these passes could be the inner ones of an ending, one of the corners does as well.
@@ -54,10 +49,8 @@ spec fn answers(
   to: Int,
   passes: [AssumedPass],
 ) -> Bool {
-  if tariff.sells(passes) and is_spanned(tariff, uses, level, from, to) {
-    any corner in corners {
-      stretched(corner, uses, level, from) <= part_bill(passes, uses, level, from, to)
-    }
+  if tariff.sells(passes) and (from == to or is_start(tariff, uses, level, from, to)) {
+    serves(corners, uses, level, from, part_bill(passes, uses, level, from, to))
   } else {
     true
   }
@@ -74,6 +67,7 @@ spec fn Above.is_right(self, tariff: Tariff, uses: [Use], level: Int, count: Int
     })
     and in_cost_order(@corners)
     and in_reach_order(@corners)
+    and @gap.is_clear(tariff, uses, level, count)
     and every from in 0..count + 1 {
       every mix: Mix {
         answers(@corners, tariff, uses, level, from, count, mix.passes)
@@ -138,6 +132,7 @@ proof fn above_stays_right(
   claim above.is_right(tariff, after, level, count)
 
   owed_ignores_the_rest([], before, after, level, count)
+  start_ignores_the_rest(tariff, before, after, level, count)
 
   prove every mix: Mix {
     every from in 0..count + 1 {
@@ -159,6 +154,28 @@ proof fn owed_ignores_the_rest(
   require every i in 0..count { before[i] == after[i] }
   claim every n in 0..count + 1 {
     owed(passes, before, level, n) == owed(passes, after, level, n)
+  }
+}
+
+proof fn start_ignores_the_rest(
+  tariff: Tariff,
+  before: [Use],
+  after: [Use],
+  level: Int,
+  count: Int,
+) {
+  require 0 <= count <= before.size, count <= after.size
+  require every i in 0..count { before[i] == after[i] }
+  claim every from in 0..count + 1 {
+    is_start(tariff, before, level, from, count) == is_start(tariff, after, level, from, count)
+  }
+}
+
+// A later use can only rule a start out.
+proof fn was_a_start(tariff: Tariff, uses: [Use], level: Int, count: Int) {
+  require in_time_order(uses), count <= uses.size
+  claim every from in 0..count {
+    if is_start(tariff, uses, level, from, uses.size) { is_start(tariff, uses, level, from, count) }
   }
 }
 
@@ -193,30 +210,34 @@ spec fn Round.are_endings(self, steps: [Step]) -> Bool {
   every step in steps { @is_ending(step) }
 }
 
-// If this pass and the inner ones make an ending, one of the endings does as well.
+// If a pass at this level and price makes an ending with the inner ones, one of these does as well.
 spec fn Round.has_ending(
   self,
   endings: [Step],
-  offer: Offer,
-  pass: AssumedPass,
+  level: Int,
+  price: Int,
   from: Int,
   inner: [AssumedPass],
 ) -> Bool {
-  cost = pass.price + part_bill(inner, @uses, pass.level, from, @uses.size)
-  if offer.sells(pass)
-      and @tariff.sells(inner)
-      and @holds(pass.window, from)
-      and pass.covers(@uses[@uses.size - 1]) {
-    cost > Int.max_value() or reaches(endings, from, cost)
-  } else {
-    true
-  }
+  cost = price + part_bill(inner, @uses, level, from, @uses.size)
+  not @tariff.sells(inner) or cost > Int.max_value() or reaches(endings, from, cost)
+}
+
+spec fn Round.has_endings_at(self, endings: [Step], level: Int, price: Int, from: Int) -> Bool {
+  not is_start(@tariff, @uses, level, from, @uses.size)
+    or every mix: Mix { @has_ending(endings, level, price, from, mix.passes) }
+}
+
+spec fn Round.has_endings_from(self, endings: [Step], level: Int, price: Int, first: Int) -> Bool {
+  every from in first..@uses.size { @has_endings_at(endings, level, price, from) }
 }
 
 spec fn Round.has_endings_for(self, endings: [Step], offer: Offer) -> Bool {
-  every pass: AssumedPass {
-    every from in 0..@uses.size {
-      every mix: Mix { @has_ending(endings, offer, pass, from, mix.passes) }
+  offer.level < @uses[@uses.size - 1].level or every from in 0..@uses.size {
+    every window: Window {
+      if offer.schedule.sells(window) and @holds(window, from) {
+        @has_endings_at(endings, offer.level, offer.price, from)
+      }
     }
   }
 }
@@ -224,44 +245,69 @@ spec fn Round.has_endings_for(self, endings: [Step], offer: Offer) -> Bool {
 // However any passes on sale end, one of these endings does as well.
 spec fn Round.are_best_endings(self, endings: [Step]) -> Bool {
   @are_endings(endings)
-    and (every offer in @tariff.offers.value { @has_endings_for(endings, offer) })
-    and every from in 0..@uses.size {
-      every mix: Mix { @has_ending_of(endings, mix.passes, from) }
-    }
+    and reaches(endings, @uses.size - 1, @uses[@uses.size - 1].rate)
+    and every offer in @tariff.offers.value { @has_endings_for(endings, offer) }
 }
 
-spec fn Round.has_ending_of(self, endings: [Step], passes: [AssumedPass], from: Int) -> Bool {
-  require 0 <= from < @uses.size
-
-  parts = covers.split(passes, @uses, from)
-  not @tariff.sells(passes)
-    or parts.cost(@uses) > Int.max_value()
-    or reaches(endings, parts.from, parts.cost(@uses))
-}
-
-proof fn best_of_all(round: Round, endings: [Step]) {
-  require round.are_endings(endings),
-    reaches(endings, round.uses.size - 1, round.uses[round.uses.size - 1].rate)
-  require every offer in round.tariff.offers.value { round.has_endings_for(endings, offer) }
-  claim round.are_best_endings(endings)
-
-  prove every from in 0..round.uses.size {
-    every mix: Mix { round.has_ending_of(endings, mix.passes, from) }
-  } by {
-    parts = covers.split(mix.passes, round.uses, from)
-    if round.tariff.sells(mix.passes) and parts.last is some(last) {
-      prove every offer in round.tariff.offers.value {
-        round.has_ending(endings, offer, last, parts.from, parts.inner)
+proof fn endings_are_kept(round: Round, before: [Step], after: [Step]) {
+  require every step in before { reaches(after, step.from, step.payment.cost) }
+  claim every level: Level {
+    every price: Amount {
+      every from in 0..round.uses.size {
+        if round.has_endings_at(before, level, price, from) {
+          round.has_endings_at(after, level, price, from)
+        }
       }
     }
   }
+}
+
+// The endings do as well as this pass does with the inner ones, from any start that it may have.
+proof fn pass_has_ending(
+  round: Round,
+  endings: [Step],
+  pass: AssumedPass,
+  from: Int,
+  inner: [AssumedPass],
+) {
+  require round.are_best_endings(endings), round.tariff.sells([pass])
+  require round.holds(pass.window, from), pass.covers(round.uses[round.uses.size - 1])
+  require takes_over(round.tariff, round.uses, pass.level, from, round.uses.size)
+    or is_before_takeover(round.tariff, pass.level, pass.window.start, round.uses[from - 1].at)
+  claim round.has_ending(endings, pass.level, pass.price, from, inner)
+
+  offer = round.tariff.offers.value.first_where(each => each.sells(pass)) else return
+  prove is_start(round.tariff, round.uses, pass.level, from, round.uses.size)
+  prove round.has_endings_at(endings, pass.level, pass.price, from)
+  prove round.has_ending(endings, pass.level, pass.price, from, Mix { passes: inner }.passes)
+}
+
+proof fn split_has_ending(
+  round: Round,
+  endings: [Step],
+  level: Int,
+  passes: [AssumedPass],
+  from: Int,
+) {
+  spec uses = round.uses
+
+  require round.are_best_endings(endings), round.tariff.sells(passes)
+  require takes_over(round.tariff, uses, level, from, uses.size), level < uses[uses.size - 1].level
+
+  spec parts = covers.split(passes, uses, from)
+  claim parts.cost(uses) > Int.max_value() or reaches(endings, parts.from, parts.cost(uses))
+
+  covers.split_is_valid(passes, uses, from)
+  last = parts.last else return
+  prove round.tariff.sells(parts.inner)
+  pass_has_ending(round, endings, last, parts.from, parts.inner)
 }
 
 proof fn offer_is_merged(
   round: Round,
   tier: Int,
   offer: Offer,
-  reach: Reach,
+  starts: Starts,
   purchase: Payment,
   steps: [Step],
   endings: [Step],
@@ -272,29 +318,34 @@ proof fn offer_is_merged(
 
   require 0 <= tier < round.tariff.levels.size, round.tariff.levels[tier] == offer.level
   require round.tariff.offers.value.has(offer), uses[last].level <= offer.level
-  require offer.schedule.sells(reach.window), round.holds(reach.window, reach.from)
-  require round.is_out_of_reach(offer, reach.from)
   require purchase.cost == offer.price, contents(purchase.plan).size == 1
-  require offer.sells(contents(purchase.plan)[0]), contents(purchase.plan)[0].window == reach.window
+  require offer.sells(contents(purchase.plan)[0])
+  require round.holds(contents(purchase.plan)[0].window, starts.first)
+  require starts.gap == round.columns[last].above[tier].gap, starts.end <= uses.size
   require every step in steps {
     pays(step.payment, round.tariff, uses, offer.level, step.from, last)
   }
 
-  require every from in reach.from..uses.size {
+  require every from in 0..uses.size {
     every corner in round.columns[last].above[tier].corners {
-      reaches(steps, from, stretched(corner, uses, offer.level, from))
+      if starts.has(from) {
+        reaches(steps, from, stretched(corner, uses, offer.level, from))
+      }
     }
   }
 
   require round.are_endings(endings)
-  require every step in more { stairs.is_from(step, endings, steps, purchase, reach.from) }
-  require every step in steps { stairs.is_merged(more, step, purchase, reach.from) }
+  require every step in more { stairs.is_from(step, endings, steps, purchase, starts.first) }
+  require every step in steps { stairs.is_merged(more, step, purchase, starts.first) }
 
-  claim round.are_endings(more) and round.has_endings_for(more, offer)
+  claim round.are_endings(more)
+  claim every from in starts.first..starts.end {
+    round.has_endings_at(more, offer.level, offer.price, from)
+  }
 
   prove every new in more { round.is_ending(new) } by {
     if steps.first_where(
-      step => new.from == max(step.from, reach.from)
+      step => new.from == max(step.from, starts.first)
         and stairs.is_sum(new.payment, step.payment, purchase)
     ) is some(step) {
       pass_ends(round, step, contents(purchase.plan)[0], new)
@@ -303,12 +354,16 @@ proof fn offer_is_merged(
 
   above = round.columns[last].above[tier]
   prove above.is_right(round.tariff, uses, offer.level, last)
-  prove every pass: AssumedPass {
-    every from in 0..uses.size {
-      every mix: Mix { round.has_ending(more, offer, pass, from, mix.passes) }
+  was_a_start(round.tariff, uses, offer.level, last)
+  prove every from in 0..uses.size {
+    every mix: Mix {
+      if starts.has(from) and is_start(round.tariff, uses, offer.level, from, uses.size) {
+        round.has_ending(more, offer.level, offer.price, from, mix.passes)
+      }
     }
   } by {
-    if offer.sells(pass) and round.tariff.sells(mix.passes) and round.holds(pass.window, from) {
+    if round.tariff.sells(mix.passes) {
+      prove answers(above.corners, round.tariff, uses, offer.level, from, last, mix.passes)
       prove reaches(steps, from, part_bill(mix.passes, uses, offer.level, from, last))
     }
   }
@@ -415,6 +470,7 @@ proof fn none_is_cheaper(round: Round, endings: [Step], cost: Int, passes: [Assu
 
   parts = covers.split(passes, round.uses, 0)
   covers.split_is_valid(passes, round.uses, 0)
+  split_has_ending(round, endings, all_levels, passes, 0)
   covers.split_is_no_dearer(passes, round.uses, all_levels, 0)
   prove round.tariff.sells(parts.before)
   if endings.first_where(
@@ -428,15 +484,16 @@ proof fn lower_use_changes_nothing(above: Above, tariff: Tariff, uses: [Use], le
   require uses.size > 0, in_time_order(uses), uses[uses.size - 1].level <= level
   require above.is_right(tariff, uses, level, uses.size - 1)
   claim above.is_right(tariff, uses, level, uses.size)
-}
 
-// The stairs do as well as this ending does with each of the corners before it.
-spec fn Round.has_joined(self, steps: [Step], tier: Int, ending: Step, horizon: Int) -> Bool {
-  ending.from < @columns.size
-    and 0 <= tier < @columns[ending.from].above.size
-    and every corner in @columns[ending.from].above[tier].corners {
-      stairs.is_merged(steps, corner, ending.payment, horizon)
+  was_a_start(tariff, uses, level, uses.size - 1)
+  prove every from in 0..uses.size + 1 {
+    every mix: Mix {
+      answers(above.corners, tariff, uses, level, from, uses.size, mix.passes)
     }
+  } by {
+    start = min(from, uses.size - 1)
+    prove answers(above.corners, tariff, uses, level, start, uses.size - 1, mix.passes)
+  }
 }
 
 // The ending's pass lasts as far back as this corner reaches.
@@ -445,7 +502,7 @@ spec fn Round.is_inner(self, corner: Step, ending: Step, horizon: Int) -> Bool {
   @holds(pass.window, max(corner.from, horizon))
 }
 
-// Like `has_joined`, but leaving out the inner corners.
+// The stairs do as well as this ending does with each corner before it, but for the inner ones.
 spec fn Round.has_joined_outer(self, steps: [Step], tier: Int, ending: Step, horizon: Int) -> Bool {
   ending.from < @columns.size
     and 0 <= tier < @columns[ending.from].above.size
@@ -461,24 +518,28 @@ proof fn inner_corner_ends(
   endings: [Step],
   ending: Step,
   corner: Step,
-  horizon: Int,
+  from: Int,
 ) {
   spec uses = round.uses
-  spec cost = corner.payment.cost + ending.payment.cost
+  spec cost = stretched(corner, uses, level, from) + ending.payment.cost
 
   require round.are_best_endings(endings), round.is_ending(ending)
-  require 0 <= level < uses[uses.size - 1].level, round.is_inner(corner, ending, horizon)
+  require 0 <= level < uses[uses.size - 1].level,
+    takes_over(round.tariff, uses, level, from, uses.size)
+  require round.is_inner(corner, ending, from)
   require pays(corner.payment, round.tariff, uses, level, corner.from, ending.from)
 
-  claim cost > Int.max_value() or reaches(endings, max(corner.from, horizon), cost)
+  claim cost > Int.max_value() or serves(endings, uses, level, from, cost)
 
-  from = max(corner.from, horizon)
   passes = contents(ending.payment.plan)
   pass = passes[passes.size - 1]
-  inner = Mix { passes: contents(corner.payment.plan) + passes[..passes.size - 1] }
-  offer = round.tariff.offers.value.first_where(each => each.sells(pass)) else return
+  inner = contents(corner.payment.plan) + passes[..passes.size - 1]
+
+  // The longer ending starts at `from`, or else at the first use in its window.
+  start = max(from, uses.find_where(use => pass.window.start <= use.at) else 0)
+  prove start <= max(corner.from, from) and round.holds(pass.window, start)
   covers.owes_no_more(
-    inner.passes,
+    inner,
     pass.level,
     contents(corner.payment.plan),
     level,
@@ -486,46 +547,64 @@ proof fn inner_corner_ends(
     corner.from,
     ending.from,
   )
-  covers.owes_no_more(inner.passes, pass.level, passes, all_levels, uses, ending.from, uses.size)
-  covers.owed_grows(inner.passes, uses, pass.level, corner.from, from)
+  covers.owes_no_more(inner, pass.level, passes, all_levels, uses, ending.from, uses.size)
+  if start < corner.from {
+    covers.owes_no_more(inner, pass.level, [], level, uses, start, corner.from)
+  } else {
+    covers.owed_grows(inner, uses, pass.level, corner.from, start)
+  }
 
   // The ending's other passes and the corner's pay for all that its last pass leaves.
-  prove pass.price + part_bill(inner.passes, uses, pass.level, from, uses.size) <= cost
-  prove round.has_ending(endings, offer, pass, from, inner.passes)
+  longer = pass.price + part_bill(inner, uses, pass.level, start, uses.size)
+  prove longer <= stretched(corner, uses, level, start) + ending.payment.cost
+  prove round.tariff.sells(inner)
+  pass_has_ending(round, endings, pass, start, inner)
+  covers.owed_grows([], uses, level, from, start)
+  best = endings.first_where(each => each.from <= start and each.payment.cost <= longer) else return
+  covers.owed_grows([], uses, level, best.from, start)
+  prove stretched(best, uses, level, from) <= cost
 }
 
-proof fn all_are_joined(
-  round: Round,
-  tier: Int,
-  endings: [Step],
-  horizon: Int,
-  outer: [Step],
-  all: [Step],
-) {
-  require 0 <= tier < round.tariff.levels.size, 0 <= horizon < round.uses.size
-
-  spec level = round.tariff.levels[tier]
-
-  require round.are_best_endings(endings), level < round.uses[round.uses.size - 1].level
-  require every ending in endings { round.has_joined_outer(outer, tier, ending, horizon) }
-  require every step in outer { reaches(all, step.from, step.payment.cost) }
-  require every ending in endings { reaches(all, max(ending.from, horizon), ending.payment.cost) }
-
-  claim every ending in endings { round.has_joined(all, tier, ending, horizon) } by {
-    prove every corner in round.columns[ending.from].above[tier].corners {
-      stairs.is_merged(all, corner, ending.payment, horizon)
-    } by {
-      if round.is_inner(corner, ending, horizon) {
-        inner_corner_ends(round, level, endings, ending, corner, horizon)
-      }
+// From each start, one of the corners is as good as this step.
+spec fn Round.stand_in_for(self, corners: [Step], step: Step, level: Int, starts: Starts) -> Bool {
+  every from in 0..@uses.size {
+    if starts.has(from) {
+      serves(corners, @uses, level, from, stretched(step, @uses, level, from))
     }
   }
 }
 
-// One of the corners is as good as a step with this reach and cost, however far both are stretched.
-spec fn has_corner_for(corners: [Step], uses: [Use], level: Int, from: Int, cost: Int) -> Bool {
-  any corner in corners {
-    corner.payment.cost <= cost and stretched(corner, uses, level, from) <= cost
+// The new corner saves more than the last, and takes its place if there's no start near that one.
+proof fn corner_is_added(round: Round, level: Int, starts: Starts, before: [Step], after: [Step]) {
+  require before.size > 0, after.size > 0
+
+  spec uses = round.uses
+  spec (last, new) = (before[before.size - 1], after[after.size - 1])
+
+  require in_cost_order(before), every corner in before { corner.from <= uses.size }
+  require new.from <= uses.size, stretched(new, uses, level, 0) <= stretched(last, uses, level, 0)
+  require identical(after, before + [new])
+    or (before.size > 1
+      and identical(after, before[..before.size - 1] + [new])
+      and starts.gap.has_all_between(new.from, before[before.size - 2].from))
+
+  claim every corner in before { round.stand_in_for(after, corner, level, starts) }
+
+  if identical(after, before + [new]) { return }
+  nearer = before[before.size - 2]
+  prove every from in 0..uses.size {
+    if starts.has(from) {
+      serves(after, uses, level, from, stretched(last, uses, level, from))
+    }
+  } by {
+    if from <= new.from {
+      covers.owed_grows([], uses, level, from, new.from)
+      prove stretched(new, uses, level, from) <= stretched(last, uses, level, from)
+    } else {
+      covers.owed_grows([], uses, level, nearer.from, from)
+      prove stretched(after[before.size - 2], uses, level, from)
+        <= stretched(last, uses, level, from)
+    }
   }
 }
 
@@ -533,33 +612,34 @@ proof fn corners_answer(
   round: Round,
   tier: Int,
   endings: [Step],
-  horizon: Int,
+  starts: Starts,
   steps: [Step],
   corners: [Step],
   from: Int,
   passes: [AssumedPass],
 ) {
-  require 0 <= tier < round.tariff.levels.size,
-    0 <= from <= round.uses.size,
-    0 <= horizon < round.uses.size
+  require 0 <= tier < round.tariff.levels.size, 0 <= from <= round.uses.size
 
   spec level = round.tariff.levels[tier]
   spec uses = round.uses
+  spec horizon = starts.first
 
   require level < uses[uses.size - 1].level, owed([], uses, level, uses.size) <= Int.max_value()
   require round.are_best_endings(endings)
-  require every at in 0..horizon { not is_spanned(round.tariff, uses, level, at, uses.size) }
-  require every ending in endings { round.has_joined(steps, tier, ending, horizon) }
-  require has_corner_for(corners, uses, level, uses.size, 0)
-  require every step in steps {
-    has_corner_for(corners, uses, level, step.from, step.payment.cost)
+  require starts.are_all(round.tariff, uses, level)
+  require every ending in endings {
+    round.has_joined_outer(steps, tier, ending, horizon)
+      and reaches(steps, max(ending.from, horizon), ending.payment.cost)
   }
+
+  require serves(corners, uses, level, uses.size, 0)
+  require every step in steps { round.stand_in_for(corners, step, level, starts) }
 
   claim answers(corners, round.tariff, uses, level, from, uses.size, passes)
 
   budget = part_bill(passes, uses, level, from, uses.size)
   if from == uses.size or budget > Int.max_value() { return }
-  if not (round.tariff.sells(passes) and is_spanned(round.tariff, uses, level, from, uses.size)) {
+  if not (round.tariff.sells(passes) and is_start(round.tariff, uses, level, from, uses.size)) {
     return
   }
 
@@ -567,6 +647,7 @@ proof fn corners_answer(
   covers.split_is_valid(passes, uses, from)
   covers.split_is_no_dearer(passes, uses, level, from)
   covers.owed_grows(parts.before, uses, level, from, parts.from)
+  split_has_ending(round, endings, level, passes, from)
   prove round.tariff.sells(parts.before)
   ending = endings.first_where(
     each => each.from <= parts.from and each.payment.cost <= parts.cost(uses)
@@ -576,7 +657,7 @@ proof fn corners_answer(
   start = min(from, ending.from)
   earlier = round.columns[ending.from].above[tier]
   prove earlier.is_right(round.tariff, uses, level, ending.from)
-  prove is_spanned(round.tariff, uses, level, start, ending.from)
+  was_a_start(round.tariff, uses, level, ending.from)
   prove answers(earlier.corners, round.tariff, uses, level, start, ending.from, parts.before)
   covers.owed_grows(parts.before, uses, level, ending.from, parts.from)
   covers.owed_grows([], uses, level, start, from)
@@ -585,12 +666,40 @@ proof fn corners_answer(
     each => stretched(each, uses, level, from) + ending.payment.cost <= budget
   ) else return
 
-  // The two were joined, and whatever displaced them is as good.
-  reach = max(corner.from, horizon)
-  cost = corner.payment.cost + ending.payment.cost
-  prove reaches(steps, reach, cost)
-  step = steps.first_where(each => each.from <= reach and each.payment.cost <= cost) else return
-  covers.owed_grows([], uses, level, step.from, reach)
+  // The two were joined, or else make a longer ending, and whatever displaced them is as good.
+  prove starts.has(from)
+  if round.is_inner(corner, ending, horizon) {
+    inner_corner_ends(round, level, endings, ending, corner, from)
+    longer = endings.first_where(each => stretched(each, uses, level, from) <= budget) else return
+    reach_serves(steps, uses, level, longer.from, longer.payment.cost, horizon, from)
+  } else {
+    cost = corner.payment.cost + ending.payment.cost
+    reach_serves(steps, uses, level, corner.from, cost, horizon, from)
+  }
+
+  prove serves(steps, uses, level, from, budget)
+  step = steps.first_where(each => stretched(each, uses, level, from) <= budget) else return
+  prove serves(corners, uses, level, from, stretched(step, uses, level, from))
+}
+
+// Cutting a step short at the horizon makes no difference from there on.
+proof fn reach_serves(
+  steps: [Step],
+  uses: [Use],
+  level: Int,
+  reach: Int,
+  cost: Int,
+  horizon: Int,
+  from: Int,
+) {
+  require 0 <= horizon <= from <= uses.size, 0 <= reach <= uses.size
+  require reaches(steps, max(reach, horizon), cost)
+
+  spec singles = max(0, owed([], uses, level, reach) - owed([], uses, level, from))
+  claim serves(steps, uses, level, from, cost + singles)
+
+  step = steps.first_where(each => each.from <= max(reach, horizon) and each.payment.cost <= cost)
+    else return
+  covers.owed_grows([], uses, level, step.from, max(reach, horizon))
   covers.owed_grows([], uses, level, horizon, from)
-  prove has_corner_for(corners, uses, level, step.from, step.payment.cost)
 }
