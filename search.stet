@@ -469,8 +469,9 @@ fn Round.cost_from(self, corner: Step, tier: Size, from: Size) -> Amount {
   proved require stretched(corner, @uses, level, 0) <= Int.max_value()
   claim result == stretched(corner, @uses, level, from)
 
+  if corner.from <= from { return corner.payment.cost }
   between = @columns[corner.from].above[tier].singles - @columns[from].above[tier].singles
-  corner.payment.cost + max(0, between)
+  corner.payment.cost + between
 }
 
 // It costs nothing to pay for no uses.
