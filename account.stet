@@ -2,7 +2,9 @@
 
 part proofs/account
 
-import ./batch { Entry, earliest, mixed_in, picked_out }
+import ./batch as batches {
+  Entry, earliest, lacks_match, mixed_in, picked_out, with_each, without_each,
+}
 import ./cover { Amount, AssumedPass, Mix, Use, are_same_passes }
 import ./plan { Plan, contents }
 import ./proofs/covers { in_time_order }
@@ -142,10 +144,35 @@ pub fn Account.record(edit self, use: Use) -> Receipt fails RecordError {
 // Records the uses as `record` would one by one, but prices the later uses again only once. The
 // receipt's charge is the sum of the new uses' charges on the statement afterward.
 pub fn Account.record_batch(edit self, batch: [Use]) -> Receipt fails RecordError {
+  claim never panics
+  claim terminates
+  claim succeeds == (old self).tariff().accepts((old self).uses() + batch)
+  claim if fails { identical(self, old self) }
+  claim identical(@tariff(), (old self).tariff())
+  claim if succeeds { @uses() == with_each((old self).uses(), batch) }
+  claim if succeeds { is_permutation(@uses(), (old self).uses() + batch) }
+  claim if succeeds {
+    @single_total == old @single_total + batch.sum(use => use.rate)
+  }
+
+  // The receipt brings what's been billed up to the cheapest cover, and has that cover's passes.
+  claim if succeeds {
+    (old self).total() + result.charge + result.correction == @total()
+      and result.total == @total()
+      and @tariff().is_cheapest(result.passes(), @uses(), @total())
+  }
+
+  // A batch never costs more than its single rates, and nobody is paid for sending one.
+  claim if succeeds {
+    0 <= result.charge + result.correction <= batch.sum(use => use.rate)
+  }
+
   outside = batch.filter(use => not @search.tariff.term.has(use.at))
   if earliest(outside) is some(moment) { fail :outside_tariff(moment) }
   var single_total = @single_total
-  for use in batch {
+  for i, use in batch {
+    invariant single_total == @single_total + batch[..i].sum(each => each.rate)
+
     single_total = single_total.checked_add(use.rate) else fail :total_too_large
   }
 
@@ -153,8 +180,17 @@ pub fn Account.record_batch(edit self, batch: [Use]) -> Receipt fails RecordErro
   start = earliest(batch) else return @receipt(total_before)
   first = @uses().partition_point(use => use.at <= start)
   entries = mixed_in(@uses()[first..], batch)
+  spec before = @search
+  proof batches.adding_skips_earlier(before.uses[..first], before.uses[first..], batch)
+  prove before.uses[..first] + before.uses[first..] == before.uses
+  proof batches.adding_keeps_order(before.uses, batch)
   @search.replace_from(first, entries.map(entry => entry.use))
   @single_total = single_total
+  prove @search.uses == with_each(before.uses, batch)
+  proof permutation_sum(with_each(before.uses, batch), before.uses + batch, use => use.rate)
+  prove @search.uses.sum(use => use.rate) == single_total
+  prove every use in @search.uses { @search.tariff.term.has(use.at) }
+  proof more_uses(before, @search, batch)
 
   @receipt(total_before, @batch_charge(first, entries))
 }
@@ -207,18 +243,65 @@ pub fn Account.withdraw(edit self, use: Use) -> Receipt fails RecordError {
 // Takes back the uses as `withdraw` would one by one, but prices the later uses again only once.
 // The receipt's withdrawn charge is the sum of their charges on the statement just beforehand.
 pub fn Account.withdraw_batch(edit self, batch: [Use]) -> Receipt fails RecordError {
+  claim never panics
+  claim terminates
+  claim fails == lacks_match((old self).uses(), batch)
+  claim if fails { identical(self, old self) }
+  claim identical(@tariff(), (old self).tariff())
+  claim if succeeds { @uses() == without_each((old self).uses(), batch) }
+  claim if succeeds { is_permutation(@uses() + batch, (old self).uses()) }
+  claim if succeeds {
+    @single_total == old @single_total - batch.sum(use => use.rate)
+  }
+
+  // The receipt brings what's been billed down to the cheapest cover, and has that cover's passes.
+  claim if succeeds {
+    result.charge == 0
+      and (old self).total() + result.correction == @total()
+      and result.total == @total()
+      and @tariff().is_cheapest(result.passes(), @uses(), @total())
+  }
+
+  // It never costs anything, and never pays out more than the uses' single rates.
+  claim if succeeds {
+    -batch.sum(use => use.rate) <= result.charge + result.correction <= 0
+  }
+
   total_before = @total()
   start = earliest(batch) else return @receipt(total_before)
   first = @uses().partition_point(use => use.at < start)
   (entries, unmatched) = picked_out(@uses()[first..], batch)
+  spec before = @search
+  prove every use in before.uses[..first] { not batch.has(use) }
+  prove every use in batch {
+    before.uses[first..].count_of(use) == before.uses.count_of(use)
+  } by {
+    prove before.uses[..first].count_of(use) == 0
+  }
+
+  prove every use in unmatched {
+    batch.has(use) and before.uses.count_of(use) < batch.count_of(use)
+  }
+
   if earliest(unmatched) is some(moment) { fail :no_such_use(moment) }
+  prove not lacks_match(before.uses, batch)
 
   withdrawn_charge = @batch_charge(first, entries)
-  @search.replace_from(
-    first,
-    entries.filter(entry => not entry.is_in_batch).map(entry => entry.use),
-  )
-  @single_total -= batch.sum(use => use.rate)
+  others = entries.filter(entry => not entry.is_in_batch).map(entry => entry.use)
+  proof batches.others_are_left(before.uses, first, batch, entries)
+  proof batches.taking_keeps_order(before.uses, batch)
+  spec left = without_each(before.uses, batch)
+  proof permutation_sum(left + batch, before.uses, use => use.rate)
+  prove left.sum(use => use.rate) + batch.sum(use => use.rate) == @single_total
+  @search.replace_from(first, others)
+  prove @search.uses == left
+  for i, use in batch {
+    invariant @single_total == left.sum(each => each.rate) + batch[i..].sum(each => each.rate)
+
+    @single_total -= use.rate
+  }
+
+  proof more_uses(@search, before, batch)
 
   @receipt(total_before, withdrawn_charge: withdrawn_charge)
 }
@@ -323,7 +406,7 @@ fn Account.receipt(
   charge: Amount = 0,
   withdrawn_charge: Amount = 0,
 ) -> Receipt {
-  proved require charge <= @total()
+  proved require charge == 0 or total_before <= @total()
   claim result.charge == charge and result.withdrawn_charge == withdrawn_charge
   claim total_before + charge + result.correction == @total() and result.total == @total()
   claim @tariff().is_cheapest(result.passes(), @uses(), @total())
@@ -350,6 +433,9 @@ fn Account.batch_charge(self, first: Size, entries: [Entry]) -> Amount {
 
   var sum = 0
   for i, entry in entries {
+    invariant 0 <= sum <= @search.cost_of(first + i)
+
+    proof next_use_adds(@search, first + i)
     if entry.is_in_batch { sum += @charge_at(first + i) }
   }
 

@@ -3,6 +3,7 @@
 part proofs/revisions, proofs/table
 
 import ./account { Account, Line, same_total }
+import ./batch as batches { lacks_match, with_each, without_each }
 import ./calendar { Calendar }
 import ./cover { AssumedPass, Mix, Use, bill, left_to_pay }
 import ./proofs/totals
@@ -132,7 +133,86 @@ pub fn resuming_changes_no_receipt(take saved: Account, use: Use) -> Bool {
   a.charge == b.charge and a.correction == b.correction
 }
 
-pub type Event = record(Use) | move_to(Tariff) | withdraw(Use)
+// Whether two accounts have the same uses and totals, and the same charges on their statements.
+fn are_billed_alike(a: Account, b: Account) -> ProofOnly<Bool> {
+  claim if identical(a.tariff(), b.tariff()) and a.uses() == b.uses() { result }
+
+  (ours, theirs) = (a.statement(), b.statement())
+  proof if identical(a.tariff(), b.tariff()) and a.uses() == b.uses() { same_total(a, b) }
+
+  proof_only(
+    a.uses() == b.uses()
+      and a.total() == b.total()
+      and a.single_total == b.single_total
+      and every i, line in ours { line.charge == theirs[i].charge },
+  )
+}
+
+// A batch is refused just if one of its uses would be, in its turn. Otherwise it bills what they
+// would one by one, and leaves the same statement charges.
+pub fn batch_records_one_by_one(start: Account, batch: [Use]) -> ProofOnly<Bool> {
+  claim result
+
+  var singly = copy start, together = copy start, billed = 0
+  for i, use in batch {
+    invariant identical(singly.tariff(), start.tariff())
+      and billed == singly.total() - start.total()
+    invariant singly.uses() == with_each(start.uses(), batch[..i])
+    invariant singly.single_total == start.single_total + batch[..i].sum(each => each.rate)
+    invariant every each in batch[..i] { start.tariff().term.has(each.at) }
+
+    proof batches.splits_at(singly.uses(), use)
+    prove batch[..i + 1][..i] == batch[..i]
+    prove batch[..i + 1].sum(each => each.rate) <= batch.sum(each => each.rate)
+    receipt = singly.record(use) catch _ {
+      _ = together.record_batch(batch) catch _ { return proof_only(true) }
+      return proof_only(false)
+    }
+
+    billed += receipt.charge + receipt.correction
+  }
+
+  prove batch[..batch.size] == batch
+  receipt = together.record_batch(batch) catch _ { return proof_only(false) }
+  are_alike = are_billed_alike(together, singly)
+  proof same_total(together, singly)
+  proof_only(receipt.charge + receipt.correction == billed and are_alike)
+}
+
+// So does a batch of withdrawals.
+pub fn batch_withdraws_one_by_one(start: Account, batch: [Use]) -> ProofOnly<Bool> {
+  claim result
+
+  var singly = copy start, together = copy start, billed = 0
+  for i, use in batch {
+    invariant identical(singly.tariff(), start.tariff())
+      and billed == singly.total() - start.total()
+    invariant singly.uses() == without_each(start.uses(), batch[..i])
+    invariant is_permutation(singly.uses() + batch[..i], start.uses())
+
+    prove batch[..i + 1][..i] == batch[..i]
+    prove batch[..i].count_of(use) < batch.count_of(use)
+    receipt = singly.withdraw(use) catch _ {
+      _ = together.withdraw_batch(batch) catch _ { return proof_only(true) }
+      return proof_only(false)
+    }
+
+    billed += receipt.charge + receipt.correction
+  }
+
+  prove batch[..batch.size] == batch
+  receipt = together.withdraw_batch(batch) catch _ { return proof_only(false) }
+  are_alike = are_billed_alike(together, singly)
+  proof same_total(together, singly)
+  proof_only(receipt.charge + receipt.correction == billed and are_alike)
+}
+
+pub type Event =
+  | record(Use)
+  | record_batch(List<Use>)
+  | move_to(Tariff)
+  | withdraw(Use)
+  | withdraw_batch(List<Use>)
 
 // Makes the calls in the order given, and carries on past any that's refused. It returns the sum of
 // what the receipts said to bill, and the account as it ends up.
@@ -146,8 +226,10 @@ pub fn bill_events(first: Tariff, events: [Event]) -> (Int, Account) {
 
     receipt = match event {
       :record(use) => account.record(use) catch _ { continue }
+      :record_batch(uses) => account.record_batch(uses) catch _ { continue }
       :move_to(tariff) => account.move_to(tariff) catch _ { continue }
       :withdraw(use) => account.withdraw(use) catch _ { continue }
+      :withdraw_batch(uses) => account.withdraw_batch(uses) catch _ { continue }
     }
 
     billed += receipt.charge + receipt.correction
@@ -170,10 +252,18 @@ pub fn count_refunds(first: Tariff, events: [Event], use: Use) -> (Int, Int) {
         _ = account.record(other) catch _ { continue }
         if other == use { recorded += 1 }
       }
+      :record_batch(uses) => {
+        _ = account.record_batch(uses) catch _ { continue }
+        recorded += uses.count(other => other == use)
+      }
       :move_to(tariff) => _ = account.move_to(tariff) catch _ { continue }
       :withdraw(other) => {
         _ = account.withdraw(other) catch _ { continue }
         if other == use { withdrawn += 1 }
+      }
+      :withdraw_batch(uses) => {
+        _ = account.withdraw_batch(uses) catch _ { continue }
+        withdrawn += uses.count(other => other == use)
       }
     }
   }

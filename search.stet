@@ -402,6 +402,18 @@ fn Round.all_steps(self, tier: Size, starts: Starts) -> Stairs {
     @stretch(edit steps, corner, corners.get(i + 1), tier, starts)
   }
 
+  prove every from in 0..@uses.size {
+    every j in 0..all.size {
+      if starts.has(from) { reaches(steps, from, stretched(all[j], @uses, level, from)) }
+    }
+  } by {
+    if corners.size <= j {
+      last = corners[corners.size - 1]
+      covers.owed_grows([], @uses, level, last.from, from)
+      prove stretched(last, @uses, level, from) <= stretched(all[j], @uses, level, from)
+    }
+  }
+
   steps
 }
 

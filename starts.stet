@@ -33,39 +33,85 @@ pub fn Starts.new(tariff: Tariff, uses: [Use], level: Level) -> Starts {
   proved require uses.size > 0 and in_time_order(uses)
   claim result.are_all(tariff, uses, level)
 
+  first = horizon(tariff, uses, level)
+  Starts { first, end: uses.size, gap: gap_after(tariff, uses, level, uses[first].at) }
+}
+
+// A position that no pass at this level can reach back past, if it's to last until the last use.
+fn horizon(tariff: Tariff, uses: [Use], level: Level) -> Size {
+  proved require uses.size > 0 and in_time_order(uses)
+  claim result < uses.size
+  claim every from in 0..result { not is_spanned(tariff, uses, level, from, uses.size) }
+
   last = uses[uses.size - 1].at
   var earliest = last + 1us
-  for offer in tariff.offers.value {
+  for i, offer in tariff.offers.value {
+    invariant every j in 0..i {
+      every window: Window {
+        if tariff.offers[j].level == level and is_running(tariff.offers[j], window, last) {
+          earliest <= window.start
+        }
+      }
+    }
+
     if offer.level == level and offer.schedule.first_window(last) is some(window) {
       earliest = min(earliest, window.start)
     }
   }
 
-  first = min(count_before(uses, earliest), uses.size - 1)
+  min(count_before(uses, earliest), uses.size - 1)
+}
 
-  // The gap is between the starts of the passes that reach that far back, and those of the rest.
-  var older_end = uses[first].at, newer_start = last + 1us
-  for offer in tariff.offers.value {
-    if newer_start <= older_end { break }  // There's no gap left.
+// The gap between the starts of the passes that could have begun by this moment, and those of the
+// rest.
+fn gap_after(tariff: Tariff, uses: [Use], level: Level, moment: Moment) -> Gap {
+  proved require uses.size > 0 and in_time_order(uses)
+  claim result.is_clear(tariff, uses, level, uses.size)
+
+  last = uses[uses.size - 1].at
+  var older_end = moment, newer_start = last + 1us
+  for i, offer in tariff.offers.value {
+    invariant every j in 0..i {
+      every window: Window {
+        if tariff.offers[j].level <= level and is_running(tariff.offers[j], window, last) {
+          newer_start <= window.start
+            or takes_over_by(tariff, tariff.offers[j].level, window.start, older_end)
+        }
+      }
+    }
+
     if offer.level > level { continue }
     window = offer.schedule.first_window(last) else continue
-    if window.start <= uses[first].at {
+    if window.start <= moment {
       older_end = max(older_end, last_takeover(tariff, offer, last))
     } else {
       newer_start = min(newer_start, window.start)
     }
+
+    if newer_start <= older_end { return Gap { after: 0, before: 0 } }
   }
 
-  gap = Gap { after: count_before(uses, older_end), before: count_before(uses, newer_start) }
-  Starts { first, end: uses.size, gap }
+  Gap { after: count_before(uses, older_end), before: count_before(uses, newer_start) }
 }
 
-// The time by which a pass of this offer that has the moment `last` must have taken over.
+// The time by which any pass of this offer that lasts until `last` can have taken over.
 fn last_takeover(tariff: Tariff, offer: Offer, last: Moment) -> Moment {
+  claim every window: Window {
+    if is_running(offer, window, last) { takes_over_by(tariff, offer.level, window.start, result) }
+  }
+
   latest = offer.schedule.window_over(last, last) else return last
   eve = latest.start - 1us
   var takeover = latest.start
-  for higher in tariff.offers.value {
+  for i, higher in tariff.offers.value {
+    invariant latest.start <= takeover and every j in 0..i {
+      every window: Window {
+        if tariff.offers[j].level > offer.level and is_running(tariff.offers[j], window, eve) {
+          window.end <= takeover
+        }
+      }
+    }
+
     if higher.level > offer.level and higher.schedule.window_over(eve, eve) is some(window) {
       takeover = max(takeover, window.end)
     }
@@ -75,7 +121,20 @@ fn last_takeover(tariff: Tariff, offer: Offer, last: Moment) -> Moment {
 }
 
 fn count_before(uses: [Use], moment: Moment) -> Size {
+  proved require in_time_order(uses)
+  claim result <= uses.size and every i, use in uses { (i < result) == (use.at < moment) }
+
   uses.partition_point(use => use.at < moment)
+}
+
+spec fn is_running(offer: Offer, window: Window, moment: Moment) -> Bool {
+  offer.schedule.sells(window) and window.has(moment)
+}
+
+spec fn takes_over_by(tariff: Tariff, level: Int, start: Moment, end: Moment) -> Bool {
+  every moment: Moment {
+    if is_before_takeover(tariff, level, start, moment) { moment < end }
+  }
 }
 
 pub spec fn Gap.has(self, position: Int) -> Bool { @after < position < @before }

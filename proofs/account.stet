@@ -20,7 +20,7 @@ proof fn one_more_use(before: Search, after: Search, position: Size) {
 
   (early, with_use) = (after.cheapest(position), after.cheapest(position + 1))
   (was, now) = (before.cheapest(before.uses.size), after.cheapest(after.uses.size))
-  totals.one_more(
+  totals.more(
     after.tariff,
     contents(early.plan),
     after.uses[..position],
@@ -28,9 +28,9 @@ proof fn one_more_use(before: Search, after: Search, position: Size) {
     contents(with_use.plan),
     after.uses[..position + 1],
     with_use.cost,
-    use,
+    [use],
   )
-  totals.one_more(
+  totals.more(
     after.tariff,
     contents(was.plan),
     before.uses,
@@ -38,7 +38,26 @@ proof fn one_more_use(before: Search, after: Search, position: Size) {
     contents(now.plan),
     after.uses,
     now.cost,
-    use,
+    [use],
+  )
+}
+
+// More uses raise the cheapest cover by no more than their rates.
+proof fn more_uses(before: Search, after: Search, batch: [Use]) {
+  require identical(before.tariff, after.tariff), is_permutation(before.uses + batch, after.uses)
+
+  spec (was, now) = (before.cheapest(before.uses.size), after.cheapest(after.uses.size))
+  claim was.cost <= now.cost <= was.cost + batch.sum(use => use.rate)
+
+  totals.more(
+    after.tariff,
+    contents(was.plan),
+    before.uses,
+    was.cost,
+    contents(now.plan),
+    after.uses,
+    now.cost,
+    batch,
   )
 }
 

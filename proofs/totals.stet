@@ -17,7 +17,7 @@ pub proof fn same_uses(
   claim a_total == b_total
 }
 
-pub proof fn one_more(
+pub proof fn more(
   tariff: Tariff,
   a_passes: [AssumedPass],
   a: [Use],
@@ -25,13 +25,16 @@ pub proof fn one_more(
   b_passes: [AssumedPass],
   b: [Use],
   b_total: Int,
-  use: Use,
+  added: [Use],
 ) {
   require tariff.is_cheapest(a_passes, a, a_total), tariff.is_cheapest(b_passes, b, b_total)
-  require is_permutation(a + [use], b)
-  claim a_total <= b_total <= a_total + use.rate
+  require is_permutation(a + added, b)
+  claim a_total <= b_total <= a_total + added.sum(use => use.rate)
 
   prove a_total <= bill(Mix { passes: b_passes }.passes, a)
+  prove b_total <= bill(Mix { passes: a_passes }.passes, b)
+  prove bill(a_passes, b) == a_total + added.sum(use => left_to_pay(a_passes, use))
+  prove bill(b_passes, b) == bill(b_passes, a) + added.sum(use => left_to_pay(b_passes, use))
 }
 
 // A cheapest cover is still one when each of its passes is listed just once, in any order.
