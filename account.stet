@@ -181,15 +181,10 @@ pub fn Account.record_batch(edit self, batch: [Use]) -> Receipt fails RecordErro
   first = @uses().partition_point(use => use.at <= start)
   entries = mixed_in(@uses()[first..], batch)
   spec before = @search
-  proof batches.adding_skips_earlier(before.uses[..first], before.uses[first..], batch)
-  prove before.uses[..first] + before.uses[first..] == before.uses
-  proof batches.adding_keeps_order(before.uses, batch)
+  proof batches.later_are_mixed(before.uses, first, batch)
   @search.replace_from(first, entries.map(entry => entry.use))
   @single_total = single_total
   prove @search.uses == with_each(before.uses, batch)
-  proof permutation_sum(with_each(before.uses, batch), before.uses + batch, use => use.rate)
-  prove @search.uses.sum(use => use.rate) == single_total
-  prove every use in @search.uses { @search.tariff.term.has(use.at) }
   proof more_uses(before, @search, batch)
 
   @receipt(total_before, @batch_charge(first, entries))
@@ -272,28 +267,14 @@ pub fn Account.withdraw_batch(edit self, batch: [Use]) -> Receipt fails RecordEr
   first = @uses().partition_point(use => use.at < start)
   (entries, unmatched) = picked_out(@uses()[first..], batch)
   spec before = @search
-  prove every use in before.uses[..first] { not batch.has(use) }
-  prove every use in batch {
-    before.uses[first..].count_of(use) == before.uses.count_of(use)
-  } by {
-    prove before.uses[..first].count_of(use) == 0
-  }
-
-  prove every use in unmatched {
-    batch.has(use) and before.uses.count_of(use) < batch.count_of(use)
-  }
-
+  proof batches.later_have_matches(before.uses, first, batch, unmatched)
   if earliest(unmatched) is some(moment) { fail :no_such_use(moment) }
-  prove not lacks_match(before.uses, batch)
 
   withdrawn_charge = @batch_charge(first, entries)
   others = entries.filter(entry => not entry.is_in_batch).map(entry => entry.use)
   proof batches.others_are_left(before.uses, first, batch, entries)
-  proof batches.taking_keeps_order(before.uses, batch)
-  spec left = without_each(before.uses, batch)
-  proof permutation_sum(left + batch, before.uses, use => use.rate)
-  prove left.sum(use => use.rate) + batch.sum(use => use.rate) == @single_total
   @search.replace_from(first, others)
+  spec left = without_each(before.uses, batch)
   prove @search.uses == left
   for i, use in batch {
     invariant @single_total == left.sum(each => each.rate) + batch[i..].sum(each => each.rate)
@@ -435,7 +416,6 @@ fn Account.batch_charge(self, first: Size, entries: [Entry]) -> Amount {
   for i, entry in entries {
     invariant 0 <= sum <= @search.cost_of(first + i)
 
-    proof next_use_adds(@search, first + i)
     if entry.is_in_batch { sum += @charge_at(first + i) }
   }
 

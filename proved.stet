@@ -3,7 +3,7 @@
 part proofs/revisions, proofs/table
 
 import ./account { Account, Line, same_total }
-import ./batch as batches { lacks_match, with_each, without_each }
+import ./batch { with_each, without_each }
 import ./calendar { Calendar }
 import ./cover { AssumedPass, Mix, Use, bill, left_to_pay }
 import ./proofs/totals
@@ -138,7 +138,6 @@ fn are_billed_alike(a: Account, b: Account) -> ProofOnly<Bool> {
   claim if identical(a.tariff(), b.tariff()) and a.uses() == b.uses() { result }
 
   (ours, theirs) = (a.statement(), b.statement())
-  proof if identical(a.tariff(), b.tariff()) and a.uses() == b.uses() { same_total(a, b) }
 
   proof_only(
     a.uses() == b.uses()
@@ -161,9 +160,6 @@ pub fn batch_records_one_by_one(start: Account, batch: [Use]) -> ProofOnly<Bool>
     invariant singly.single_total == start.single_total + batch[..i].sum(each => each.rate)
     invariant every each in batch[..i] { start.tariff().term.has(each.at) }
 
-    proof batches.splits_at(singly.uses(), use)
-    prove batch[..i + 1][..i] == batch[..i]
-    prove batch[..i + 1].sum(each => each.rate) <= batch.sum(each => each.rate)
     receipt = singly.record(use) catch _ {
       _ = together.record_batch(batch) catch _ { return proof_only(true) }
       return proof_only(false)
@@ -172,10 +168,8 @@ pub fn batch_records_one_by_one(start: Account, batch: [Use]) -> ProofOnly<Bool>
     billed += receipt.charge + receipt.correction
   }
 
-  prove batch[..batch.size] == batch
   receipt = together.record_batch(batch) catch _ { return proof_only(false) }
   are_alike = are_billed_alike(together, singly)
-  proof same_total(together, singly)
   proof_only(receipt.charge + receipt.correction == billed and are_alike)
 }
 
@@ -315,7 +309,6 @@ pub fn withdrawing_undoes_recording(take account: Account, use: Use) -> Bool {
   prove every i in position + 1..account.uses().size { use.at < account.uses()[i].at }
   refund = account.withdraw(use) catch _ { return false }
   prove account.uses() == before.uses()
-  proof same_total(account, before)
   account.uses() == before.uses() and refund.correction == -(billed.charge + billed.correction)
 }
 

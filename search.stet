@@ -158,7 +158,6 @@ fn Round.best_endings(self) -> Stairs {
   var endings: Stairs = [Step { from: @last(), payment: Payment.without_passes(use.rate) }]
   var previous: Tried? = none
   for i, offer in @tariff.offers.value {
-    invariant @are_endings(endings) and reaches(endings, @last(), use.rate)
     invariant every j in 0..i { @has_endings_for(endings, @tariff.offers[j]) }
     invariant if previous is some(tried) {
       tried.from < @uses.size and @has_endings_from(endings, tried.level, tried.price, tried.from)
@@ -180,7 +179,6 @@ fn Round.best_endings(self) -> Stairs {
     endings = @with_endings_for(offer, reach, end, endings)
     previous = Tried { level: offer.level, price: offer.price, from: reach.from }
     proof endings_are_kept(self, before, endings)
-    prove @has_endings_from(endings, offer.level, offer.price, reach.from)
     prove every j in 0..i { @has_endings_for(endings, @tariff.offers[j]) }
   }
 
@@ -344,7 +342,6 @@ fn Round.corners_of(self, stairs: [Step], tier: Size, starts: Starts, singles: A
   var corners: Stairs = [first_step(@uses.size)], last_cost = 0, last_saving = 0
   for i, step in stairs {
     invariant every j in 0..i { @stand_in_for(corners, stairs[j], level, starts) }
-    invariant corners.size > 0 and corners[0].payment.cost == 0
 
     invariant corners.last() is some(last)
       and last.payment.cost == last_cost
@@ -455,7 +452,6 @@ fn Round.stretch(self, edit steps: Stairs, corner: Step, next: Step?, tier: Size
 
     decreases from
 
-    prove @columns[from].above[tier].is_right(@tariff, @uses, level, from)
     cost = @cost_from(corner, tier, from)
     if next is some(better) and @cost_from(better, tier, from) <= cost { return }
     from = @columns[from].above[tier].end

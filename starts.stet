@@ -103,15 +103,7 @@ fn last_takeover(tariff: Tariff, offer: Offer, last: Moment) -> Moment {
   latest = offer.schedule.window_over(last, last) else return last
   eve = latest.start - 1us
   var takeover = latest.start
-  for i, higher in tariff.offers.value {
-    invariant latest.start <= takeover and every j in 0..i {
-      every window: Window {
-        if tariff.offers[j].level > offer.level and is_running(tariff.offers[j], window, eve) {
-          window.end <= takeover
-        }
-      }
-    }
-
+  for higher in tariff.offers.value {
     if higher.level > offer.level and higher.schedule.window_over(eve, eve) is some(window) {
       takeover = max(takeover, window.end)
     }

@@ -3,7 +3,7 @@
 part of batch
 
 // The uses that are no later than a moment are the first ones.
-pub proof fn splits_at(uses: [Use], use: Use) {
+proof fn splits_at(uses: [Use], use: Use) {
   require in_time_order(uses)
 
   spec count = uses.filter(other => other.at <= use.at).size
@@ -12,7 +12,7 @@ pub proof fn splits_at(uses: [Use], use: Use) {
   if uses.size > 0 { splits_at(uses[..uses.size - 1], use) }
 }
 
-pub proof fn adding_keeps_order(uses: [Use], batch: [Use]) {
+proof fn adding_keeps_order(uses: [Use], batch: [Use]) {
   require in_time_order(uses)
   claim in_time_order(with_each(uses, batch))
   claim is_permutation(with_each(uses, batch), uses + batch)
@@ -60,13 +60,11 @@ proof fn sorting_adds_each(uses: [Use], batch: [Use], given: [Entry], sorted: [E
   sources_are_stable(uses, batch)
   from = sources(uses, batch)
   gathered = from.map(source => given.get(source) else given[0])
-  prove every i, entry in gathered { entry.use == with_each(uses, batch)[i] }
   keeps_ties_by_indexes(gathered, given, from, (a, b) => a.use.at < b.use.at)
   stable_sorts_agree(sorted, gathered, given, (a, b) => a.use.at < b.use.at)
 }
 
-// A batch leaves alone the uses that are no later than any of its own.
-pub proof fn adding_skips_earlier(earlier: [Use], later: [Use], batch: [Use]) {
+proof fn adding_skips_earlier(earlier: [Use], later: [Use], batch: [Use]) {
   require every use in batch {
     every other in earlier { other.at <= use.at }
   }
@@ -76,6 +74,24 @@ pub proof fn adding_skips_earlier(earlier: [Use], later: [Use], batch: [Use]) {
   use = batch.last() else return
   adding_skips_earlier(earlier, later, batch[..batch.size - 1])
   prove earlier.filter(other => other.at <= use.at) == earlier
+}
+
+// Only the uses from `first` on have to be sorted, if those before are no later than the batch's.
+pub proof fn later_are_mixed(uses: [Use], first: Int, batch: [Use]) {
+  require 0 <= first <= uses.size, in_time_order(uses)
+  require every use in batch {
+    every other in uses[..first] { other.at <= use.at }
+  }
+
+  spec all = with_each(uses, batch)
+  claim uses[..first] + with_each(uses[first..], batch) == all
+  claim in_time_order(all) and is_permutation(all, uses + batch)
+  claim all.sum(use => use.rate) == uses.sum(use => use.rate) + batch.sum(use => use.rate)
+  claim every use in all { uses.has(use) or batch.has(use) }
+
+  adding_skips_earlier(uses[..first], uses[first..], batch)
+  prove uses[..first] + uses[first..] == uses
+  adding_keeps_order(uses, batch)
 }
 
 // Whether the first of these uses is among the last matches for the batch.
@@ -124,7 +140,6 @@ proof fn picking_takes_each(uses: [Use], batch: [Use]) {
   if batch.last() is some(use) {
     picking_takes_each(uses, batch[..batch.size - 1])
     one_more_picked(uses, batch[..batch.size - 1], use)
-    prove batch[..batch.size - 1] + [use] == batch
   } else if uses.size > 0 {
     picking_takes_each(uses[1..], batch)
   }
@@ -135,60 +150,55 @@ proof fn others_are_unpicked(entries: [Entry], uses: [Use], batch: [Use]) {
   claim entries.filter(entry => not entry.is_in_batch).map(entry => entry.use)
     == unpicked(uses, batch)
 
-  if uses.size > 0 {
-    prove every i in 0..uses.size - 1 { uses[1..][i..] == uses[i + 1..] }
-    others_are_unpicked(entries[1..], uses[1..], batch)
-    prove entries == [entries[0]] + entries[1..]
-  }
+  if uses.size > 0 { others_are_unpicked(entries[1..], uses[1..], batch) }
 }
 
 proof fn picking_skips_earlier(earlier: [Use], later: [Use], batch: [Use]) {
   require every use in earlier { not batch.has(use) }
   claim unpicked(earlier + later, batch) == earlier + unpicked(later, batch)
 
-  if earlier.size > 0 {
-    picking_skips_earlier(earlier[1..], later, batch)
-    prove (earlier + later)[1..] == earlier[1..] + later
-  }
+  if earlier.size > 0 { picking_skips_earlier(earlier[1..], later, batch) }
 }
 
-// Only the uses from `first` on have to be searched, if the batch has none of those before.
-pub proof fn others_are_left(uses: [Use], first: Int, batch: [Use], entries: [Entry]) {
-  require 0 <= first <= uses.size, are_picked(entries, uses[first..], batch)
-  require every use in uses[..first] { not batch.has(use) }
-  claim uses[..first] + entries.filter(entry => not entry.is_in_batch).map(entry => entry.use)
-    == without_each(uses, batch)
-
-  others_are_unpicked(entries, uses[first..], batch)
-  picking_skips_earlier(uses[..first], uses[first..], batch)
-  prove uses[..first] + uses[first..] == uses
-  picking_takes_each(uses, batch)
-}
-
-pub proof fn taking_counts(uses: [Use], batch: [Use], use: Use) {
-  claim without_each(uses, batch).count_of(use) == max(0, uses.count_of(use) - batch.count_of(use))
-
-  picking_takes_each(uses, batch)
-  unpicked_count(uses, batch, use)
-}
-
-pub proof fn taking_keeps_order(uses: [Use], batch: [Use]) {
+proof fn taking_keeps_order(uses: [Use], batch: [Use]) {
   require in_time_order(uses), not lacks_match(uses, batch)
   claim in_time_order(without_each(uses, batch))
   claim is_permutation(without_each(uses, batch) + batch, uses)
-
-  prove every use: Use {
-    (without_each(uses, batch) + batch).count_of(use) == uses.count_of(use)
-  } by {
-    taking_counts(uses, batch, use)
-  }
-
-  stays_in_order(uses, batch)
 }
 
-proof fn stays_in_order(uses: [Use], batch: [Use]) {
-  require in_time_order(uses)
-  claim in_time_order(without_each(uses, batch))
+// Only the uses from `first` on have to be searched, if the batch has none of those before.
+pub proof fn later_have_matches(uses: [Use], first: Int, batch: [Use], unmatched: [Use]) {
+  require 0 <= first <= uses.size, every use in uses[..first] { not batch.has(use) }
+  require every use: Use {
+    unmatched.has(use) == (uses[first..].count_of(use) < batch.count_of(use))
+  }
 
-  if batch.size > 0 { stays_in_order(uses, batch[..batch.size - 1]) }
+  claim lacks_match(uses, batch) == (unmatched.size > 0)
+
+  prove every use in batch { uses[first..].count_of(use) == uses.count_of(use) } by {
+    prove uses[..first].count_of(use) == 0
+  }
+
+  prove every use in unmatched { batch.has(use) and uses.count_of(use) < batch.count_of(use) }
+
+  if unmatched.size > 0 { prove batch.has(unmatched[0]) }
+}
+
+pub proof fn others_are_left(uses: [Use], first: Int, batch: [Use], entries: [Entry]) {
+  require 0 <= first <= uses.size, every use in uses[..first] { not batch.has(use) }
+  require in_time_order(uses),
+    not lacks_match(uses, batch),
+    are_picked(entries, uses[first..], batch)
+
+  spec left = without_each(uses, batch)
+  claim uses[..first] + entries.filter(entry => not entry.is_in_batch).map(entry => entry.use)
+    == left
+  claim in_time_order(left) and is_permutation(left + batch, uses)
+  claim left.sum(use => use.rate) + batch.sum(use => use.rate) == uses.sum(use => use.rate)
+
+  others_are_unpicked(entries, uses[first..], batch)
+  picking_skips_earlier(uses[..first], uses[first..], batch)
+  picking_takes_each(uses, batch)
+  taking_keeps_order(uses, batch)
+  permutation_sum(left + batch, uses, use => use.rate)
 }

@@ -277,9 +277,7 @@ proof fn pass_has_ending(
   claim round.has_ending(endings, pass.level, pass.price, from, inner)
 
   offer = round.tariff.offers.value.first_where(each => each.sells(pass)) else return
-  prove is_start(round.tariff, round.uses, pass.level, from, round.uses.size)
   prove round.has_endings_at(endings, pass.level, pass.price, from)
-  prove round.has_ending(endings, pass.level, pass.price, from, Mix { passes: inner }.passes)
 }
 
 proof fn split_has_ending(
@@ -299,7 +297,6 @@ proof fn split_has_ending(
 
   covers.split_is_valid(passes, uses, from)
   last = parts.last else return
-  prove round.tariff.sells(parts.inner)
   pass_has_ending(round, endings, last, parts.from, parts.inner)
 }
 
@@ -364,7 +361,6 @@ proof fn offer_is_merged(
   } by {
     if round.tariff.sells(mix.passes) {
       prove answers(above.corners, round.tariff, uses, offer.level, from, last, mix.passes)
-      prove reaches(steps, from, part_bill(mix.passes, uses, offer.level, from, last))
     }
   }
 }
@@ -484,16 +480,6 @@ proof fn lower_use_changes_nothing(above: Above, tariff: Tariff, uses: [Use], le
   require uses.size > 0, in_time_order(uses), uses[uses.size - 1].level <= level
   require above.is_right(tariff, uses, level, uses.size - 1)
   claim above.is_right(tariff, uses, level, uses.size)
-
-  was_a_start(tariff, uses, level, uses.size - 1)
-  prove every from in 0..uses.size + 1 {
-    every mix: Mix {
-      answers(above.corners, tariff, uses, level, from, uses.size, mix.passes)
-    }
-  } by {
-    start = min(from, uses.size - 1)
-    prove answers(above.corners, tariff, uses, level, start, uses.size - 1, mix.passes)
-  }
 }
 
 // The ending's pass lasts as far back as this corner reaches.
@@ -550,14 +536,11 @@ proof fn inner_corner_ends(
   covers.owes_no_more(inner, pass.level, passes, all_levels, uses, ending.from, uses.size)
   if start < corner.from {
     covers.owes_no_more(inner, pass.level, [], level, uses, start, corner.from)
-  } else {
-    covers.owed_grows(inner, uses, pass.level, corner.from, start)
   }
 
   // The ending's other passes and the corner's pay for all that its last pass leaves.
   longer = pass.price + part_bill(inner, uses, pass.level, start, uses.size)
   prove longer <= stretched(corner, uses, level, start) + ending.payment.cost
-  prove round.tariff.sells(inner)
   pass_has_ending(round, endings, pass, start, inner)
   covers.owed_grows([], uses, level, from, start)
   best = endings.first_where(each => each.from <= start and each.payment.cost <= longer) else return
@@ -597,14 +580,7 @@ proof fn corner_is_added(round: Round, level: Int, starts: Starts, before: [Step
       serves(after, uses, level, from, stretched(last, uses, level, from))
     }
   } by {
-    if from <= new.from {
-      covers.owed_grows([], uses, level, from, new.from)
-      prove stretched(new, uses, level, from) <= stretched(last, uses, level, from)
-    } else {
-      covers.owed_grows([], uses, level, nearer.from, from)
-      prove stretched(after[before.size - 2], uses, level, from)
-        <= stretched(last, uses, level, from)
-    }
+    if new.from < from { covers.owed_grows([], uses, level, nearer.from, from) }
   }
 }
 
@@ -676,10 +652,6 @@ proof fn corners_answer(
     cost = corner.payment.cost + ending.payment.cost
     reach_serves(steps, uses, level, corner.from, cost, horizon, from)
   }
-
-  prove serves(steps, uses, level, from, budget)
-  step = steps.first_where(each => stretched(each, uses, level, from) <= budget) else return
-  prove serves(corners, uses, level, from, stretched(step, uses, level, from))
 }
 
 // Cutting a step short at the horizon makes no difference from there on.
@@ -697,9 +669,4 @@ proof fn reach_serves(
 
   spec singles = max(0, owed([], uses, level, reach) - owed([], uses, level, from))
   claim serves(steps, uses, level, from, cost + singles)
-
-  step = steps.first_where(each => each.from <= max(reach, horizon) and each.payment.cost <= cost)
-    else return
-  covers.owed_grows([], uses, level, step.from, max(reach, horizon))
-  covers.owed_grows([], uses, level, horizon, from)
 }

@@ -32,9 +32,6 @@ pub proof fn more(
   claim a_total <= b_total <= a_total + added.sum(use => use.rate)
 
   prove a_total <= bill(Mix { passes: b_passes }.passes, a)
-  prove b_total <= bill(Mix { passes: a_passes }.passes, b)
-  prove bill(a_passes, b) == a_total + added.sum(use => left_to_pay(a_passes, use))
-  prove bill(b_passes, b) == bill(b_passes, a) + added.sum(use => left_to_pay(b_passes, use))
 }
 
 // A cheapest cover is still one when each of its passes is listed just once, in any order.
