@@ -321,6 +321,7 @@ fn Round.outer_corners(self, ending: Step, tier: Size, horizon: Size) -> [Step] 
 
   corners = @columns[ending.from].above[tier].corners
   pass = plan.newest(ending.payment.plan) else return corners
+  if pass.window.start <= @uses[horizon].at { return [] }  // This saves a slow search.
   inner_count =
     corners.partition_point(corner => pass.window.start <= @uses[max(corner.from, horizon)].at)
   corners[inner_count..]
