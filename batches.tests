@@ -158,7 +158,7 @@ test "withdrawing any batch is withdrawing its uses one by one" {
 }
 
 // The test fails if this takes more work than the limit. Under the metered tariff, a rebuild needs
-// about 5 ms for each thousand uses.
+// about 2 ms for each thousand uses.
 fn within<T: Copy + Owned>(limit: Duration, work: fn() -> T fails RecordError) -> T {
   tasks.isolated(limits: tasks.Limits { cpu: :total(limit) }, () => work())
 }
@@ -170,7 +170,7 @@ test "a second meter's two weeks are billed quickly, in either order" {
   account = Account.resume(tariff, readings(tariff.term.start, 10_080))
   expect account.total() == 7900
 
-  receipt = within(150ms, () => {
+  receipt = within(50ms, () => {
     var billed = copy account
     billed.record_batch(batch)
   })
@@ -186,7 +186,7 @@ test "a large account's first day is withdrawn quickly, in either order" {
   account = Account.resume(tariff, uses)
   expect account.total() == 111_000
 
-  receipt = within(1.5s, () => {
+  receipt = within(550ms, () => {
     var billed = copy account
     billed.withdraw_batch(batch)
   })
@@ -213,7 +213,7 @@ test "any batch takes about the work of pricing the uses from its earliest on, j
   is_withdrawing = each(false, true)
   account = Account.resume(tariff, uses)
   priced_count = uses.size - first + if is_withdrawing { 0 } else { batch.size }
-  count = within(8us * priced_count, () => {
+  count = within(3us * priced_count, () => {
     var billed = copy account
     _ = if is_withdrawing { billed.withdraw_batch(batch) } else { billed.record_batch(batch) }
     billed.uses().size

@@ -56,3 +56,13 @@ test "a wide pass can straddle two narrow ones" {
 
   expect prices_paid(passes, [(0, 0), (3, 1), (4, 1), (7, 0)]) == [3, 3, 5]
 }
+
+test "a long pass takes over from a higher one that began before it, however many uses follow" {
+  passes = [
+    SmallPass { price: 4, level: 0, period: :fixed([(3, 12)]) },
+    SmallPass { price: 5, level: 1, period: :rolling(2) },
+  ]
+
+  uses = [(2, 1), (3, 1), (5, 0), (7, 1), (8, 1), (10, 0), (11, 1), (12, 1), (14, 0)]
+  expect prices_paid(passes, uses) == [4, 5, 5, 5]
+}

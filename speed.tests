@@ -69,7 +69,7 @@ test "a long account is billed quickly, since a use only looks as far back as a 
 // With no changes, each of these accounts needs a little more than a third of its limit.
 test "ten years of commuting take at most three times the work, if every price changes yearly" {
   set_time_limit(120s)
-  (prices, levels, limit) = each((price_lists[2], 1, 80ms), (price_lists[3], 3, 330ms))
+  (prices, levels, limit) = each((price_lists[2], 1, 28ms), (price_lists[3], 3, 205ms))
   plain = tariff_for(prices, levels)
   var rng = random.new(1)
   uses = List.filled_by(7300, i => {
@@ -105,7 +105,7 @@ fn commutes(count: Size, gap: Duration) -> List<Use> {
 // With no changes, this needs a little more than a third of the limit for rises.
 test "with five-year passes, yearly rises take at most three times the work of none" {
   set_time_limit(120s)
-  (rises, limit, total) = each((0, 900ms, 2_182_140), (10, 2250ms, 2_269_140))
+  (rises, limit, total) = each((0, 700ms, 2_182_140), (10, 1700ms, 2_269_140))
   tariff = commuter_tariff(580_000, :rolling_months(60), List.filled(rises, 3))
   expect quickly_billed(tariff, commutes(7300, 12h), limit) == total
 }
@@ -114,9 +114,9 @@ test "with five-year passes, yearly rises take at most three times the work of n
 test "yearly changes take at most three times the work, for any long pass and in any direction" {
   set_time_limit(120s)
   (price, period, work) = each(
-    (580_000, Period.rolling_months(120), 68ms),
-    (20_000, Period.rolling_months(60), 30ms),
-    (60_000, Period.rolling(26_280h), 33ms),
+    (580_000, Period.rolling_months(120), 47ms),
+    (20_000, Period.rolling_months(60), 24ms),
+    (60_000, Period.rolling(26_280h), 28ms),
   )
 
   uses = commutes(1825, 48h)
@@ -135,7 +135,7 @@ test "withdrawing uses takes about as much work as reporting them late, whether 
   uses = List.filled_by(2000, i => Use { at: tariff.term.start + 12h * i, level: i % 2, rate: 500 })
   chosen = each(uses[..10], uses[1800..])
   is_withdrawing = each(false, true)
-  count = tasks.isolated(limits: tasks.Limits { cpu: :total(350ms) }, () => {
+  count = tasks.isolated(limits: tasks.Limits { cpu: :total(110ms) }, () => {
     var account = Account.resume(tariff, uses)
     for use in chosen {
       _ = if is_withdrawing { account.withdraw(use) } else { account.record(use) }
