@@ -84,6 +84,21 @@ fn takes_back(workload: Workload, edit account: Account) -> Bool {
     and refund.total == Account.resume(account.tariff(), account.uses()[1..]).total()
 }
 
+// Whether withdrawing every other use as a batch, and reporting them again, bills nothing in all.
+fn takes_back_half(workload: Workload, edit account: Account) -> Bool {
+  batch = List.filled_by(workload.count / 2, i => account.uses()[2 * i]).reversed()
+  started = Clock.monotonic()
+  refund = account.withdraw_batch(batch)
+  withdrawn = Clock.monotonic()
+  late = account.record_batch(batch)
+  late_took = Clock.monotonic() - withdrawn
+  Console.print(
+    "{workload.name}: withdrawing half took {withdrawn - started}, and reporting them {late_took}"
+  )
+
+  refund.correction == -(late.charge + late.correction) and account.uses().size == workload.count
+}
+
 fn adds_up(workload: Workload) -> Bool {
   tariff = tariff_for(workload, workload.years)
   uses = uses_for(workload, tariff.term.start)
@@ -105,6 +120,7 @@ fn adds_up(workload: Workload) -> Bool {
     and billed == Account.resume(tariff, uses.reversed()).total()
     and (workload.years == 0 or moves_in(workload, uses, billed))
     and takes_back(workload, edit account)
+    and takes_back_half(workload, edit account)
 }
 
 fn main() -> u8 {
