@@ -60,6 +60,13 @@ pub fn Timetable.new(windows: [Window]) -> Timetable {
   Timetable { windows: kept }
 }
 
+// Most of a pass's prices are past or still to come, and need no search of their windows.
+fn Timetable.is_open_at(self, moment: Moment) -> Bool {
+  claim result or every window in @windows { not window.has(moment) }
+
+  @windows.size > 0 and @windows[0].start <= moment < @windows[@windows.size - 1].end
+}
+
 // All of a period's windows, including any that lie inside others.
 pub type Layout = any_time(Duration) | listed(List<Window>)
 
@@ -122,6 +129,7 @@ pub fn Schedule.window_over(self, first: Moment, last: Moment) -> Window? {
       Window { start, end: start + length }
     }
     :listed(timetable) => {
+      if not timetable.is_open_at(last) { return none }
       started = timetable.windows.partition_point(window => window.start <= first)
       try timetable.windows[..started].last()
     }
@@ -148,6 +156,7 @@ pub fn Schedule.first_window(self, moment: Moment) -> Window? {
       Window { start, end: start + length }
     }
     :listed(timetable) => {
+      if not timetable.is_open_at(moment) { return none }
       ended = timetable.windows.partition_point(window => window.end <= moment)
       try timetable.windows.get(ended)
     }
