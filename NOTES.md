@@ -1,7 +1,9 @@
 # Notes
 
 ## Open questions
-None.
+- **Is it acceptable that a year of hourly hire is still slow under a rolling year?** With calendar years
+  it takes 0.2 s and 30 MB, but with `:rolling_months(12)` it takes 45 s and 2.1 GB. Such a pass can start
+  anywhere, so the search keeps an answer for every start. The exact total comes first, so that stands.
 
 ## Rules that must always hold
 1. My receipts, with their corrections and with those for batches, moves and withdrawals, add up to
@@ -75,7 +77,8 @@ None.
 - A tariff is refused if a period of days, weeks, months or years reaches outside the years 0 to 9999.
   A `:fixed` or `:rolling` period needs no dates, and may.
 - An account only has to reach the sizes in README.md. Thousands of higher-level uses within one
-  lower-level pass may take seconds and hundreds of megabytes.
+  lower-level pass may take seconds and hundreds of megabytes. Under a rolling year, that only holds up to
+  about 4,400 uses in the year, and 8,760 take 45 s and 2.1 GB. README.md says why.
 - Ten years of commuting, with every price changing yearly, take at most three times as long as with
   no changes.
 - A withdrawal takes about as long as reporting that use late would. It also has to price again any

@@ -245,31 +245,48 @@ test/large_accounts.stet times these on one core, with five passes at each level
 
 | Account | Uses | Time for them all |
 |-|-|-|
-| Ten years of commuting, 3 levels | 7,300 | 0.3 s |
-| The same, with every price changing yearly | 7,300 | 0.4 s |
-| Six months of commuting, arriving in random order | 365 | 0.5 s |
-| Metered calls, 1 level | 200,000 | 1.2 s |
-| Metered calls, 2 levels, all within two weeks | 10,000 | 1.3 s |
-| Metered calls, 3 levels, too cheap for any pass | 10,000 | 3 s |
+| Ten years of commuting, 3 levels | 7,300 | 0.2 s |
+| The same, with every price changing yearly | 7,300 | 0.2 s |
+| Six months of commuting, arriving in random order | 365 | 0.3 s |
+| Metered calls, 1 level | 200,000 | 0.4 s |
+| Metered calls, 2 levels, all within two weeks | 10,000 | 0.6 s |
+| Metered calls, 3 levels, too cheap for any pass | 10,000 | 2 s |
 
 A late record takes as long as recording all the uses after it again. So does a withdrawal, including
 any uses at the same moment. Many of either can take minutes, in whatever order you make them, so make
 them one batch. That takes as long as recording the uses from its earliest on, just once.
 
-With several levels, a record takes more time, and can keep more memory, for each higher-level use
-that one lower-level pass could span. So an account's time and memory can grow as the square of those
-uses, and with three or more levels its time can grow as their cube. With a yearly pass at level 0
-and a monthly one at level 1, a year of 4,400 uses at three levels takes 1 s and 75 MB, and twice as
-many take 7 s and 400 MB. `resume` and `move_to` each take as long again, and a move needs
-memory for both the old account and the new.
+With several levels, a record takes more time, and can keep more memory, for each higher-level use at
+which a lower-level pass that's still running could have to start paying. An account's time and memory
+can grow as the square of those uses, and its time as their cube.
+- A calendar pass, or a `:fixed` one whose windows don't overlap, has few of them. They're the first
+  use in its window, and any under a higher pass that could run on from before that window.
+- For a pass that can start on any day or at any moment, it's all the uses that the pass could span.
+  The search has to try them all to be sure of the cheapest total. So **under a rolling year, a year of
+  hourly uses can take over a minute, or 2 GB.** So can a calendar year that has a rolling one above it.
 
-If there would be thousands of those uses, add up each level's calls by the day or the hour, and
-record the sums. That gives the same total if every period starts and ends with one of those days or
-hours. A `:rolling` period doesn't, since it can start at any moment, so sums can misprice it.
+This is hourly hire at four levels, with yearly passes at levels 0 and 1, a rolling month at level 2 and
+a rolling two hours at level 3.
+
+| The yearly passes | The hire lasts for | Uses | Time | Memory |
+|-|-|-|-|-|
+| `:calendar_year` | The calendar's first year | 8,760 | 0.2 s | 30 MB |
+| `:calendar_year` | Its first two years | 17,520 | 7 s | 440 MB |
+| `:rolling_months(12)` | Three months | 2,190 | 2 s | 150 MB |
+| `:rolling_months(12)` | Six months | 4,380 | 10 s | 550 MB |
+| `:rolling_months(12)` | A year | 8,760 | 45 s | 2.1 GB |
+
+`resume` and `move_to` each take as long again, and a move needs memory for both the old account and
+the new.
+
+If every period starts and ends with a day, you can add up each level's uses by the day, record the
+sums, and get the same total. A year of those at three levels takes 0.02 s under a rolling year. Hourly
+sums are too many for that pass, and take 80 s and 1.2 GB. Don't use sums with a `:rolling` period,
+which can start at any moment, since they can misprice it.
 
 A record takes a little time for every change in the table, and more for each price at which a pass
-could still be running. Ten years of commuting take up to twice as long with ten yearly changes as with
-none, and up to four times with a hundred. Monthly changes to a yearly pass can make that ten times.
+could still be running. Ten years of commuting take up to twice as long with yearly changes as with
+none, however long the passes last, and up to ten times with monthly ones.
 
 A tariff lists each period's windows for all of its dates, so don't set `last` thousands of years
 ahead. Up to the year 9990, each day pass takes about 1 s and 60 MB.
@@ -280,8 +297,8 @@ span several calls, calendar_rules.stet says what each period means, and prices.
 force.
 
 **The total and its passes**
-- The receipts, including those for moves and withdrawals, add up to the cheapest cover of the account's
-  uses under its present tariff. No mix of single rates and your table's passes costs less.
+- The receipts, including those for batches, moves and withdrawals, add up to the cheapest cover of the
+  account's uses under its present tariff. No mix of single rates and your table's passes costs less.
 - The total is the same whatever order the uses arrived in.
 - Each assumed pass is in your table, and its window is one of its period's, by your calendar's
   `zone`, `day_starts` and `week_starts`. It was on sale at the price shown when that window started,
@@ -316,16 +333,21 @@ force.
   The difference is the change in the later uses' charges. The earlier ones don't change.
 - Withdrawing a use straight after recording it refunds just what that billed.
 
+**Batches**
+- A batch of records or withdrawals bills just what its uses would have one by one, in the order given.
+  It leaves the same uses, totals and statement charges.
+- It's refused just when one of its uses would have been, in its turn.
+
 **Refusals**
 - A record is refused just when it's outside the calendar's dates, or the account's single rates would
   overflow an Int. `resume` refuses uses for the same two reasons only.
 - A move is refused just when a use is outside the new calendar's dates.
 - A withdrawal is refused just when no use matches.
-- A refused record, move or withdrawal leaves the account unchanged.
+- A refused record, batch, move or withdrawal leaves the account unchanged.
 - A tariff is refused just when its calendar has no dates, a period lasts for no time, a pass has two
   changes on one date, or it would need a date outside the years 0 to 9999.
-- Making a tariff or an account, `record`, `withdraw`, `move_to`, `resume`, `passes` and `statement`
-  finish without a panic, given enough memory.
+- Making a tariff or an account, `record`, `withdraw`, their batches, `move_to`, `resume`, `passes` and
+  `statement` finish without a panic, given enough memory.
 
 The proofs take Stet's dates and time zones as right. These are only tested:
 - When a day starts if the clocks skip its starting time, or if it's in the year 0 or 9999. Any other
@@ -333,16 +355,22 @@ The proofs take Stet's dates and time zones as right. These are only tested:
 - That a pass of rolling days or months would save nothing by starting before the calendar's first
   date. The proofs only count those that start on one of its dates.
 - Which error a refusal gives, and which pass or time it names.
-- That a resumed or moved account assumes the same passes, where several covers are equally cheap.
+- How a batch of records divides its bill into `charge` and `correction`, and a batch's `withdrawn_charge`.
+- That an account assumes the same passes after a batch, a resume or a move, where several covers are
+  equally cheap.
+- That a pass that's launched as above stays off sale when the first date moves back.
 - That a move or a withdrawal leaves other accounts and earlier receipts alone.
 - The defaults: level 0, no changes, and midnight UTC with weeks from Monday.
 
-No limit on time or memory is proved. speed.tests checks that these stay quick, and the rest is only
-measured:
+No limit on time or memory is proved. speed.tests and batches.tests check that these stay quick, and
+the rest is only measured:
 - Crowded and long accounts, whose uses arrive in order and whose levels all have the same periods.
-- Ten years of yearly price changes, against three times the work of none, for two tables.
+- A year of hourly uses under calendar or fixed years, with passes of up to a month, within 500 MB.
+- Ten years of yearly price changes, against three times the work of none, for six tables.
 - Withdrawals, against about twice the work of late records, for one table.
+- Batches, against less than twice the work of pricing the later uses once, for one table.
 
-The tests also compare thousands of small cases with a general set cover, with and without changes and
-withdrawals, and each period's windows with an almanac, over a leap year and in zones with awkward clock
-changes. Neither shares any logic with the package. The top of search.stet explains the method.
+The tests also compare thousands of small cases with a general set cover, with and without changes,
+batches and withdrawals, and each period's windows with an almanac, over a leap year and in zones with
+awkward clock changes. Neither shares any logic with the package. The top of search.stet explains the
+method.
