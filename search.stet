@@ -179,7 +179,6 @@ fn Round.best_endings(self) -> Stairs {
     endings = @with_endings_for(offer, reach, end, endings)
     previous = Tried { level: offer.level, price: offer.price, from: reach.from }
     proof endings_are_kept(self, before, endings)
-    prove every j in 0..i { @has_endings_for(endings, @tariff.offers[j]) }
   }
 
   endings

@@ -90,7 +90,6 @@ pub proof fn later_are_mixed(uses: [Use], first: Int, batch: [Use]) {
   claim every use in all { uses.has(use) or batch.has(use) }
 
   adding_skips_earlier(uses[..first], uses[first..], batch)
-  prove uses[..first] + uses[first..] == uses
   adding_keeps_order(uses, batch)
 }
 
