@@ -9,31 +9,13 @@
 // fewer levels, and is solved from the same endings. It's only solved from the positions at which a
 // pass may have to start paying, which starts.stet finds.
 
-part proofs/search
-
-import ./cover { Amount, AssumedPass, Level, Mix, Use }
+import ./column { Column, are_right, first_column }
+import ./cover { Use }
 import ./plan { contents }
-import ./proofs/covers { all_levels, in_time_order, owed, part_bill, rates_fit }
-import ./schedule { Window }
-import ./stairs { Payment, Stairs, Step, in_cost_order, in_reach_order, merged, reaches }
-import ./starts { Gap, Starts, is_before_takeover, is_start, takes_over }
-import ./tariff { Offer, Tariff }
-
-// `above` has an entry for each of the tariff's levels. A *tier* is a position in those lists.
-data Column { cheapest: Payment, above: List<Frozen<Above>> }
-
-// What's known about the uses above one level.
-data Above {
-  // The position just after the last of them.
-  end: Size,
-  // The sum of their single rates.
-  singles: Amount,
-  // Any step can be stretched further back by paying single rates. These are the steps that can't
-  // be made that way. Keeping all the others too would take memory in the square of the uses.
-  corners: Stairs,
-  // No pass needs to start at these positions, so the corners may not be the best from there.
-  gap: Gap,
-}
+import ./proofs/covers { in_time_order, rates_fit }
+import ./round { next_column }
+import ./stairs { Payment }
+import ./tariff { Tariff }
 
 // `columns[n]` is about the first n uses.
 pub type Search { pub readonly tariff: Tariff, pub readonly uses: List<Use>, columns: List<Column> }
@@ -43,9 +25,8 @@ pub type Search { pub readonly tariff: Tariff, pub readonly uses: List<Use>, col
 pub fn Search.new(take tariff: Tariff) -> Search {
   claim identical(result.tariff, old tariff) and result.uses.is_empty()
 
-  empty = Above { end: 0, singles: 0, corners: [first_step(0)], gap: Gap { after: 0, before: 0 } }
-  above = tariff.levels.map(_ => Frozen.of(empty))
-  Search { tariff, uses: [], columns: [Column { cheapest: Payment.without_passes(0), above }] }
+  columns: List<Column> = [first_column(tariff)]
+  Search { tariff, uses: [], columns }
 }
 
 // The cheapest cover of the first `count` uses.
@@ -54,7 +35,7 @@ pub fn Search.cheapest(self, count: Size) -> Payment {
   claim @tariff.is_cheapest(contents(result.plan), @uses[..count], result.cost)
   claim result.cost == @cost_of(count)
 
-  proof is_cheapest_by_bill(@columns[count].cheapest, @tariff, @uses, count)
+  proof column.is_cheapest_by_bill(@columns[count].cheapest, @tariff, @uses, count)
   @columns[count].cheapest
 }
 
@@ -71,7 +52,7 @@ pub fn Search.insert(edit self, use: Use) -> Size {
   position = @uses.partition_point(other => other.at <= use.at)
   @uses.insert(position, use)
   @columns.truncate(position + 1)
-  proof stay_right(@columns, @tariff, old @uses, @uses)
+  proof column.stay_right(@columns, @tariff, old @uses, @uses)
   add_missing_columns(edit @columns, @tariff, @uses)
   position
 }
@@ -96,7 +77,7 @@ pub fn Search.remove(edit self, position: Size) {
 
   @uses.remove(position)
   @columns.truncate(position + 1)
-  proof stay_right(@columns, @tariff, old @uses, @uses)
+  proof column.stay_right(@columns, @tariff, old @uses, @uses)
   add_missing_columns(edit @columns, @tariff, @uses)
 }
 
@@ -111,7 +92,7 @@ pub fn Search.replace_from(edit self, first: Size, later: [Use]) {
   @uses.truncate(first)
   @uses.extend(later)
   @columns.truncate(first + 1)
-  proof stay_right(@columns, @tariff, old @uses, @uses)
+  proof column.stay_right(@columns, @tariff, old @uses, @uses)
   add_missing_columns(edit @columns, @tariff, @uses)
 }
 
@@ -128,378 +109,8 @@ fn add_missing_columns(edit columns: List<Column>, tariff: Tariff, uses: [Use]) 
 
     // No sum overflows in this round, since its rates are only some of the account's.
     proof covers.fewer_rates_fit(uses, last + 1)
-    column = Round { tariff, uses: uses[..last + 1], columns }.next_column()
-    columns.push(column)
-    proof stay_right(columns, tariff, uses[..last + 1], uses)
+    next = next_column(tariff, uses[..last + 1], columns)
+    columns.push(next)
+    proof column.stay_right(columns, tariff, uses[..last + 1], uses)
   }
-}
-
-// The search as it meets one more use, which is the last of `uses` and has no column yet.
-type Round { tariff: read Tariff, uses: [Use], columns: [Column] }
-  claim @columns.size == @uses.size and @uses.size > 0 and in_time_order(@uses) and rates_fit(@uses)
-  claim are_right(@columns, @tariff, @uses)
-
-fn Round.last(self) -> Size { @uses.size - 1 }
-
-fn Round.next_column(self) -> Column {
-  claim result.is_right(@tariff, @uses, @uses.size)
-
-  endings = @best_endings()
-  var above = List<Frozen<Above>>()
-  for tier in 0..@tariff.levels.size { above.push(@next_above(tier, endings)) }
-
-  Column { cheapest: @cheapest_cover(endings), above }
-}
-
-fn Round.best_endings(self) -> Stairs {
-  claim @are_best_endings(result)
-
-  use = @uses[@last()]
-  var endings: Stairs = [Step { from: @last(), payment: Payment.without_passes(use.rate) }]
-  var previous: Tried? = none
-  for i, offer in @tariff.offers.value {
-    invariant every j in 0..i { @has_endings_for(endings, @tariff.offers[j]) }
-    invariant if previous is some(tried) {
-      tried.from < @uses.size and @has_endings_from(endings, tried.level, tried.price, tried.from)
-    }
-
-    if offer.level < use.level { continue }
-    reach = @longest_reach(offer) else continue
-
-    // A dearer pass at the same level is only worth trying where it reaches further back.
-    end = if previous is some(tried) and tried.level == offer.level and tried.price <= offer.price {
-      tried.from
-    } else {
-      @uses.size
-    }
-
-    prove @has_endings_from(endings, offer.level, offer.price, end)
-    if end <= reach.from { continue }
-    spec before = endings
-    endings = @with_endings_for(offer, reach, end, endings)
-    previous = Tried { level: offer.level, price: offer.price, from: reach.from }
-    proof endings_are_kept(self, before, endings)
-  }
-
-  endings
-}
-
-// An offer whose endings are known, and the first use that it reaches.
-data Tried { level: Level, price: Amount, from: Size }
-
-// Adds the offer's endings that start before the position `end`.
-fn Round.with_endings_for(
-  self,
-  offer: Offer,
-  reach: Reach,
-  end: Size,
-  take endings: Stairs,
-) -> Stairs {
-  proved require @tariff.offers.value.has(offer) and @uses[@last()].level <= offer.level
-  proved require offer.schedule.sells(reach.window) and @holds(reach.window, reach.from)
-  proved require reach.from < end <= @uses.size and @are_endings(endings)
-  claim @are_endings(result)
-  claim every from in reach.from..end { @has_endings_at(result, offer.level, offer.price, from) }
-  claim every step in old endings { reaches(result, step.from, step.payment.cost) }
-
-  tier = @tariff.levels.find(offer.level) else panic("a tariff lists the level of each pass")
-  purchase = Payment { cost: offer.price, plan: plan.of(offer.bought_for(reach.window)) }
-  starts = Starts { first: reach.from, end, gap: @columns[@last()].above[tier].gap }
-  steps = @all_steps(tier, starts)
-  more = merged(endings, steps, purchase, reach.from)
-
-  proof offer_is_merged(self, tier, offer, starts, purchase, steps, old endings, more)
-  more
-}
-
-fn Round.cheapest_cover(self, endings: [Step]) -> Payment {
-  proved require @are_best_endings(endings)
-  claim is_cheapest(result, @tariff, @uses, @uses.size)
-
-  best = endings.min_by(ending => i128(@columns[ending.from].cheapest.cost) + ending.payment.cost)
-    else panic("a use can always be paid singly")
-  proof covers.singles_fit(@uses, all_levels, @uses.size)
-  proof none_is_cheaper(self, endings, @columns[best.from].cheapest.cost + best.payment.cost, [])
-  payment = @columns[best.from].cheapest.plus(best.payment)
-
-  proof joined_pays(
-    @tariff,
-    @uses,
-    all_levels,
-    0,
-    best.from,
-    @columns[best.from].cheapest,
-    best.payment,
-    payment,
-  )
-  prove every mix: Mix {
-    if @tariff.sells(mix.passes) {
-      payment.cost <= part_bill(mix.passes, @uses, all_levels, 0, @uses.size)
-    }
-  } by {
-    none_is_cheaper(self, endings, payment.cost, mix.passes)
-  }
-
-  payment
-}
-
-fn Round.next_above(self, tier: Size, endings: [Step]) -> Frozen<Above> {
-  proved require tier < @tariff.levels.size and @are_best_endings(endings)
-  claim result.is_right(@tariff, @uses, @tariff.levels[tier], @uses.size)
-
-  level = @tariff.levels[tier]
-  previous = @columns[@last()].above[tier]
-  use = @uses[@last()]
-  if use.level <= level {
-    proof lower_use_changes_nothing(previous.value, @tariff, @uses, level)
-    return previous
-  }
-
-  starts = Starts(@tariff, @uses, level)
-  stairs = @stairs_above(tier, endings, starts.first)
-  proof covers.singles_fit(@uses, level, @uses.size)
-  singles = previous.singles + use.rate
-  corners = @corners_of(stairs, tier, starts, singles)
-  prove every from in 0..@uses.size + 1 {
-    every mix: Mix {
-      answers(corners, @tariff, @uses, level, from, @uses.size, mix.passes)
-    }
-  } by {
-    corners_answer(self, tier, endings, starts, stairs, corners, from, mix.passes)
-  }
-
-  Frozen.of(Above { end: @uses.size, singles, corners, gap: starts.gap })
-}
-
-// The best ways to pay for the uses above a tier, which are each an ending and a corner before it.
-fn Round.stairs_above(self, tier: Size, endings: [Step], horizon: Size) -> Stairs {
-  proved require tier < @tariff.levels.size and @are_best_endings(endings) and horizon < @uses.size
-  spec level = @tariff.levels[tier]
-  proved require level < @uses[@last()].level
-  claim in_cost_order(result)
-  claim every step in result { step.from < @uses.size and @pays(step, level) }
-  claim every ending in endings {
-    @has_joined_outer(result, tier, ending, horizon)
-      and reaches(result, max(ending.from, horizon), ending.payment.cost)
-  }
-
-  var stairs = Stairs()
-  for i, ending in endings {
-    invariant every j in 0..i { @has_joined_outer(stairs, tier, endings[j], horizon) }
-
-    corners = @outer_corners(ending, tier, horizon)
-    spec before = stairs
-    stairs = merged(stairs, corners, ending.payment, horizon)
-    prove every step in stairs { step.from < @uses.size and @pays(step, level) } by {
-      if not before.has(step) { joined_step_pays(self, tier, ending, horizon, step) }
-    }
-  }
-
-  // The endings themselves stand in for the corners that were left out. Those that were stretched
-  // to a horizon may be out of order.
-  by_cost = endings.sorted_by(ending => ending.payment.cost)
-  nothing = Payment.without_passes(0)
-  spec outer = stairs
-  all = merged(stairs, by_cost, nothing, horizon)
-  prove every step in all { step.from < @uses.size and @pays(step, level) } by {
-    if not outer.has(step) {
-      lone_ending_pays(self, level, by_cost, nothing, horizon, step)
-    }
-  }
-
-  all
-}
-
-// The corners before an ending that reach back past the start of its pass. Any other would only
-// make a longer ending with the same pass, and the best of those are known already.
-fn Round.outer_corners(self, ending: Step, tier: Size, horizon: Size) -> [Step] {
-  proved require tier < @tariff.levels.size and horizon < @uses.size and @is_ending(ending)
-  spec all = @columns[ending.from].above[tier].corners
-  claim in_cost_order(result) and every corner in result { all.has(corner) }
-  claim every corner in all { result.has(corner) or @is_inner(corner, ending, horizon) }
-
-  corners = @columns[ending.from].above[tier].corners
-  pass = plan.newest(ending.payment.plan) else return corners
-  if pass.window.start <= @uses[horizon].at { return [] }  // This saves a slow search.
-  inner_count =
-    corners.partition_point(corner => pass.window.start <= @uses[max(corner.from, horizon)].at)
-  corners[inner_count..]
-}
-
-// A corner saves more on the single rates than any cheaper step does.
-fn Round.corners_of(self, stairs: [Step], tier: Size, starts: Starts, singles: Amount) -> Stairs {
-  proved require tier < @tariff.levels.size
-  spec level = @tariff.levels[tier]
-  proved require singles == owed([], @uses, level, @uses.size)
-  proved require every step in stairs { step.from < @uses.size and @pays(step, level) }
-  proved require in_cost_order(stairs)
-  claim in_cost_order(result) and in_reach_order(result)
-  claim every corner in result { @pays(corner, level) }
-  claim every corner in result { stretched(corner, @uses, level, 0) <= singles }
-  claim serves(result, @uses, level, @uses.size, 0)
-  claim every step in stairs { @stand_in_for(result, step, level, starts) }
-
-  var corners: Stairs = [first_step(@uses.size)], last_cost = 0, last_saving = 0
-  for i, step in stairs {
-    invariant every j in 0..i { @stand_in_for(corners, stairs[j], level, starts) }
-
-    invariant corners.last() is some(last)
-      and last.payment.cost == last_cost
-      and last_saving == singles - owed([], @uses, level, last.from) - last_cost
-
-    saving = singles - @columns[step.from].above[tier].singles - step.payment.cost
-    if last_cost <= step.payment.cost and last_saving >= saving { continue }
-    proof if corners.last() is some(last) and last.from <= step.from {
-      covers.owed_grows([], @uses, level, last.from, step.from)
-    }
-
-    // A corner isn't needed if there's no start between the one before it and this step.
-    spec before = corners
-    if corners.size > 1 and starts.gap.has_all_between(step.from, corners[corners.size - 2].from) {
-      _ = corners.pop()
-    }
-
-    corners.push(step)
-    proof corner_is_added(self, level, starts, before, corners)
-    last_cost = step.payment.cost
-    last_saving = saving
-  }
-
-  corners
-}
-
-// Puts back the steps between the previous column's corners, for each of the starts.
-fn Round.all_steps(self, tier: Size, starts: Starts) -> Stairs {
-  proved require tier < @tariff.levels.size and starts.first < starts.end <= @uses.size
-  spec level = @tariff.levels[tier]
-  claim every step in result {
-    pays(step.payment, @tariff, @uses, level, step.from, @last())
-  }
-
-  claim every from in 0..@uses.size {
-    every corner in @columns[@last()].above[tier].corners {
-      if starts.has(from) { reaches(result, from, stretched(corner, @uses, level, from)) }
-    }
-  }
-
-  // Once a corner reaches the first start, the dearer ones are of no use.
-  all = @columns[@last()].above[tier].corners
-  corners = all.first_items(all.partition_point(corner => starts.first < corner.from) + 1)
-  var steps = Stairs()
-  for i, corner in corners {
-    invariant every at in 0..@uses.size {
-      every j in 0..i {
-        cost = stretched(corners[j], @uses, level, at)
-        not starts.has(at)
-          or reaches(steps, at, cost)
-          or (i < corners.size and stretched(corners[i], @uses, level, at) <= cost)
-      }
-    }
-
-    @stretch(edit steps, corner, corners.get(i + 1), tier, starts)
-  }
-
-  prove every from in 0..@uses.size {
-    every j in 0..all.size {
-      if starts.has(from) { reaches(steps, from, stretched(all[j], @uses, level, from)) }
-    }
-  } by {
-    if corners.size <= j {
-      last = corners[corners.size - 1]
-      covers.owed_grows([], @uses, level, last.from, from)
-      prove stretched(last, @uses, level, from) <= stretched(all[j], @uses, level, from)
-    }
-  }
-
-  steps
-}
-
-// Adds the corner's own step, and those that stretch it back until the `next` corner is better.
-fn Round.stretch(self, edit steps: Stairs, corner: Step, next: Step?, tier: Size, starts: Starts) {
-  proved require tier < @tariff.levels.size and starts.first < starts.end <= @uses.size
-  spec level = @tariff.levels[tier]
-  proved require pays(corner.payment, @tariff, @uses, level, corner.from, @last())
-  proved require stretched(corner, @uses, level, 0) <= Int.max_value()
-  proved require if next is some(better) {
-    better.from < @uses.size and stretched(better, @uses, level, 0) <= Int.max_value()
-  }
-
-  proved require every step in steps {
-    pays(step.payment, @tariff, @uses, level, step.from, @last())
-  }
-
-  claim every step in steps {
-    pays(step.payment, @tariff, @uses, level, step.from, @last())
-  }
-
-  claim (old steps).is_prefix_of(steps)
-  claim every at in 0..@uses.size {
-    cost = stretched(corner, @uses, level, at)
-    not starts.has(at)
-      or reaches(steps, at, cost)
-      or (next is some(better) and stretched(better, @uses, level, at) <= cost)
-  }
-
-  var from = min(corner.from, starts.end - 1)
-  loop {
-    invariant from <= corner.from
-
-    invariant every at in 0..@uses.size {
-      not starts.has(at)
-        or reaches(steps, at, stretched(corner, @uses, level, at))
-        or stretched(corner, @uses, level, from) <= stretched(corner, @uses, level, at)
-    }
-
-    decreases from
-
-    cost = @cost_from(corner, tier, from)
-    if next is some(better) and @cost_from(better, tier, from) <= cost { return }
-    from = @columns[from].above[tier].end
-    steps.push(Step { from, payment: Payment { cost, plan: corner.payment.plan } })
-    proof covers.owes_no_more(
-      contents(corner.payment.plan),
-      level,
-      [],
-      level,
-      @uses,
-      from,
-      corner.from,
-    )
-    if from <= starts.first { return }
-    from = starts.gap.step_back(from)
-  }
-}
-
-// What a corner costs once single rates have stretched it back to `from`.
-fn Round.cost_from(self, corner: Step, tier: Size, from: Size) -> Amount {
-  proved require tier < @tariff.levels.size and corner.from < @uses.size and from < @uses.size
-  spec level = @tariff.levels[tier]
-  proved require stretched(corner, @uses, level, 0) <= Int.max_value()
-  claim result == stretched(corner, @uses, level, from)
-
-  if corner.from <= from { return corner.payment.cost }
-  between = @columns[corner.from].above[tier].singles - @columns[from].above[tier].singles
-  corner.payment.cost + between
-}
-
-// It costs nothing to pay for no uses.
-fn first_step(count: Size) -> Step { Step { from: count, payment: Payment.without_passes(0) } }
-
-data Reach { from: Size, window: Window }
-
-// Finds the window of this pass that holds the new use, and the most uses before it.
-fn Round.longest_reach(self, offer: Offer) -> Reach? {
-  claim if result is some(reach) {
-    reach.from < @uses.size
-      and offer.schedule.sells(reach.window)
-      and @holds(reach.window, reach.from)
-  }
-
-  claim @is_out_of_reach(offer, result?.from else @uses.size)
-
-  last = @uses[@last()].at
-  earliest = try offer.schedule.first_window(last)
-  from = @uses.partition_point(use => use.at < earliest.start)
-  first = try @uses.get(from)
-  Reach { from, window: try offer.schedule.window_over(first.at, last) }
 }
