@@ -2,6 +2,7 @@
 
 part proofs/round
 
+import ./anchors { Anchors, Gap, is_anchor, is_before_takeover, takes_over }
 import ./column {
   Above, Column, answers, are_right, first_step, is_cheapest, pays, serves, stretched,
 }
@@ -10,7 +11,6 @@ import ./plan { contents }
 import ./proofs/covers { all_levels, in_time_order, owed, part_bill, rates_fit }
 import ./schedule { Window }
 import ./stairs { Payment, Stairs, Step, in_cost_order, in_reach_order, merged, reaches }
-import ./starts { Gap, Starts, is_before_takeover, is_start, takes_over }
 import ./tariff { Offer, Tariff }
 
 // The column for all of the uses, given one for each smaller number of them.
@@ -34,6 +34,7 @@ type Round { tariff: read Tariff, uses: [Use], columns: [Column] }
 
 fn Round.last(self) -> Size { @uses.size - 1 }
 
+// The endings that are worth keeping, since no other reaches as far back for as little.
 fn Round.best_endings(self) -> Stairs {
   claim @are_best_endings(result)
 
@@ -43,7 +44,8 @@ fn Round.best_endings(self) -> Stairs {
   for i, offer in @tariff.offers.value {
     invariant every j in 0..i { @has_endings_for(endings, @tariff.offers[j]) }
     invariant if previous is some(tried) {
-      tried.from < @uses.size and @has_endings_from(endings, tried.level, tried.price, tried.from)
+      tried.horizon < @uses.size
+        and @has_endings_from(endings, tried.level, tried.price, tried.horizon)
     }
 
     if offer.level < use.level { continue }
@@ -51,26 +53,30 @@ fn Round.best_endings(self) -> Stairs {
 
     // A dearer pass at the same level is only worth trying where it reaches further back.
     end = if previous is some(tried) and tried.level == offer.level and tried.price <= offer.price {
-      tried.from
+      tried.horizon
     } else {
       @uses.size
     }
 
     prove @has_endings_from(endings, offer.level, offer.price, end)
-    if end <= reach.from { continue }
+    if end <= reach.horizon { continue }
     spec before = endings
     endings = @with_endings_for(offer, reach, end, endings)
-    previous = Tried { level: offer.level, price: offer.price, from: reach.from }
+    previous = Tried { level: offer.level, price: offer.price, horizon: reach.horizon }
     proof endings_are_kept(self, before, endings)
   }
 
   endings
 }
 
-// An offer whose endings are known, and the first use that it reaches.
-data Tried { level: Level, price: Amount, from: Size }
+// An offer whose endings are known, and its horizon.
+data Tried { level: Level, price: Amount, horizon: Size }
 
-// Adds the offer's endings that start before the position `end`.
+// The positions to try as one offer's anchor. They run from its own horizon up to `end`, from which
+// an offer that's no dearer has been tried, and leave out the gap of its level's previous column.
+data Candidates { horizon: Size, end: Size, gap: Gap }
+
+// Adds the offer's endings that pay from a position before `end`.
 fn Round.with_endings_for(
   self,
   offer: Offer,
@@ -79,22 +85,23 @@ fn Round.with_endings_for(
   take endings: Stairs,
 ) -> Stairs {
   proved require @tariff.offers.value.has(offer) and @uses[@last()].level <= offer.level
-  proved require offer.schedule.sells(reach.window) and @holds(reach.window, reach.from)
-  proved require reach.from < end <= @uses.size and @are_endings(endings)
+  proved require offer.schedule.sells(reach.window) and @holds(reach.window, reach.horizon)
+  proved require reach.horizon < end <= @uses.size and @are_endings(endings)
   claim @are_endings(result)
-  claim every from in reach.from..end { @has_endings_at(result, offer.level, offer.price, from) }
+  claim every from in reach.horizon..end { @has_endings_at(result, offer.level, offer.price, from) }
   claim every step in old endings { reaches(result, step.from, step.payment.cost) }
 
   tier = @tariff.levels.find(offer.level) else panic("a tariff lists the level of each pass")
   purchase = Payment { cost: offer.price, plan: plan.of(offer.bought_for(reach.window)) }
-  starts = Starts { first: reach.from, end, gap: @columns[@last()].above[tier].gap }
-  steps = @all_steps(tier, starts)
-  more = merged(endings, steps, purchase, reach.from)
+  candidates = Candidates { horizon: reach.horizon, end, gap: @columns[@last()].above[tier].gap }
+  steps = @all_steps(tier, candidates)
+  more = merged(endings, steps, purchase, reach.horizon)
 
-  proof offer_is_merged(self, tier, offer, starts, purchase, steps, old endings, more)
+  proof offer_is_merged(self, tier, offer, candidates, purchase, steps, old endings, more)
   more
 }
 
+// The cheapest of the endings, each with the cheapest cover of the uses before it.
 fn Round.cheapest_cover(self, endings: [Step]) -> Payment {
   proved require @are_best_endings(endings)
   claim is_cheapest(result, @tariff, @uses, @uses.size)
@@ -126,6 +133,7 @@ fn Round.cheapest_cover(self, endings: [Step]) -> Payment {
   payment
 }
 
+// What the new column keeps about the uses above this tier's level.
 fn Round.next_above(self, tier: Size, endings: [Step]) -> Frozen<Above> {
   proved require tier < @tariff.levels.size and @are_best_endings(endings)
   claim result.is_right(@tariff, @uses, @tariff.levels[tier], @uses.size)
@@ -138,20 +146,20 @@ fn Round.next_above(self, tier: Size, endings: [Step]) -> Frozen<Above> {
     return previous
   }
 
-  starts = Starts(@tariff, @uses, level)
-  stairs = @stairs_above(tier, endings, starts.first)
+  anchors = Anchors(@tariff, @uses, level)
+  stairs = @stairs_above(tier, endings, anchors.horizon)
   proof covers.singles_fit(@uses, level, @uses.size)
   singles = previous.singles + use.rate
-  corners = @corners_of(stairs, tier, starts, singles)
+  corners = @corners_of(stairs, tier, anchors, singles)
   prove every from in 0..@uses.size + 1 {
     every mix: Mix {
       answers(corners, @tariff, @uses, level, from, @uses.size, mix.passes)
     }
   } by {
-    corners_answer(self, tier, endings, starts, stairs, corners, from, mix.passes)
+    corners_answer(self, tier, endings, anchors, stairs, corners, from, mix.passes)
   }
 
-  Frozen.of(Above { end: @uses.size, singles, corners, gap: starts.gap })
+  Frozen.of(Above { end: @uses.size, singles, corners, gap: anchors.gap })
 }
 
 // The best ways to pay for the uses above a tier, which are each an ending and a corner before it.
@@ -178,8 +186,8 @@ fn Round.stairs_above(self, tier: Size, endings: [Step], horizon: Size) -> Stair
     }
   }
 
-  // The endings themselves stand in for the corners that were left out. Those that were stretched
-  // to a horizon may be out of order.
+  // The endings themselves stand in for the corners that were left out. Those that were cut short
+  // at a horizon may be out of order.
   by_cost = endings.sorted_by(ending => ending.payment.cost)
   nothing = Payment.without_passes(0)
   spec outer = stairs
@@ -209,8 +217,9 @@ fn Round.outer_corners(self, ending: Step, tier: Size, horizon: Size) -> [Step] 
   corners[inner_count..]
 }
 
-// A corner saves more on the single rates than any cheaper step does.
-fn Round.corners_of(self, stairs: [Step], tier: Size, starts: Starts, singles: Amount) -> Stairs {
+// Picks the corners out of the stairs, by keeping each step that saves more on the single rates
+// than any cheaper one does. It also drops a corner that would only be the best within the gap.
+fn Round.corners_of(self, stairs: [Step], tier: Size, anchors: Anchors, singles: Amount) -> Stairs {
   proved require tier < @tariff.levels.size
   spec level = @tariff.levels[tier]
   proved require singles == owed([], @uses, level, @uses.size)
@@ -220,11 +229,11 @@ fn Round.corners_of(self, stairs: [Step], tier: Size, starts: Starts, singles: A
   claim every corner in result { @pays(corner, level) }
   claim every corner in result { stretched(corner, @uses, level, 0) <= singles }
   claim serves(result, @uses, level, @uses.size, 0)
-  claim every step in stairs { @stand_in_for(result, step, level, starts) }
+  claim every step in stairs { @stand_in_for(result, step, level, anchors) }
 
   var corners: Stairs = [first_step(@uses.size)], last_cost = 0, last_saving = 0
   for i, step in stairs {
-    invariant every j in 0..i { @stand_in_for(corners, stairs[j], level, starts) }
+    invariant every j in 0..i { @stand_in_for(corners, stairs[j], level, anchors) }
 
     invariant corners.last() is some(last)
       and last.payment.cost == last_cost
@@ -236,14 +245,14 @@ fn Round.corners_of(self, stairs: [Step], tier: Size, starts: Starts, singles: A
       covers.owed_grows([], @uses, level, last.from, step.from)
     }
 
-    // A corner isn't needed if there's no start between the one before it and this step.
+    // A corner isn't needed if there's no anchor between the one before it and this step.
     spec before = corners
-    if corners.size > 1 and starts.gap.has_all_between(step.from, corners[corners.size - 2].from) {
+    if corners.size > 1 and anchors.gap.has_all_between(step.from, corners[corners.size - 2].from) {
       _ = corners.pop()
     }
 
     corners.push(step)
-    proof corner_is_added(self, level, starts, before, corners)
+    proof corner_is_added(self, level, anchors, before, corners)
     last_cost = step.payment.cost
     last_saving = saving
   }
@@ -251,9 +260,9 @@ fn Round.corners_of(self, stairs: [Step], tier: Size, starts: Starts, singles: A
   corners
 }
 
-// Puts back the steps between the previous column's corners, for each of the starts.
-fn Round.all_steps(self, tier: Size, starts: Starts) -> Stairs {
-  proved require tier < @tariff.levels.size and starts.first < starts.end <= @uses.size
+// Puts back the steps between the previous column's corners, for each of the candidates.
+fn Round.all_steps(self, tier: Size, candidates: Candidates) -> Stairs {
+  proved require tier < @tariff.levels.size and candidates.horizon < candidates.end <= @uses.size
   spec level = @tariff.levels[tier]
   claim every step in result {
     pays(step.payment, @tariff, @uses, level, step.from, @last())
@@ -261,30 +270,30 @@ fn Round.all_steps(self, tier: Size, starts: Starts) -> Stairs {
 
   claim every from in 0..@uses.size {
     every corner in @columns[@last()].above[tier].corners {
-      if starts.has(from) { reaches(result, from, stretched(corner, @uses, level, from)) }
+      if candidates.has(from) { reaches(result, from, stretched(corner, @uses, level, from)) }
     }
   }
 
-  // Once a corner reaches the first start, the dearer ones are of no use.
+  // Once a corner reaches the horizon, the dearer ones are of no use.
   all = @columns[@last()].above[tier].corners
-  corners = all.first_items(all.partition_point(corner => starts.first < corner.from) + 1)
+  corners = all.first_items(all.partition_point(corner => candidates.horizon < corner.from) + 1)
   var steps = Stairs()
   for i, corner in corners {
     invariant every at in 0..@uses.size {
       every j in 0..i {
         cost = stretched(corners[j], @uses, level, at)
-        not starts.has(at)
+        not candidates.has(at)
           or reaches(steps, at, cost)
           or (i < corners.size and stretched(corners[i], @uses, level, at) <= cost)
       }
     }
 
-    @stretch(edit steps, corner, corners.get(i + 1), tier, starts)
+    @stretch(edit steps, corner, corners.get(i + 1), tier, candidates)
   }
 
   prove every from in 0..@uses.size {
     every j in 0..all.size {
-      if starts.has(from) { reaches(steps, from, stretched(all[j], @uses, level, from)) }
+      if candidates.has(from) { reaches(steps, from, stretched(all[j], @uses, level, from)) }
     }
   } by {
     if corners.size <= j {
@@ -298,8 +307,15 @@ fn Round.all_steps(self, tier: Size, starts: Starts) -> Stairs {
 }
 
 // Adds the corner's own step, and those that stretch it back until the `next` corner is better.
-fn Round.stretch(self, edit steps: Stairs, corner: Step, next: Step?, tier: Size, starts: Starts) {
-  proved require tier < @tariff.levels.size and starts.first < starts.end <= @uses.size
+fn Round.stretch(
+  self,
+  edit steps: Stairs,
+  corner: Step,
+  next: Step?,
+  tier: Size,
+  candidates: Candidates,
+) {
+  proved require tier < @tariff.levels.size and candidates.horizon < candidates.end <= @uses.size
   spec level = @tariff.levels[tier]
   proved require pays(corner.payment, @tariff, @uses, level, corner.from, @last())
   proved require stretched(corner, @uses, level, 0) <= Int.max_value()
@@ -318,17 +334,17 @@ fn Round.stretch(self, edit steps: Stairs, corner: Step, next: Step?, tier: Size
   claim (old steps).is_prefix_of(steps)
   claim every at in 0..@uses.size {
     cost = stretched(corner, @uses, level, at)
-    not starts.has(at)
+    not candidates.has(at)
       or reaches(steps, at, cost)
       or (next is some(better) and stretched(better, @uses, level, at) <= cost)
   }
 
-  var from = min(corner.from, starts.end - 1)
+  var from = min(corner.from, candidates.end - 1)
   loop {
     invariant from <= corner.from
 
     invariant every at in 0..@uses.size {
-      not starts.has(at)
+      not candidates.has(at)
         or reaches(steps, at, stretched(corner, @uses, level, at))
         or stretched(corner, @uses, level, from) <= stretched(corner, @uses, level, at)
     }
@@ -348,8 +364,8 @@ fn Round.stretch(self, edit steps: Stairs, corner: Step, next: Step?, tier: Size
       from,
       corner.from,
     )
-    if from <= starts.first { return }
-    from = starts.gap.step_back(from)
+    if from <= candidates.horizon { return }
+    from = candidates.gap.step_back(from)
   }
 }
 
@@ -365,21 +381,22 @@ fn Round.cost_from(self, corner: Step, tier: Size, from: Size) -> Amount {
   corner.payment.cost + between
 }
 
-data Reach { from: Size, window: Window }
+// An offer's horizon, and a window that holds every use from there on.
+data Reach { horizon: Size, window: Window }
 
 // Finds the window of this pass that holds the new use, and the most uses before it.
 fn Round.longest_reach(self, offer: Offer) -> Reach? {
   claim if result is some(reach) {
-    reach.from < @uses.size
+    reach.horizon < @uses.size
       and offer.schedule.sells(reach.window)
-      and @holds(reach.window, reach.from)
+      and @holds(reach.window, reach.horizon)
   }
 
-  claim @is_out_of_reach(offer, result?.from else @uses.size)
+  claim @is_out_of_reach(offer, result?.horizon else @uses.size)
 
   last = @uses[@last()].at
   earliest = try offer.schedule.first_window(last)
-  from = @uses.partition_point(use => use.at < earliest.start)
-  first = try @uses.get(from)
-  Reach { from, window: try offer.schedule.window_over(first.at, last) }
+  horizon = @uses.partition_point(use => use.at < earliest.start)
+  first = try @uses.get(horizon)
+  Reach { horizon, window: try offer.schedule.window_over(first.at, last) }
 }

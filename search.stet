@@ -1,13 +1,27 @@
-// Finds the cheapest cover by dynamic programming, one use at a time and in order of time.
+// Finds the cheapest cover by dynamic programming, one use at a time and in order of time. In these
+// files a *position* is an index into the uses, and a *start* is always a moment.
 //
 // Any cover has an *ending*, which pays for everything from some position to the last use. That's
-// either the last use's single rate, or a pass together with whatever pays for the uses above its
-// level while it lasts. What comes before the ending is a cover of fewer uses.
+// either the last use's single rate, or a pass together with its *inner* passes and single rates,
+// which pay for the uses above its level while it lasts. What comes before the ending is a cover of
+// fewer uses.
 //
-// So after each use, the search keeps a column with two things: the cheapest cover so far, and for
-// each level, the best ways to pay for the recent uses above it. The second is the same problem for
-// fewer levels, and is solved from the same endings. It's only solved from the positions at which a
-// pass may have to start paying, which starts.stet finds.
+// So after each use, the search keeps a *column* with two things: the cheapest cover so far, and
+// for each level, the best ways to pay for the recent uses above it. The second is the same problem
+// for fewer levels, and is solved from the same endings. Each of those ways is a *step*, which pays
+// from one position on. Keeping a step for every position would take memory in the square of the
+// uses, so a column leaves out three kinds:
+//
+// - Any step can be *stretched* further back by paying single rates. A column only keeps the
+//   *corners*, which are the steps that can't be made that way. The rest are made when needed.
+// - A pass that holds the last use can only reach back so far. The first position that it can reach
+//   is its *horizon*, and a level's horizon is the earliest of its passes'. No step needs to reach
+//   further than that.
+// - From the horizon on, a pass only has to begin paying at certain positions, its *anchors*. A
+//   column notes one *gap* that has no anchor in it, and needs no step for the positions there.
+//
+// column.stet says what a column holds, and round.stet works out each one from those before it.
+// stairs.stet merges steps, and anchors.stet finds each level's horizon and gap.
 
 import ./column { Column, are_right, first_column }
 import ./cover { Use }

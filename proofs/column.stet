@@ -49,7 +49,7 @@ pub spec fn answers(
   to: Int,
   passes: [AssumedPass],
 ) -> Bool {
-  if tariff.sells(passes) and (from == to or is_start(tariff, uses, level, from, to)) {
+  if tariff.sells(passes) and (from == to or is_anchor(tariff, uses, level, from, to)) {
     serves(corners, uses, level, from, part_bill(passes, uses, level, from, to))
   } else {
     true
@@ -132,7 +132,7 @@ proof fn above_stays_right(
   claim above.is_right(tariff, after, level, count)
 
   owed_ignores_the_rest([], before, after, level, count)
-  start_ignores_the_rest(tariff, before, after, level, count)
+  anchor_ignores_the_rest(tariff, before, after, level, count)
 
   prove every mix: Mix {
     every from in 0..count + 1 {
@@ -157,7 +157,7 @@ proof fn owed_ignores_the_rest(
   }
 }
 
-proof fn start_ignores_the_rest(
+proof fn anchor_ignores_the_rest(
   tariff: Tariff,
   before: [Use],
   after: [Use],
@@ -167,6 +167,6 @@ proof fn start_ignores_the_rest(
   require 0 <= count <= before.size, count <= after.size
   require every i in 0..count { before[i] == after[i] }
   claim every from in 0..count + 1 {
-    is_start(tariff, before, level, from, count) == is_start(tariff, after, level, from, count)
+    is_anchor(tariff, before, level, from, count) == is_anchor(tariff, after, level, from, count)
   }
 }

@@ -82,7 +82,7 @@ spec fn is_early(passes: [AssumedPass], last: AssumedPass, use: Use) -> Bool {
       and passes[index].window.start < last.window.start)
 }
 
-// Finds where the ending that `last` gives starts, which is just after the last early use before
+// Finds the anchor of the ending that `last` gives, which is just after the last early use before
 // `to`.
 spec fn cut(passes: [AssumedPass], last: AssumedPass, uses: [Use], from: Int, to: Int) -> Int {
   require 0 <= from <= to <= uses.size
@@ -117,7 +117,7 @@ spec fn highest(passes: [AssumedPass], use: Use) -> Int {
   }
 }
 
-// A cover, divided into its ending and the passes `before` that. The ending starts at `from`, and
+// A cover, divided into its ending and the passes `before` that. The ending pays from `from`, and
 // is the last use's single rate, or else the pass `last` with the `inner` passes.
 pub spec data Split { from: Int, last: AssumedPass?, inner: [AssumedPass], before: [AssumedPass] }
 
@@ -168,7 +168,7 @@ pub proof fn split_is_valid(passes: [AssumedPass], uses: [Use], from: Int) {
     parts.from == uses.size - 1
   }
 
-  // An ending only starts within its window if a higher pass that began earlier hands over to it.
+  // An ending only skips a use in its window if a higher pass that began earlier hands over to it.
   claim if parts.last is some(last) and from < parts.from {
     moment = uses[parts.from - 1].at
     moment < last.window.start or any pass in passes {

@@ -2,11 +2,13 @@
 
 part of round
 
-// A later use can only rule a start out.
-proof fn was_a_start(tariff: Tariff, uses: [Use], level: Int, count: Int) {
+// A later use can only rule an anchor out.
+proof fn was_an_anchor(tariff: Tariff, uses: [Use], level: Int, count: Int) {
   require in_time_order(uses), count <= uses.size
   claim every from in 0..count {
-    if is_start(tariff, uses, level, from, uses.size) { is_start(tariff, uses, level, from, count) }
+    if is_anchor(tariff, uses, level, from, uses.size) {
+      is_anchor(tariff, uses, level, from, count)
+    }
   }
 }
 
@@ -55,7 +57,7 @@ spec fn Round.has_ending(
 }
 
 spec fn Round.has_endings_at(self, endings: [Step], level: Int, price: Int, from: Int) -> Bool {
-  not is_start(@tariff, @uses, level, from, @uses.size)
+  not is_anchor(@tariff, @uses, level, from, @uses.size)
     or every mix: Mix { @has_ending(endings, level, price, from, mix.passes) }
 }
 
@@ -93,7 +95,7 @@ proof fn endings_are_kept(round: Round, before: [Step], after: [Step]) {
   }
 }
 
-// The endings do as well as this pass does with the inner ones, from any start that it may have.
+// The endings do as well as this pass does with the inner ones, from any anchor that it may have.
 proof fn pass_has_ending(
   round: Round,
   endings: [Step],
@@ -131,11 +133,15 @@ proof fn split_has_ending(
   pass_has_ending(round, endings, last, parts.from, parts.inner)
 }
 
+spec fn Candidates.has(self, position: Int) -> Bool {
+  @horizon <= position < @end and not @gap.has(position)
+}
+
 proof fn offer_is_merged(
   round: Round,
   tier: Int,
   offer: Offer,
-  starts: Starts,
+  candidates: Candidates,
   purchase: Payment,
   steps: [Step],
   endings: [Step],
@@ -148,32 +154,35 @@ proof fn offer_is_merged(
   require round.tariff.offers.value.has(offer), uses[last].level <= offer.level
   require purchase.cost == offer.price, contents(purchase.plan).size == 1
   require offer.sells(contents(purchase.plan)[0])
-  require round.holds(contents(purchase.plan)[0].window, starts.first)
-  require starts.gap == round.columns[last].above[tier].gap, starts.end <= uses.size
+  require round.holds(contents(purchase.plan)[0].window, candidates.horizon)
+  require candidates.gap == round.columns[last].above[tier].gap, candidates.end <= uses.size
   require every step in steps {
     pays(step.payment, round.tariff, uses, offer.level, step.from, last)
   }
 
   require every from in 0..uses.size {
     every corner in round.columns[last].above[tier].corners {
-      if starts.has(from) {
+      if candidates.has(from) {
         reaches(steps, from, stretched(corner, uses, offer.level, from))
       }
     }
   }
 
   require round.are_endings(endings)
-  require every step in more { stairs.is_from(step, endings, steps, purchase, starts.first) }
-  require every step in steps { stairs.is_merged(more, step, purchase, starts.first) }
+  require every step in more {
+    stairs.is_from(step, endings, steps, purchase, candidates.horizon)
+  }
+
+  require every step in steps { stairs.is_merged(more, step, purchase, candidates.horizon) }
 
   claim round.are_endings(more)
-  claim every from in starts.first..starts.end {
+  claim every from in candidates.horizon..candidates.end {
     round.has_endings_at(more, offer.level, offer.price, from)
   }
 
   prove every new in more { round.is_ending(new) } by {
     if steps.first_where(
-      step => new.from == max(step.from, starts.first)
+      step => new.from == max(step.from, candidates.horizon)
         and stairs.is_sum(new.payment, step.payment, purchase)
     ) is some(step) {
       pass_ends(round, step, contents(purchase.plan)[0], new)
@@ -182,10 +191,10 @@ proof fn offer_is_merged(
 
   above = round.columns[last].above[tier]
   prove above.is_right(round.tariff, uses, offer.level, last)
-  was_a_start(round.tariff, uses, offer.level, last)
+  was_an_anchor(round.tariff, uses, offer.level, last)
   prove every from in 0..uses.size {
     every mix: Mix {
-      if starts.has(from) and is_start(round.tariff, uses, offer.level, from, uses.size) {
+      if candidates.has(from) and is_anchor(round.tariff, uses, offer.level, from, uses.size) {
         round.has_ending(more, offer.level, offer.price, from, mix.passes)
       }
     }
@@ -352,9 +361,9 @@ proof fn inner_corner_ends(
   pass = passes[passes.size - 1]
   inner = contents(corner.payment.plan) + passes[..passes.size - 1]
 
-  // The longer ending starts at `from`, or else at the first use in its window.
-  start = max(from, uses.find_where(use => pass.window.start <= use.at) else 0)
-  prove start <= max(corner.from, from) and round.holds(pass.window, start)
+  // The longer ending pays from `from`, or else from the first use in its window.
+  anchor = max(from, uses.find_where(use => pass.window.start <= use.at) else 0)
+  prove anchor <= max(corner.from, from) and round.holds(pass.window, anchor)
   covers.owes_no_more(
     inner,
     pass.level,
@@ -365,31 +374,44 @@ proof fn inner_corner_ends(
     ending.from,
   )
   covers.owes_no_more(inner, pass.level, passes, all_levels, uses, ending.from, uses.size)
-  if start < corner.from {
-    covers.owes_no_more(inner, pass.level, [], level, uses, start, corner.from)
+  if anchor < corner.from {
+    covers.owes_no_more(inner, pass.level, [], level, uses, anchor, corner.from)
   }
 
   // The ending's other passes and the corner's pay for all that its last pass leaves.
-  longer = pass.price + part_bill(inner, uses, pass.level, start, uses.size)
-  prove longer <= stretched(corner, uses, level, start) + ending.payment.cost
-  pass_has_ending(round, endings, pass, start, inner)
-  covers.owed_grows([], uses, level, from, start)
-  best = endings.first_where(each => each.from <= start and each.payment.cost <= longer) else return
-  covers.owed_grows([], uses, level, best.from, start)
+  longer = pass.price + part_bill(inner, uses, pass.level, anchor, uses.size)
+  prove longer <= stretched(corner, uses, level, anchor) + ending.payment.cost
+  pass_has_ending(round, endings, pass, anchor, inner)
+  covers.owed_grows([], uses, level, from, anchor)
+  best =
+    endings.first_where(each => each.from <= anchor and each.payment.cost <= longer) else return
+  covers.owed_grows([], uses, level, best.from, anchor)
   prove stretched(best, uses, level, from) <= cost
 }
 
-// From each start, one of the corners is as good as this step.
-spec fn Round.stand_in_for(self, corners: [Step], step: Step, level: Int, starts: Starts) -> Bool {
+// From each anchor, one of the corners is as good as this step.
+spec fn Round.stand_in_for(
+  self,
+  corners: [Step],
+  step: Step,
+  level: Int,
+  anchors: Anchors,
+) -> Bool {
   every from in 0..@uses.size {
-    if starts.has(from) {
+    if anchors.has(from) {
       serves(corners, @uses, level, from, stretched(step, @uses, level, from))
     }
   }
 }
 
-// The new corner saves more than the last, and takes its place if there's no start near that one.
-proof fn corner_is_added(round: Round, level: Int, starts: Starts, before: [Step], after: [Step]) {
+// The new corner saves more than the last, and takes its place if there's no anchor near that one.
+proof fn corner_is_added(
+  round: Round,
+  level: Int,
+  anchors: Anchors,
+  before: [Step],
+  after: [Step],
+) {
   require before.size > 0, after.size > 0
 
   spec uses = round.uses
@@ -400,14 +422,14 @@ proof fn corner_is_added(round: Round, level: Int, starts: Starts, before: [Step
   require identical(after, before + [new])
     or (before.size > 1
       and identical(after, before[..before.size - 1] + [new])
-      and starts.gap.has_all_between(new.from, before[before.size - 2].from))
+      and anchors.gap.has_all_between(new.from, before[before.size - 2].from))
 
-  claim every corner in before { round.stand_in_for(after, corner, level, starts) }
+  claim every corner in before { round.stand_in_for(after, corner, level, anchors) }
 
   if identical(after, before + [new]) { return }
   nearer = before[before.size - 2]
   prove every from in 0..uses.size {
-    if starts.has(from) {
+    if anchors.has(from) {
       serves(after, uses, level, from, stretched(last, uses, level, from))
     }
   } by {
@@ -419,7 +441,7 @@ proof fn corners_answer(
   round: Round,
   tier: Int,
   endings: [Step],
-  starts: Starts,
+  anchors: Anchors,
   steps: [Step],
   corners: [Step],
   from: Int,
@@ -429,24 +451,24 @@ proof fn corners_answer(
 
   spec level = round.tariff.levels[tier]
   spec uses = round.uses
-  spec horizon = starts.first
+  spec horizon = anchors.horizon
 
   require level < uses[uses.size - 1].level, owed([], uses, level, uses.size) <= Int.max_value()
   require round.are_best_endings(endings)
-  require starts.are_all(round.tariff, uses, level)
+  require anchors.are_all(round.tariff, uses, level)
   require every ending in endings {
     round.has_joined_outer(steps, tier, ending, horizon)
       and reaches(steps, max(ending.from, horizon), ending.payment.cost)
   }
 
   require serves(corners, uses, level, uses.size, 0)
-  require every step in steps { round.stand_in_for(corners, step, level, starts) }
+  require every step in steps { round.stand_in_for(corners, step, level, anchors) }
 
   claim answers(corners, round.tariff, uses, level, from, uses.size, passes)
 
   budget = part_bill(passes, uses, level, from, uses.size)
   if from == uses.size or budget > Int.max_value() { return }
-  if not (round.tariff.sells(passes) and is_start(round.tariff, uses, level, from, uses.size)) {
+  if not (round.tariff.sells(passes) and is_anchor(round.tariff, uses, level, from, uses.size)) {
     return
   }
 
@@ -461,20 +483,20 @@ proof fn corners_answer(
   ) else return
 
   // The column before that ending has a corner that's as good as the rest of the passes.
-  start = min(from, ending.from)
+  first = min(from, ending.from)
   earlier = round.columns[ending.from].above[tier]
   prove earlier.is_right(round.tariff, uses, level, ending.from)
-  was_a_start(round.tariff, uses, level, ending.from)
-  prove answers(earlier.corners, round.tariff, uses, level, start, ending.from, parts.before)
+  was_an_anchor(round.tariff, uses, level, ending.from)
+  prove answers(earlier.corners, round.tariff, uses, level, first, ending.from, parts.before)
   covers.owed_grows(parts.before, uses, level, ending.from, parts.from)
-  covers.owed_grows([], uses, level, start, from)
+  covers.owed_grows([], uses, level, first, from)
 
   corner = earlier.corners.first_where(
     each => stretched(each, uses, level, from) + ending.payment.cost <= budget
   ) else return
 
   // The two were joined, or else make a longer ending, and whatever displaced them is as good.
-  prove starts.has(from)
+  prove anchors.has(from)
   if round.is_inner(corner, ending, horizon) {
     inner_corner_ends(round, level, endings, ending, corner, from)
     longer = endings.first_where(each => stretched(each, uses, level, from) <= budget) else return

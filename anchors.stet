@@ -1,4 +1,5 @@
-// Finds the positions from which a pass that's still running may have to pay for the uses.
+// Finds the anchors, which are the positions at which a pass that's still running may have to begin
+// paying for the uses.
 //
 // A pass may as well pay from the first use in its window. It only takes over later if a higher
 // pass that began before the window is still running. So most of the uses in a calendar year are
@@ -9,8 +10,11 @@ import ./proofs/covers { in_time_order }
 import ./schedule { Window }
 import ./tariff { Offer, Tariff }
 
-// The positions between these two, of which there may be none.
+// The positions strictly between these two, of which there may be none.
 pub data Gap { after: Size, before: Size }
+
+// No position is both after 0 and before it, so this rules none out.
+pub const no_gap = Gap { after: 0, before: 0 }
 
 pub fn Gap.has_all_between(self, after: Size, before: Size) -> Bool {
   @after <= after and before <= @before
@@ -24,21 +28,21 @@ pub fn Gap.step_back(self, position: Size) -> Size {
   if @after < position <= @before { @after } else { position - 1 }
 }
 
-// The positions `first..end`, apart from those in the gap.
-pub data Starts { first: Size, end: Size, gap: Gap }
+// Where one level's anchors may be, which is from its horizon to the last use, apart from the gap.
+pub data Anchors { horizon: Size, gap: Gap }
 
-// The starts for the passes at this level that last until the last use. One may lie inside a lower
-// pass, so they include the starts of those too.
-pub fn Starts.new(tariff: Tariff, uses: [Use], level: Level) -> Starts {
+// The anchors of the passes at this level that last until the last use. One may lie inside a lower
+// pass, so they include the anchors of those too.
+pub fn Anchors.new(tariff: Tariff, uses: [Use], level: Level) -> Anchors {
   proved require uses.size > 0 and in_time_order(uses)
   claim result.are_all(tariff, uses, level)
 
-  first = horizon(tariff, uses, level)
-  Starts { first, end: uses.size, gap: gap_after(tariff, uses, level, uses[first].at) }
+  horizon = horizon_of(tariff, uses, level)
+  Anchors { horizon, gap: gap_after(tariff, uses, level, uses[horizon].at) }
 }
 
 // A position that no pass at this level can reach back past, if it's to last until the last use.
-fn horizon(tariff: Tariff, uses: [Use], level: Level) -> Size {
+fn horizon_of(tariff: Tariff, uses: [Use], level: Level) -> Size {
   proved require uses.size > 0 and in_time_order(uses)
   claim result < uses.size
   claim every from in 0..result { not is_spanned(tariff, uses, level, from, uses.size) }
@@ -62,8 +66,8 @@ fn horizon(tariff: Tariff, uses: [Use], level: Level) -> Size {
   min(count_before(uses, earliest), uses.size - 1)
 }
 
-// The gap between the starts of the passes that could have begun by this moment, and those of the
-// rest.
+// The gap between the anchors of the passes that could have started by this moment, and those of
+// the rest.
 fn gap_after(tariff: Tariff, uses: [Use], level: Level, moment: Moment) -> Gap {
   proved require uses.size > 0 and in_time_order(uses)
   claim result.is_clear(tariff, uses, level, uses.size)
@@ -88,7 +92,7 @@ fn gap_after(tariff: Tariff, uses: [Use], level: Level, moment: Moment) -> Gap {
       newer_start = min(newer_start, window.start)
     }
 
-    if newer_start <= older_end { return Gap { after: 0, before: 0 } }
+    if newer_start <= older_end { return no_gap }
   }
 
   Gap { after: count_before(uses, older_end), before: count_before(uses, newer_start) }
@@ -131,24 +135,23 @@ spec fn takes_over_by(tariff: Tariff, level: Int, start: Moment, end: Moment) ->
 
 pub spec fn Gap.has(self, position: Int) -> Bool { @after < position < @before }
 
-// Whether the gap lies within the first `count` uses, and has no start that they leave for this
+// Whether the gap lies within the first `count` uses, and has no anchor that they leave for this
 // level.
 pub spec fn Gap.is_clear(self, tariff: Tariff, uses: [Use], level: Int, count: Int) -> Bool {
   @before <= count and every from in 0..count {
-    not (@has(from) and is_start(tariff, uses, level, from, count))
+    not (@has(from) and is_anchor(tariff, uses, level, from, count))
   }
 }
 
-pub spec fn Starts.has(self, position: Int) -> Bool {
-  @first <= position < @end and not @gap.has(position)
+pub spec fn Anchors.has(self, position: Int) -> Bool {
+  @horizon <= position and not @gap.has(position)
 }
 
-// Whether these include every start that the uses leave for this level.
-pub spec fn Starts.are_all(self, tariff: Tariff, uses: [Use], level: Int) -> Bool {
-  @first < @end
-    and @end == uses.size
+// Whether these include every anchor that the uses leave for this level.
+pub spec fn Anchors.are_all(self, tariff: Tariff, uses: [Use], level: Int) -> Bool {
+  @horizon < uses.size
     and @gap.is_clear(tariff, uses, level, uses.size)
-    and every from in 0..@first { not is_spanned(tariff, uses, level, from, uses.size) }
+    and every from in 0..@horizon { not is_spanned(tariff, uses, level, from, uses.size) }
 }
 
 // A use at this moment is before the start of a pass at this level, or else within a higher pass
@@ -184,6 +187,6 @@ pub spec fn takes_over(tariff: Tariff, uses: [Use], level: Int, from: Int, to: I
     })
 }
 
-pub spec fn is_start(tariff: Tariff, uses: [Use], level: Int, from: Int, to: Int) -> Bool {
+pub spec fn is_anchor(tariff: Tariff, uses: [Use], level: Int, from: Int, to: Int) -> Bool {
   is_spanned(tariff, uses, level, from, to) and takes_over(tariff, uses, level, from, to)
 }
