@@ -55,8 +55,7 @@ pub fn Search.cheapest(self, count: Size) -> Payment {
 
 pub spec fn Search.cost_of(self, count: Int) -> Int { @columns.get(count)?.cheapest.cost else 0 }
 
-// Adds a use after all those that are no later, and returns its position. The columns from there on
-// are worked out again.
+// Adds a use after all those that are no later, and returns its position.
 pub fn Search.insert(edit self, use: Use) -> Size {
   proved require rates_fit(@uses + [use])
   claim result <= old @uses.size and @uses == (old @uses)[..result] + [use] + (old @uses)[result..]
@@ -65,9 +64,7 @@ pub fn Search.insert(edit self, use: Use) -> Size {
 
   position = @uses.partition_point(other => other.at <= use.at)
   @uses.insert(position, use)
-  @columns.truncate(position + 1)
-  proof column.stay_right(@columns, @tariff, old @uses, @uses)
-  add_missing_columns(edit @columns, @tariff, @uses)
+  reprice(edit @columns, @tariff, @uses, position, proof_only(old @uses))
   position
 }
 
@@ -83,20 +80,16 @@ pub fn Search.find_last(self, use: Use) -> Size? {
   first + try @uses[first..end].find_last_where(other => other == use)
 }
 
-// Takes out one use. The columns from there on are worked out again.
 pub fn Search.remove(edit self, position: Size) {
   proved require position < @uses.size and rates_fit(@uses)
   claim @uses == (old @uses).without(position)
   claim identical(@tariff, old @tariff)
 
   @uses.remove(position)
-  @columns.truncate(position + 1)
-  proof column.stay_right(@columns, @tariff, old @uses, @uses)
-  add_missing_columns(edit @columns, @tariff, @uses)
+  reprice(edit @columns, @tariff, @uses, position, proof_only(old @uses))
 }
 
-// Puts other uses in place of those from `first` on. The columns from there on are worked out
-// again.
+// Puts other uses in place of those from `first` on.
 pub fn Search.replace_from(edit self, first: Size, later: [Use]) {
   proved require first <= @uses.size
   proved require in_time_order(@uses[..first] + later) and rates_fit(@uses[..first] + later)
@@ -105,18 +98,24 @@ pub fn Search.replace_from(edit self, first: Size, later: [Use]) {
 
   @uses.truncate(first)
   @uses.extend(later)
-  @columns.truncate(first + 1)
-  proof column.stay_right(@columns, @tariff, old @uses, @uses)
-  add_missing_columns(edit @columns, @tariff, @uses)
+  reprice(edit @columns, @tariff, @uses, first, proof_only(old @uses))
 }
 
-// Works out a column for each use that doesn't have one.
-fn add_missing_columns(edit columns: List<Column>, tariff: Tariff, uses: [Use]) {
+// Works the columns out again, now that the uses from `first` on differ from those `before`.
+fn reprice(
+  edit columns: List<Column>,
+  tariff: Tariff,
+  uses: [Use],
+  first: Size,
+  before: ProofOnly<List<Use>>,
+) {
   proved require in_time_order(uses) and rates_fit(uses)
-  proved require 0 < columns.size <= uses.size + 1 and are_right(columns, tariff, uses)
+  proved require columns.size == before.size + 1 and are_right(columns, tariff, before)
+  proved require first <= min(before.size, uses.size) and before[..first] == uses[..first]
   claim columns.size == uses.size + 1 and are_right(columns, tariff, uses)
 
-  first = columns.size - 1
+  columns.truncate(first + 1)
+  proof column.stay_right(columns, tariff, before, uses)
   for last in first..uses.size {
     // Each column is worked out from those before it, which are already right.
     invariant columns.size == last + 1 and are_right(columns, tariff, uses)
