@@ -2,9 +2,7 @@
 
 part proofs/account
 
-import ./batch as batches {
-  Entry, earliest, lacks_match, mixed_in, picked_out, with_each, without_each,
-}
+import ./batch { Placement, earliest, lacks_match, plus_rates, with_each, without_each }
 import ./cover { Amount, AssumedPass, Mix, Use, are_same_passes }
 import ./plan { Plan, contents }
 import ./proofs/covers { in_time_order }
@@ -169,25 +167,15 @@ pub fn Account.record_batch(edit self, batch: [Use]) -> Receipt fails RecordErro
 
   outside = batch.filter(use => not @search.tariff.term.has(use.at))
   if earliest(outside) is some(moment) { fail :outside_tariff(moment) }
-  var single_total = @single_total
-  for i, use in batch {
-    invariant single_total == @single_total + batch[..i].sum(each => each.rate)
-
-    single_total = single_total.checked_add(use.rate) else fail :total_too_large
-  }
+  single_total = plus_rates(@single_total, batch) else fail :total_too_large
 
   total_before = @total()
-  start = earliest(batch) else return @receipt(total_before)
-  first = @uses().partition_point(use => use.at <= start)
-  entries = mixed_in(@uses()[first..], batch)
   spec before = @search
-  proof batches.later_are_mixed(before.uses, first, batch)
-  @search.replace_from(first, entries.map(entry => entry.use))
+  placement = @search.insert_batch(batch)
   @single_total = single_total
-  prove @search.uses == with_each(before.uses, batch)
   proof more_uses(before, @search, batch)
 
-  @receipt(total_before, @batch_charge(first, entries))
+  @receipt(total_before, @batch_charge(placement))
 }
 
 // Takes back the use with this time, level and rate, and refunds its charge. If there are several,
@@ -262,26 +250,14 @@ pub fn Account.withdraw_batch(edit self, batch: [Use]) -> Receipt fails RecordEr
     -batch.sum(use => use.rate) <= result.charge + result.correction <= 0
   }
 
-  total_before = @total()
-  start = earliest(batch) else return @receipt(total_before)
-  first = @uses().partition_point(use => use.at < start)
-  (entries, unmatched) = picked_out(@uses()[first..], batch)
-  spec before = @search
-  proof batches.later_have_matches(before.uses, first, batch, unmatched)
+  (placement, unmatched) = @search.find_batch(batch)
   if earliest(unmatched) is some(moment) { fail :no_such_use(moment) }
 
-  withdrawn_charge = @batch_charge(first, entries)
-  others = entries.filter(entry => not entry.is_in_batch).map(entry => entry.use)
-  proof batches.others_are_left(before.uses, first, batch, entries)
-  @search.replace_from(first, others)
-  spec left = without_each(before.uses, batch)
-  prove @search.uses == left
-  for i, use in batch {
-    invariant @single_total == left.sum(each => each.rate) + batch[i..].sum(each => each.rate)
-
-    @single_total -= use.rate
-  }
-
+  total_before = @total()
+  withdrawn_charge = @batch_charge(placement)
+  spec before = @search
+  @search.remove_batch(batch, placement)
+  @single_total -= batch.sum(use => use.rate)
   proof more_uses(@search, before, batch)
 
   @receipt(total_before, withdrawn_charge: withdrawn_charge)
@@ -408,15 +384,15 @@ fn Account.receipt(
   receipt
 }
 
-// The sum of the batch's charges, where the entries are the account's uses from `first` on.
-fn Account.batch_charge(self, first: Size, entries: [Entry]) -> Amount {
-  proved require first + entries.size == @uses().size
+// The sum of a batch's charges on the statement.
+fn Account.batch_charge(self, placement: Placement) -> Amount {
+  proved require placement.first + placement.entries.size == @uses().size
 
   var sum = 0
-  for i, entry in entries {
-    invariant 0 <= sum <= @search.cost_of(first + i)
+  for i, entry in placement.entries {
+    invariant 0 <= sum <= @search.cost_of(placement.first + i)
 
-    if entry.is_in_batch { sum += @charge_at(first + i) }
+    if entry.is_in_batch { sum += @charge_at(placement.first + i) }
   }
 
   sum

@@ -1,12 +1,16 @@
-// Works out where a batch's uses stand among an account's, before anything is priced.
+// Works out where a batch's uses stand among an account's, and what their single rates come to,
+// before anything is priced.
 
 part proofs/batch
 
-import ./cover { Use }
+import ./cover { Amount, Use }
 import ./proofs/covers { in_time_order }
 
 // One of a run of uses in order of time, and whether it's one of the batch's.
 pub data Entry { use: Use, is_in_batch: Bool }
+
+// Where a batch stands in an account. The entries are all the uses from the position `first` on.
+pub data Placement { first: Size, entries: List<Entry> }
 
 // Puts each of the batch's uses after those that are no later. The sort is stable, so uses at the
 // same moment stay in the order that they were given.
@@ -65,6 +69,21 @@ pub fn earliest(uses: [Use]) -> Moment? {
   uses.min_by(use => use.at)?.at
 }
 
+// The total with each of the batch's single rates added, or none if that overflows.
+pub fn plus_rates(total: Amount, batch: [Use]) -> Amount? {
+  spec exact = total + batch.sum(use => use.rate)
+  claim if result is some(sum) { sum == exact } else { exact > Int.max_value() }
+
+  var sum = total
+  for i, use in batch {
+    invariant sum == total + batch[..i].sum(each => each.rate)
+
+    sum = try sum.checked_add(use.rate)
+  }
+
+  sum
+}
+
 // The uses once each of the batch's has been put in turn after those that are no later.
 pub spec fn with_each(uses: [Use], batch: [Use]) -> [Use] {
   claim result.size == uses.size + batch.size
@@ -84,6 +103,13 @@ pub spec fn without_each(uses: [Use], batch: [Use]) -> [Use] {
 pub spec fn without_last(uses: [Use], use: Use) -> [Use] {
   position = uses.find_last_where(other => other == use) else return uses
   uses.without(position)
+}
+
+// Whether this marks the last match for each of the batch's uses, and none of those is before it.
+pub spec fn Placement.marks_matches(self, uses: [Use], batch: [Use]) -> Bool {
+  @first <= uses.size
+    and (every use in uses[..@first] { not batch.has(use) })
+    and are_picked(@entries, uses[@first..], batch)
 }
 
 // Whether the batch has some use more often than the uses do.

@@ -23,6 +23,9 @@
 // column.stet says what a column holds, and round.stet works out each one from those before it.
 // stairs.stet merges steps, and anchors.stet finds each level's horizon and gap.
 
+import ./batch as batches {
+  Placement, earliest, lacks_match, mixed_in, picked_out, with_each, without_each,
+}
 import ./column { Column, are_right, first_column }
 import ./cover { Use }
 import ./plan { contents }
@@ -68,6 +71,21 @@ pub fn Search.insert(edit self, use: Use) -> Size {
   position
 }
 
+// Adds the uses as `insert` would one by one, and returns where they now stand.
+pub fn Search.insert_batch(edit self, batch: [Use]) -> Placement {
+  proved require rates_fit(@uses + batch)
+  claim @uses == with_each(old @uses, batch) and is_permutation(@uses, old @uses + batch)
+  claim result.first + result.entries.size == @uses.size
+  claim identical(@tariff, old @tariff)
+
+  moment = earliest(batch) else return Placement { first: @uses.size, entries: [] }
+  first = @uses.partition_point(use => use.at <= moment)
+  entries = mixed_in(@uses[first..], batch)
+  proof batches.later_are_mixed(@uses, first, batch)
+  @replace_from(first, entries.map(entry => entry.use))
+  Placement { first, entries }
+}
+
 // The position of the last use that's equal to this one.
 pub fn Search.find_last(self, use: Use) -> Size? {
   claim (result is none) == not @uses.has(use)
@@ -80,6 +98,18 @@ pub fn Search.find_last(self, use: Use) -> Size? {
   first + try @uses[first..end].find_last_where(other => other == use)
 }
 
+// Where the last match for each of the batch's uses stands, and those that have too few matches.
+pub fn Search.find_batch(self, batch: [Use]) -> (Placement, List<Use>) {
+  claim result.0.marks_matches(@uses, batch)
+  claim lacks_match(@uses, batch) == (result.1.size > 0)
+
+  moment = earliest(batch) else return (Placement { first: @uses.size, entries: [] }, [])
+  first = @uses.partition_point(use => use.at < moment)
+  (entries, unmatched) = picked_out(@uses[first..], batch)
+  proof batches.later_have_matches(@uses, first, batch, unmatched)
+  (Placement { first, entries }, unmatched)
+}
+
 pub fn Search.remove(edit self, position: Size) {
   proved require position < @uses.size and rates_fit(@uses)
   claim @uses == (old @uses).without(position)
@@ -89,8 +119,20 @@ pub fn Search.remove(edit self, position: Size) {
   reprice(edit @columns, @tariff, @uses, position, proof_only(old @uses))
 }
 
+// Takes out the uses that `find_batch` found for this batch.
+pub fn Search.remove_batch(edit self, batch: [Use], placement: Placement) {
+  proved require placement.marks_matches(@uses, batch) and not lacks_match(@uses, batch)
+  proved require rates_fit(@uses)
+  claim @uses == without_each(old @uses, batch) and is_permutation(@uses + batch, old @uses)
+  claim identical(@tariff, old @tariff)
+
+  others = placement.entries.filter(entry => not entry.is_in_batch).map(entry => entry.use)
+  proof batches.others_are_left(@uses, batch, placement)
+  @replace_from(placement.first, others)
+}
+
 // Puts other uses in place of those from `first` on.
-pub fn Search.replace_from(edit self, first: Size, later: [Use]) {
+fn Search.replace_from(edit self, first: Size, later: [Use]) {
   proved require first <= @uses.size
   proved require in_time_order(@uses[..first] + later) and rates_fit(@uses[..first] + later)
   claim @uses == (old @uses)[..first] + later

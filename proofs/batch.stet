@@ -98,7 +98,7 @@ spec fn is_picked(uses: [Use], batch: [Use]) -> Bool {
   uses.size > 0 and uses[1..].count_of(uses[0]) < batch.count_of(uses[0])
 }
 
-pub spec fn are_picked(entries: [Entry], uses: [Use], batch: [Use]) -> Bool {
+spec fn are_picked(entries: [Entry], uses: [Use], batch: [Use]) -> Bool {
   entries.size == uses.size and every i, entry in entries {
     entry.use == uses[i] and entry.is_in_batch == is_picked(uses[i..], batch)
   }
@@ -183,12 +183,10 @@ pub proof fn later_have_matches(uses: [Use], first: Int, batch: [Use], unmatched
   if unmatched.size > 0 { prove batch.has(unmatched[0]) }
 }
 
-pub proof fn others_are_left(uses: [Use], first: Int, batch: [Use], entries: [Entry]) {
-  require 0 <= first <= uses.size, every use in uses[..first] { not batch.has(use) }
-  require in_time_order(uses),
-    not lacks_match(uses, batch),
-    are_picked(entries, uses[first..], batch)
+pub proof fn others_are_left(uses: [Use], batch: [Use], placement: Placement) {
+  require in_time_order(uses), not lacks_match(uses, batch), placement.marks_matches(uses, batch)
 
+  spec (first, entries) = (placement.first, placement.entries)
   spec left = without_each(uses, batch)
   claim uses[..first] + entries.filter(entry => not entry.is_in_batch).map(entry => entry.use)
     == left
