@@ -34,6 +34,14 @@ pub type Receipt {
   plan: Plan,
 }
 
+// Whether the receipt brings what's been billed to the account's cheapest cover, and has that
+// cover's passes. Every call that gives a receipt claims this.
+pub spec fn Receipt.settles(self, billed: Int, account: Account) -> Bool {
+  billed + @charge + @correction == account.total()
+    and @total == account.total()
+    and account.tariff().is_cheapest(@passes(), account.uses(), account.total())
+}
+
 // One use in a statement.
 pub data Line {
   use: Use,
@@ -43,7 +51,15 @@ pub data Line {
   pass: AssumedPass?,
 }
 
-pub type RecordError = outside_tariff(Moment) | total_too_large | no_such_use(Moment)
+// Why an account refused a call. Despite its name, it serves batches, resumes, moves and
+// withdrawals as well as records.
+pub type RecordError =
+  // A use at this time is outside the calendar's dates. A record, a resume or a move can give this.
+  | outside_tariff(Moment)
+  // The single rates would overflow an Int. A record or a resume can give this.
+  | total_too_large
+  // No use matches the one with this time. Only a withdrawal gives this.
+  | no_such_use(Moment)
 
 RecordError is Shown {
   fn text(self) -> Text {
@@ -99,13 +115,7 @@ pub fn Account.record(edit self, use: Use) -> Receipt fails RecordError {
   claim identical(@tariff(), (old self).tariff())
   claim if succeeds { is_permutation(@uses(), (old self).uses() + [use]) }
   claim if succeeds { @single_total == old @single_total + use.rate }
-
-  // The receipt brings what's been billed up to the cheapest cover, and has that cover's passes.
-  claim if succeeds {
-    (old self).total() + result.charge + result.correction == @total()
-      and result.total == @total()
-      and @tariff().is_cheapest(result.passes(), @uses(), @total())
-  }
+  claim if succeeds { result.settles((old self).total(), self) }
 
   // A use never costs more than its single rate, and nobody is paid for making one.
   claim if succeeds {
@@ -153,12 +163,7 @@ pub fn Account.record_batch(edit self, batch: [Use]) -> Receipt fails RecordErro
     @single_total == old @single_total + batch.sum(use => use.rate)
   }
 
-  // The receipt brings what's been billed up to the cheapest cover, and has that cover's passes.
-  claim if succeeds {
-    (old self).total() + result.charge + result.correction == @total()
-      and result.total == @total()
-      and @tariff().is_cheapest(result.passes(), @uses(), @total())
-  }
+  claim if succeeds { result.settles((old self).total(), self) }
 
   // A batch never costs more than its single rates, and nobody is paid for sending one.
   claim if succeeds {
@@ -178,8 +183,8 @@ pub fn Account.record_batch(edit self, batch: [Use]) -> Receipt fails RecordErro
   @receipt(total_before, @batch_charge(placement))
 }
 
-// Takes back the use with this time, level and rate, and refunds its charge. If there are several,
-// it's the one that was recorded last.
+// Takes back the use with this time, level and rate. If there are several, it's the one that was
+// recorded last. The refund is the fall in the total, which may be more or less than its charge.
 pub fn Account.withdraw(edit self, use: Use) -> Receipt fails RecordError {
   claim never panics
   claim terminates
@@ -188,13 +193,8 @@ pub fn Account.withdraw(edit self, use: Use) -> Receipt fails RecordError {
   claim identical(@tariff(), (old self).tariff())
   claim if succeeds { is_permutation(@uses() + [use], (old self).uses()) }
   claim if succeeds { @single_total == old @single_total - use.rate }
-
-  // The receipt brings what's been billed down to the cheapest cover, and has that cover's passes.
   claim if succeeds {
-    result.charge == 0
-      and (old self).total() + result.correction == @total()
-      and result.total == @total()
-      and @tariff().is_cheapest(result.passes(), @uses(), @total())
+    result.settles((old self).total(), self) and result.charge == 0
   }
 
   // A withdrawal never costs anything, and never pays out more than the use's single rate.
@@ -237,12 +237,8 @@ pub fn Account.withdraw_batch(edit self, batch: [Use]) -> Receipt fails RecordEr
     @single_total == old @single_total - batch.sum(use => use.rate)
   }
 
-  // The receipt brings what's been billed down to the cheapest cover, and has that cover's passes.
   claim if succeeds {
-    result.charge == 0
-      and (old self).total() + result.correction == @total()
-      and result.total == @total()
-      and @tariff().is_cheapest(result.passes(), @uses(), @total())
+    result.settles((old self).total(), self) and result.charge == 0
   }
 
   // It never costs anything, and never pays out more than the uses' single rates.
@@ -271,13 +267,8 @@ pub fn Account.move_to(edit self, take tariff: Tariff) -> Receipt fails RecordEr
   claim if fails { identical(self, old self) }
   claim if succeeds { identical(@tariff(), old tariff) }
   claim @uses() == (old self).uses() and @single_total == old @single_total
-
-  // The receipt brings what's been billed to the new cheapest cover, and has that cover's passes.
   claim if succeeds {
-    result.charge == 0
-      and (old self).total() + result.correction == @total()
-      and result.total == @total()
-      and @tariff().is_cheapest(result.passes(), @uses(), @total())
+    result.settles((old self).total(), self) and result.charge == 0
   }
 
   total_before = @total()
@@ -365,8 +356,7 @@ fn Account.receipt(
 ) -> Receipt {
   proved require charge == 0 or total_before <= @total()
   claim result.charge == charge and result.withdrawn_charge == withdrawn_charge
-  claim total_before + charge + result.correction == @total() and result.total == @total()
-  claim @tariff().is_cheapest(result.passes(), @uses(), @total())
+  claim result.settles(total_before, self)
 
   cheapest = @search.cheapest(@search.uses.size)
   receipt = Receipt {
