@@ -2,7 +2,9 @@
 
 part proofs/account
 
-import ./batch { Placement, earliest, lacks_match, plus_rates, with_each, without_each }
+import ./batch {
+  Placement, earliest, lacks_match, minus_rates, plus_rates, with_each, without_each,
+}
 import ./cover { Amount, AssumedPass, Mix, Use, are_same_passes }
 import ./plan { Plan, contents }
 import ./proofs/covers { in_time_order }
@@ -253,7 +255,7 @@ pub fn Account.withdraw_batch(edit self, batch: [Use]) -> Receipt fails RecordEr
   withdrawn_charge = @batch_charge(placement)
   spec before = @search
   @search.remove_batch(batch, placement)
-  @single_total -= batch.sum(use => use.rate)
+  @single_total = minus_rates(@single_total, batch)
   proof more_uses(@search, before, batch)
 
   @receipt(total_before, withdrawn_charge: withdrawn_charge)

@@ -84,6 +84,21 @@ pub fn plus_rates(total: Amount, batch: [Use]) -> Amount? {
   sum
 }
 
+pub fn minus_rates(total: Amount, batch: [Use]) -> Amount {
+  spec exact = total - batch.sum(use => use.rate)
+  proved require exact >= 0
+  claim result == exact
+
+  var left = total
+  for i, use in batch {
+    invariant left == exact + batch[i..].sum(each => each.rate)
+
+    left -= use.rate
+  }
+
+  left
+}
+
 // The uses once each of the batch's has been put in turn after those that are no later.
 pub spec fn with_each(uses: [Use], batch: [Use]) -> [Use] {
   claim result.size == uses.size + batch.size
