@@ -2,16 +2,12 @@
 
 import random
 import tasks
-import ./helpers { date, utc }
-import ./hindsight { Account, Calendar, Pass, Receipt, RecordError, Tariff, Use }
+import ./helpers { account_with, amounts, expect_refused, ride, rides, tariff_with, utc }
+import ./hindsight { Account, Pass, RecordError, Tariff, Use }
 import ./model
 
-fn tariff_of(passes: [Pass]) -> Tariff {
-  Tariff(Calendar { first: date("2027-01-01"), last: date("2027-12-31") }, passes)
-}
-
 fn metered_tariff() -> Tariff {
-  tariff_of([
+  tariff_with([
     Pass { name: "24 hours", price: 700, period: :rolling(24h) },
     Pass { name: "Week", price: 3000, period: :calendar_week },
     Pass { name: "Month", price: 12_000, period: :rolling_months(1) },
@@ -23,60 +19,38 @@ fn readings(first: Moment, count: Size) -> List<Use> {
   List.filled_by(count, i => Use { at: first + 2m * i, rate: 2 })
 }
 
-fn day_account(uses: [Use]) -> Account {
-  Account.resume(tariff_of([Pass { name: "Day", price: 700, period: :calendar_day }]), uses)
-}
-
-fn ride(time: Str, rate: Int = 280, day: Str = "2027-01-04") -> Use {
-  Use { at: utc("{day} {time}"), rate }
-}
-
-fn rides(times: [Str]) -> List<Use> { times.map(time => ride(time)) }
-
-// The charge, the correction and the new total.
-fn amounts(receipt: Receipt) -> (Int, Int, Int) {
-  (receipt.charge, receipt.correction, receipt.total)
-}
-
-fn expect_not_recorded(edit account: Account, batch: [Use], reason: RecordError) {
-  (lines, single_total) = (account.statement(), account.single_total)
-  expect account.record_batch(batch) fails
-  _ = account.record_batch(batch) catch error { expect error == reason }
-  expect account.statement() == lines and account.single_total == single_total
-}
-
 test "a batch is charged what its uses are on the statement, and corrects the others" {
-  var account = day_account(rides(["12:00", "18:00"]))
+  var account = account_with(rides(["12:00", "18:00"]))
   expect account.total() == 560
 
   receipt = account.record_batch([ride("08:00", day: "2027-01-05"), ride("08:00")])
-  expect amounts(receipt) == (560, -140, 980) and receipt.withdrawn_charge == 0
+  expect amounts(receipt) == (560, -140, 0, 980)
   expect receipt.passes().map(pass => pass.name) == ["Day"]
 
   empty = account.record_batch([])
-  expect amounts(empty) == (0, 0, 980) and empty.passes() == receipt.passes()
+  expect amounts(empty) == (0, 0, 0, 980) and empty.passes() == receipt.passes()
 
   batch = ["2027-01-06", "2028-01-02", "2026-12-31"].map(day => ride("08:00", day: day))
-  expect_not_recorded(edit account, batch, :outside_tariff(utc("2026-12-31 08:00")))
+  expect_refused(edit account, :record_batch(batch), :outside_tariff(utc("2026-12-31 08:00")))
   expect account.uses().size == 4
 }
 
 test "a batch's uses at one moment come after the account's, in the order given" {
-  var account = day_account([ride("08:00", 300)])
-  expect amounts(account.record_batch([ride("08:00", 350), ride("08:00", 200)])) == (400, 0, 700)
+  var account = account_with([ride("08:00", 300)])
+  expect amounts(account.record_batch([ride("08:00", 350), ride("08:00", 200)])) == (400, 0, 0, 700)
   expect account.statement().map(line => (Int(line.use.rate), Int(line.charge)))
     == [(300, 300), (350, 350), (200, 50)]
 }
 
 test "a batch may fill an Int but not overflow it, and a use outside the calendar is named first" {
   most = Int.max_value()
-  var account = day_account([ride("12:00")])
+  var account = account_with([ride("12:00")])
   dear = Use { ..ride("08:00", most - 560), level: 1 }
-  expect_not_recorded(edit account, [dear, ride("09:00", 281)], :total_too_large)
+  expect_refused(edit account, :record_batch([dear, ride("09:00", 281)]), :total_too_large)
 
   outside = ride("08:00", day: "2028-01-02")
-  expect_not_recorded(edit account, [dear, dear, outside], :outside_tariff(outside.at))
-  expect amounts(account.record_batch([dear, ride("09:00")])) == (most - 280, 0, most)
+  expect_refused(edit account, :record_batch([dear, dear, outside]), :outside_tariff(outside.at))
+  expect amounts(account.record_batch([dear, ride("09:00")])) == (most - 280, 0, 0, most)
 }
 
 test "recording any batch is recording its uses one by one" {
@@ -100,30 +74,31 @@ test "recording any batch is recording its uses one by one" {
   }
 }
 
-fn expect_not_withdrawn(edit account: Account, batch: [Use], moment: Moment) {
-  (lines, single_total) = (account.statement(), account.single_total)
-  expect account.withdraw_batch(batch) fails
-  _ = account.withdraw_batch(batch) catch error { expect error == :no_such_use(moment) }
-  expect account.statement() == lines and account.single_total == single_total
-}
-
 test "a withdrawn batch shows its uses' charges, and refunds the fall in the total" {
-  var account = day_account(rides(["08:00", "12:00", "18:00", "20:00", "22:00"]))
-  expect_not_withdrawn(edit account, rides(["12:00", "18:00", "18:00"]), ride("18:00").at)
-  expect amounts(account.withdraw_batch([])) == (0, 0, 700)
+  var account = account_with(rides(["08:00", "12:00", "18:00", "20:00", "22:00"]))
+  expect_refused(
+    edit account,
+    :withdraw_batch(rides(["12:00", "18:00", "18:00"])),
+    :no_such_use(ride("18:00").at),
+  )
+  expect amounts(account.withdraw_batch([])) == (0, 0, 0, 700)
 
   receipt = account.withdraw_batch(rides(["20:00", "08:00", "22:00"]))
-  expect amounts(receipt) == (0, -140, 560) and receipt.withdrawn_charge == 280
+  expect amounts(receipt) == (0, -140, 280, 560)
   expect account.uses() == rides(["12:00", "18:00"]) and receipt.passes().is_empty()
 }
 
 test "a batch that can't be withdrawn names its earliest use at fault, even outside the calendar" {
-  var account = day_account(rides(["08:00", "12:00"]))
+  var account = account_with(rides(["08:00", "12:00"]))
   batch = [ride("18:00"), ride("08:00"), ride("12:00", 300)]
-  expect_not_withdrawn(edit account, batch, ride("12:00").at)
+  expect_refused(edit account, :withdraw_batch(batch), :no_such_use(ride("12:00").at))
 
   outside = ride("08:00", Int.max_value(), "2026-12-31")
-  expect_not_withdrawn(edit account, batch[..] + [outside, outside], outside.at)
+  expect_refused(
+    edit account,
+    :withdraw_batch(batch[..] + [outside, outside]),
+    :no_such_use(outside.at),
+  )
 }
 
 test "withdrawing any batch is withdrawing its uses one by one" {
@@ -145,15 +120,14 @@ test "withdrawing any batch is withdrawing its uses one by one" {
     }
 
     if refused.min() is some(moment) {
-      expect_not_withdrawn(edit account, batch, moment)
+      expect_refused(edit account, :withdraw_batch(batch), :no_such_use(moment))
       continue
     }
 
     receipt = account.withdraw_batch(batch)
-    expect amounts(receipt) == (0, billed, singly.total())
+    expect amounts(receipt) == (0, billed, model.batch_charge(passes, known, batch), singly.total())
     expect account.statement() == singly.statement() and receipt.passes() == singly.passes()
     expect account.single_total == singly.single_total
-    expect receipt.withdrawn_charge == model.batch_charge(passes, known, batch)
   }
 }
 
@@ -175,7 +149,7 @@ test "a second meter's two weeks are billed quickly, in either order" {
     billed.record_batch(batch)
   })
 
-  expect amounts(receipt) == (3950, -3950, 7900)
+  expect amounts(receipt) == (3950, -3950, 0, 7900)
 }
 
 test "a large account's first day is withdrawn quickly, in either order" {
@@ -191,7 +165,7 @@ test "a large account's first day is withdrawn quickly, in either order" {
     billed.withdraw_batch(batch)
   })
 
-  expect amounts(receipt) == (0, -200, 110_800) and receipt.withdrawn_charge == 700
+  expect amounts(receipt) == (0, -200, 700, 110_800)
 }
 
 test "any batch takes about the work of pricing the uses from its earliest on, just once" {
