@@ -1,39 +1,30 @@
 // Worked examples that each cross several subjects, through the package's public calls.
 
-import ./helpers { between, daily, date, off_sale, priced, utc, year_in }
-import ./hindsight { Account, Calendar, Pass, Tariff, Use }
+import ./helpers {
+  amounts, between, charges, daily, day_pass, off_sale, priced, ride, tariff_with, utc, week_pass,
+  year_in,
+}
+import ./hindsight { Account, Pass, Tariff, Use }
 
 test "a late batch can bill only a correction, and withdrawing it refunds that" {
-  tariff = Tariff(year_in("UTC"), [
-    Pass { name: "Day", price: 700, level: 1, period: :calendar_day },
-    Pass { name: "Week", price: 1000, level: 0, period: :calendar_week },
-  ])
-
+  tariff = tariff_with([Pass { ..day_pass(), level: 1 }, Pass { ..week_pass([]), price: 1000 }])
   var account = Account.resume(tariff, daily("2027-01-04", 2, 900))
   expect account.total() == 1000
 
-  batch = [
-    Use { at: utc("2027-01-06 08:00"), rate: 300 },
-    Use { at: utc("2027-01-04 09:00"), level: 1, rate: 250 },
-  ]
-
+  batch = [ride("08:00", 300, "2027-01-06"), Use { ..ride("09:00", 250), level: 1 }]
   receipt = account.record_batch(batch)
-  expect receipt.charge == 0 and receipt.correction == 250
-  expect account.statement().map(line => Int(line.charge)) == [700, 0, 550, 0]
-
-  refund = account.withdraw_batch(batch)
-  expect refund.withdrawn_charge == 0 and refund.charge == 0 and refund.correction == -250
+  expect amounts(receipt) == (0, 250, 0, 1250) and charges(account) == [700, 0, 550, 0]
+  expect amounts(account.withdraw_batch(batch)) == (0, -250, 0, 1000)
   expect receipt.total == 1250
 }
 
 test "a move to days that start later can bring a night's uses under one pass" {
-  table = [Pass { name: "Day", price: 700, period: :calendar_day }]
-  times = ["2027-01-04 18:00", "2027-01-04 23:00", "2027-01-05 02:00"]
-  from_midnight = Tariff(year_in("UTC"), table)
-  var account = Account.resume(from_midnight, times.map(time => Use { at: utc(time), rate: 280 }))
+  from_midnight = tariff_with([day_pass()])
+  uses = [ride("18:00"), ride("23:00"), ride("02:00", day: "2027-01-05")]
+  var account = Account.resume(from_midnight, uses)
   expect account.total() == 840
 
-  there = account.move_to(Tariff(year_in("UTC", "04:30"), table))
+  there = account.move_to(Tariff(year_in("UTC", "04:30"), [day_pass()]))
   expect there.charge == 0 and there.correction == -140 and there.passes().size == 1
 
   back = account.move_to(from_midnight)
@@ -44,29 +35,25 @@ test "a later fall in price alters a late use's correction, and not its charge" 
   pass = Pass { name: "Seven days", price: 2000, period: :rolling_days(7) }
   (row, correction, total) =
     each((pass, -700, 2000), (Pass { ..pass, changes: [priced("2027-03-03", 100)] }, 0, 800))
-  var account = Account.resume(Tariff(year_in("UTC"), [row]), daily("2027-03-03", 3, 700))
-  receipt = account.record(Use { at: utc("2027-03-02 08:00"), rate: 700 })
+  var account = Account.resume(tariff_with([row]), daily("2027-03-03", 3, 700))
+  receipt = account.record(ride("08:00", 700, "2027-03-02"))
   expect receipt.charge == 700 and receipt.correction == correction and receipt.total == total
 }
 
 test "passes that can never be used are accepted, and never assumed" {
   june = between("2026-06-01 00:00", "2026-07-01 00:00")
-  var account = Account(Tariff(year_in("UTC"), [
+  var account = Account(tariff_with([
     Pass { name: "No windows", price: 1, period: :fixed([]) },
     Pass { name: "Last June", price: 1, period: :fixed([june]) },
     Pass { name: "Off sale", price: 1, period: :calendar_day, changes: [off_sale("2026-01-01")] },
   ]))
 
-  receipt = account.record(Use { at: utc("2027-01-04 08:00"), rate: 280 })
+  receipt = account.record(ride("08:00"))
   expect receipt.charge == 280 and receipt.passes().is_empty()
 }
 
 test "daily sums cost what their hourly uses do, if every period is of whole days" {
-  tariff = Tariff(year_in("UTC"), [
-    Pass { name: "Week", price: 2000, level: 0, period: :calendar_week },
-    Pass { name: "Day", price: 700, level: 1, period: :calendar_day },
-  ])
-
+  tariff = tariff_with([week_pass([]), Pass { ..day_pass(), level: 1 }])
   (monday, wednesday) = (utc("2027-01-04 00:00"), utc("2027-01-06 00:00"))
   hourly = List.filled_by(8 * 24, hour => Use { at: monday + 1h * hour, rate: 20 })
     + List.filled_by(24, hour => Use { at: wednesday + 1h * hour, level: 1, rate: 50 })
@@ -79,7 +66,7 @@ test "daily sums cost what their hourly uses do, if every period is of whole day
 }
 
 test "resuming gives the earliest fault, but a batch names a use outside the calendar first" {
-  tariff = Tariff(year_in("UTC"), [])
+  tariff = tariff_with([])
   uses = [
     Use { at: utc("2028-01-02 08:00"), rate: 1 },
     Use { at: utc("2027-01-04 08:00"), rate: Int.max_value() },
@@ -96,10 +83,7 @@ test "resuming gives the earliest fault, but a batch names a use outside the cal
 }
 
 fn refusal_of(last: Str, pass: Pass) -> Text? {
-  _ = Tariff(Calendar { ..year_in("UTC"), last: date(last) }, [pass]) catch error {
-    return "{error}"
-  }
-
+  _ = tariff_with([pass], last: last) catch error { return "{error}" }
   none
 }
 

@@ -1,26 +1,20 @@
-import ./helpers { between, date, utc }
+import ./helpers { account_with, between, charges, day_pass, expect_refused, tariff_with, utc }
 import ./model
 
-fn account_with(passes: [Pass]) -> Account {
-  Account(Tariff(Calendar { first: date("2027-01-01"), last: date("2027-12-31") }, passes))
-}
-
-fn day_pass() -> Pass { Pass { name: "Day", price: 700, period: :calendar_day } }
-
-// Returns the charge and the correction.
-fn ride(edit account: Account, at: Str, rate: Amount = 300, level: Level = 0) -> (Int, Int) {
+// Records a use, and returns its charge and its correction.
+fn record_at(edit account: Account, at: Str, rate: Amount = 300, level: Level = 0) -> (Int, Int) {
   receipt = account.record(Use { at: utc(at), level, rate })
   (receipt.charge, receipt.correction)
 }
 
 test "single rates are charged until a pass would have been cheaper" {
-  var account = account_with([day_pass()])
-  expect ride(edit account, "2027-01-04 08:00") == (300, 0)
-  expect ride(edit account, "2027-01-04 12:00") == (300, 0)
+  var account = Account(tariff_with([day_pass()]))
+  expect record_at(edit account, "2027-01-04 08:00") == (300, 0)
+  expect record_at(edit account, "2027-01-04 12:00") == (300, 0)
   expect account.passes().is_empty()
-  expect ride(edit account, "2027-01-04 18:00") == (100, 0)
-  expect ride(edit account, "2027-01-04 23:59") == (0, 0)
-  expect ride(edit account, "2027-01-05 00:00") == (300, 0)
+  expect record_at(edit account, "2027-01-04 18:00") == (100, 0)
+  expect record_at(edit account, "2027-01-04 23:59") == (0, 0)
+  expect record_at(edit account, "2027-01-05 00:00") == (300, 0)
 
   window = between("2027-01-04 00:00", "2027-01-05 00:00")
   expect account.passes() == [AssumedPass { name: "Day", price: 700, level: 0, window }]
@@ -29,7 +23,7 @@ test "single rates are charged until a pass would have been cheaper" {
 
 test "a week pass replaces day passes, but an earlier receipt keeps its own" {
   var account =
-    account_with([day_pass(), Pass { name: "Week", price: 1000, period: :calendar_week }])
+    Account(tariff_with([day_pass(), Pass { name: "Week", price: 1000, period: :calendar_week }]))
   monday = account.record(Use { at: utc("2027-01-04 08:00"), rate: 900 })
   sunday = account.record(Use { at: utc("2027-01-10 08:00"), rate: 900 })
   expect monday.charge == 700 and monday.passes().map(pass => pass.name) == ["Day"]
@@ -37,66 +31,68 @@ test "a week pass replaces day passes, but an earlier receipt keeps its own" {
 }
 
 test "a use above every pass is paid singly" {
-  var account = account_with([day_pass()])
-  expect ride(edit account, "2027-01-04 08:00", 900) == (700, 0)
-  expect ride(edit account, "2027-01-04 09:00", 2500, Int.max_value()) == (2500, 0)
-  expect ride(edit account, "2027-01-04 10:00") == (0, 0)
+  var account = Account(tariff_with([day_pass()]))
+  expect record_at(edit account, "2027-01-04 08:00", 900) == (700, 0)
+  expect record_at(edit account, "2027-01-04 09:00", 2500, Int.max_value()) == (2500, 0)
+  expect record_at(edit account, "2027-01-04 10:00") == (0, 0)
 }
 
 test "a free pass is assumed once, however often other uses come between those that it covers" {
-  var account = account_with([Pass { name: "Concession", price: 0, period: :calendar_year }])
+  var account =
+    Account(tariff_with([Pass { name: "Concession", price: 0, period: :calendar_year }]))
   for day in 1..=9 {
-    _ = ride(edit account, "2027-01-0{day} 08:00")
-    _ = ride(edit account, "2027-01-0{day} 18:00", 500, 1)
+    _ = record_at(edit account, "2027-01-0{day} 08:00")
+    _ = record_at(edit account, "2027-01-0{day} 18:00", 500, 1)
   }
 
   expect account.passes().map(pass => pass.name) == ["Concession"]
 }
 
 test "a late record is charged as if on time, and the uses after it are refunded" {
-  var account = account_with([day_pass()])
-  _ = ride(edit account, "2027-01-04 12:00")
-  _ = ride(edit account, "2027-01-04 18:00")
-  expect ride(edit account, "2027-01-04 08:00") == (300, -200)
+  var account = Account(tariff_with([day_pass()]))
+  _ = record_at(edit account, "2027-01-04 12:00")
+  _ = record_at(edit account, "2027-01-04 18:00")
+  expect record_at(edit account, "2027-01-04 08:00") == (300, -200)
 }
 
 test "a correction can be a further charge, within the late use's rate" {
-  var account = account_with([
+  var account = Account(tariff_with([
     Pass { ..day_pass(), level: 1 },
     Pass { name: "Week", price: 1000, level: 0, period: :calendar_week },
-  ])
+  ]))
 
-  _ = ride(edit account, "2027-01-04 08:00", 900)
-  _ = ride(edit account, "2027-01-05 08:00", 900)
+  _ = record_at(edit account, "2027-01-04 08:00", 900)
+  _ = record_at(edit account, "2027-01-05 08:00", 900)
 
   // On Monday, this would have been free with the day pass, but the week pass doesn't cover it.
-  expect ride(edit account, "2027-01-04 09:00", 250, 1) == (0, 250)
+  expect record_at(edit account, "2027-01-04 09:00", 250, 1) == (0, 250)
 }
 
 test "uses at the same moment are all charged, and none of them is late" {
-  var account = account_with([day_pass()])
-  for charge in [300, 300, 100, 0] { expect ride(edit account, "2027-01-04 08:00") == (charge, 0) }
+  var account = Account(tariff_with([day_pass()]))
+  for charge in [300, 300, 100, 0] {
+    expect record_at(edit account, "2027-01-04 08:00") == (charge, 0)
+  }
 }
 
 test "a use outside the tariff's dates is refused, and changes nothing" {
-  var account = account_with([day_pass()])
-  _ = ride(edit account, "2027-01-01 00:00")
+  var account = Account(tariff_with([day_pass()]))
+  _ = record_at(edit account, "2027-01-01 00:00")
   at = each(utc("2027-01-01 00:00") - 1us, utc("2028-01-01 00:00"), Moment.epoch())
-  expect account.record(Use { at, rate: 300 }) fails :outside_tariff(_)
-  _ = account.record(Use { at, rate: 300 }) catch error { expect error == :outside_tariff(at) }
+  expect_refused(edit account, :record(Use { at, rate: 300 }), :outside_tariff(at))
   expect account.total() == 300 and account.single_total == 300 and account.uses().size == 1
 }
 
 test "amounts may fill an Int, and a use that would overflow one is refused" {
   most = Int.max_value()
-  var account = account_with([
+  var account = Account(tariff_with([
     Pass { name: "Near", price: most, period: :rolling(Duration.from_seconds(most)) },
     Pass { name: "Far", price: most - 2, level: 1, period: :calendar_day },
-  ])
+  ]))
 
-  expect ride(edit account, "2027-01-04 08:00", most - 1, 1) == (most - 2, 0)
-  expect ride(edit account, "2027-01-03 08:00", 1, 1) == (1, 0)
-  expect ride(edit account, "2027-01-05 08:00", 1) fails :total_too_large
+  expect record_at(edit account, "2027-01-04 08:00", most - 1, 1) == (most - 2, 0)
+  expect record_at(edit account, "2027-01-03 08:00", 1, 1) == (1, 0)
+  expect record_at(edit account, "2027-01-05 08:00", 1) fails :total_too_large
   expect account.total() == most - 1 and account.uses().size == 2
 }
 
@@ -136,10 +132,10 @@ test "a receipt's charge and correction are the changes in the statement" {
     (passes, uses) = model.sample(seed, is_dated)
     var account = Account(model.tariff_of(passes))
     for use in uses {
-      before = account.statement().map(line => Int(line.charge))
+      before = charges(account)
       position = account.uses().count(other => other.at <= use.at)
       receipt = account.record(use)
-      after = account.statement().map(line => Int(line.charge))
+      after = charges(account)
       expect after[..position] == before[..position] and after[position] == receipt.charge
       expect after[position + 1..].sum() - before[position..].sum() == receipt.correction
     }
@@ -147,9 +143,9 @@ test "a receipt's charge and correction are the changes in the statement" {
 }
 
 test "a statement gives each use its corrected charge, and the pass that covers it" {
-  var account = account_with([day_pass()])
-  for time in ["18:00", "12:00", "08:00"] { _ = ride(edit account, "2027-01-04 {time}") }
-  _ = ride(edit account, "2027-01-04 09:00", 500, 1)
+  var account = Account(tariff_with([day_pass()]))
+  for time in ["18:00", "12:00", "08:00"] { _ = record_at(edit account, "2027-01-04 {time}") }
+  _ = record_at(edit account, "2027-01-04 09:00", 500, 1)
   expect account.statement().map(line => (Int(line.charge), line.pass is not none))
     == [(300, true), (500, false), (300, true), (100, true)]
 }
@@ -177,9 +173,7 @@ test "a resumed account carries on just as the one that was saved" {
   for seed in 0..300 {
     (passes, uses) = model.sample(seed, is_dated)
     tariff = model.tariff_of(passes)
-    var saved = Account(tariff)
-    for use in uses[..7] { _ = saved.record(use) }
-
+    var saved = account_with(uses[..7], tariff)
     var resumed = Account.resume(tariff, saved.uses())
     for use in uses[7..] {
       (a, b) = (saved.record(use), resumed.record(use))
@@ -189,12 +183,12 @@ test "a resumed account carries on just as the one that was saved" {
 }
 
 test "resuming under another tariff reprices the uses, and no later receipt corrects for that" {
-  var saved = account_with([])
-  for time in ["08:00", "12:00", "18:00"] { _ = ride(edit saved, "2027-01-04 {time}") }
+  var saved = Account(tariff_with([]))
+  for time in ["08:00", "12:00", "18:00"] { _ = record_at(edit saved, "2027-01-04 {time}") }
 
-  var resumed = Account.resume(account_with([day_pass()]).tariff(), saved.uses())
+  var resumed = Account.resume(tariff_with([day_pass()]), saved.uses())
   expect saved.total() == 900 and resumed.total() == 700
-  expect ride(edit resumed, "2027-01-05 08:00") == (300, 0)
+  expect record_at(edit resumed, "2027-01-05 08:00") == (300, 0)
 }
 
 test "resuming refuses a use that the tariff doesn't reach" {

@@ -1,17 +1,18 @@
 // Moving an account to a revised tariff, through the package's public calls.
 
 import random
-import ./helpers { between, daily, date, off_sale, priced, two_weeks, utc, week_pass, year_in }
+import ./helpers {
+  account_with, between, charges, daily, date, expect_refused, off_sale, priced, tariff_with,
+  two_weeks, utc, week_pass, year_in,
+}
 import ./hindsight { Account, Calendar, Change, Pass, Period, Tariff, Use }
 import ./model
 
 fn weekly(changes: [Change], first: Str = "2027-01-01", last: Str = "2027-12-31") -> Tariff {
-  Tariff(Calendar { first: date(first), last: date(last) }, [week_pass(changes)])
+  tariff_with([week_pass(changes)], first, last)
 }
 
 fn rise() -> List<Change> { [priced("2027-03-03", 2400)] }
-
-fn charges(account: Account) -> List<Int> { account.statement().map(line => Int(line.charge)) }
 
 test "a move to a backdated rise bills the difference, and a move back refunds it" {
   var account = Account.resume(weekly([]), two_weeks())
@@ -25,9 +26,7 @@ test "a move to a backdated rise bills the difference, and a move back refunds i
 }
 
 test "a saved account is resumed under its old tariff, and then billed by the move" {
-  var running = Account(weekly([]))
-  for use in two_weeks() { _ = running.record(use) }
-
+  running = account_with(two_weeks(), weekly([]))
   var resumed = Account.resume(weekly([]), running.uses())
   revised = weekly(rise(), last: "2028-12-31")
   expect resumed.move_to(revised).correction == 400
@@ -56,31 +55,22 @@ test "a move can extend the calendar, and can't then leave a use outside it" {
   _ = account.record(fourth)
   expect account.record(third).total == 5600
 
-  shorter = weekly(rise())
-  expect account.move_to(shorter) fails :outside_tariff(_)
-  _ = account.move_to(shorter) catch error { expect error == :outside_tariff(third.at) }
+  expect_refused(edit account, :move_to(weekly(rise())), :outside_tariff(third.at))
   expect account.total() == 5600
   expect account.record(fifth).charge == 600
 }
 
 test "a move that leaves out uses at both ends names the earliest" {
-  var account = Account(weekly([]))
-  for use in two_weeks().reversed() { _ = account.record(use) }
-
+  var account = account_with(two_weeks().reversed(), weekly([]))
   narrow = weekly([], "2027-03-03", "2027-03-09")
-  expect account.move_to(narrow) fails :outside_tariff(_)
-  _ = account.move_to(narrow) catch error {
-    expect error == :outside_tariff(utc("2027-03-01 08:00"))
-  }
+  expect_refused(edit account, :move_to(narrow), :outside_tariff(utc("2027-03-01 08:00")))
 }
 
 // The changes that launch a pass, in the way that README.md gives.
 fn launch(day: Str, price: Int) -> List<Change> { [off_sale("0000-01-01"), priced(day, price)] }
 
 fn yearly(changes: [Change], first: Str) -> Tariff {
-  Tariff(Calendar { first: date(first), last: date("2027-12-31") }, [
-    Pass { name: "Year", price: 2000, period: :rolling_months(12), changes },
-  ])
+  tariff_with([Pass { name: "Year", price: 2000, period: :rolling_months(12), changes }], first)
 }
 
 test "a launched pass isn't sold early when the first date moves back for a late record" {
@@ -158,8 +148,7 @@ test "after any moves, an account is one that had its present tariff all along" 
     for i, use in uses {
       is_moving = rng.below(3) == 0
       if is_moving { passes = model.sample(rng.below(10_000), true).0 }
-      var all_along = Account(model.tariff_of(passes))
-      for earlier in uses[..i] { _ = all_along.record(earlier) }
+      var all_along = account_with(uses[..i], model.tariff_of(passes))
 
       if is_moving {
         moved = account.move_to(model.tariff_of(passes))

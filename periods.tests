@@ -13,7 +13,7 @@ fn selling(calendar: Calendar, period: Period) -> Tariff {
 }
 
 // The window of the pass that's assumed for one dear use.
-fn window_at(tariff: Tariff, at: Moment) -> Window? {
+fn assumed_window(tariff: Tariff, at: Moment) -> Window? {
   Account.resume(tariff, [Use { at, rate: 100 }]).passes().first()?.window
 }
 
@@ -36,7 +36,7 @@ test "a pass follows the tariff's zone, the start of its day and the start of it
   )
 
   // This is 03:00 there, which still belongs to Tuesday 29 February.
-  expect window_at(selling(new_york, period), utc("2028-03-01 08:00")) == between(start, end)
+  expect assumed_window(selling(new_york, period), utc("2028-03-01 08:00")) == between(start, end)
 }
 
 // At both ends of every day, the window assumed is the almanac's that lasts furthest past then.
@@ -49,7 +49,7 @@ fn expect_almanac(calendar: Calendar, period: Period) {
     for at in [almanac.dawn(calendar, day), almanac.dawn(calendar, next) - 1us] {
       latest = windows.last_where(window => window.start <= at < window.end)
         else panic("the almanac has a gap at {at}")
-      expect window_at(tariff, at) == windows.first_where(window => window.end == latest.end)
+      expect assumed_window(tariff, at) == windows.first_where(window => window.end == latest.end)
     }
   }
 }

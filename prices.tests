@@ -1,10 +1,10 @@
 // The cases that the owner gave for dated prices, and some at their edges.
 
 import zone { Offset, Zone }
-import ./helpers { between, daily, date, off_sale, priced, two_weeks, utc, week_pass, year_in }
+import ./helpers {
+  between, daily, date, off_sale, priced, tariff_with, two_weeks, utc, week_pass, year_in,
+}
 import ./hindsight { Account, Pass, Period, Tariff, Use }
-
-fn account_with(pass: Pass) -> Account { Account(Tariff(year_in("UTC"), [pass])) }
 
 // Records the uses, and returns what each receipt says to bill.
 fn bills(edit account: Account, uses: [Use]) -> List<Int> {
@@ -20,7 +20,7 @@ fn prices_and_starts(account: Account) -> List<(Int, Moment)> {
 
 test "a week keeps the price that it started at, in whatever order its uses arrive" {
   pass = week_pass([priced("2027-03-03", 2400)])
-  var account = account_with(pass), backward = account_with(pass)
+  var account = Account(tariff_with([pass])), backward = Account(tariff_with([pass]))
   expect bills(edit account, two_weeks()) == [600, 600, 600, 200, 0, 600, 600, 600, 600, 0]
   expect account.total() == 4400
   expect prices_and_starts(account)
@@ -29,8 +29,9 @@ test "a week keeps the price that it started at, in whatever order its uses arri
 }
 
 test "a pass of rolling days may start the day before a rise, ahead of its first use" {
-  var account =
-    account_with(Pass { ..week_pass([priced("2027-03-03", 2600)]), period: :rolling_days(7) })
+  var account = Account(tariff_with([
+    Pass { ..week_pass([priced("2027-03-03", 2600)]), period: :rolling_days(7) },
+  ]))
   expect bills(edit account, daily("2027-03-04", 5, 700)) == [700, 700, 600, 0, 0]
   expect prices_and_starts(account) == [(2000, utc("2027-03-02 00:00"))]
   expect bills(edit account, daily("2027-03-09", 1, 700)) == [600]
@@ -53,10 +54,8 @@ test "a rolling pass may start just before it rises or goes off sale, by the cal
 }
 
 test "a pass is only assumed for the windows that start between its launch and its withdrawal" {
-  var account = account_with(week_pass([
-    off_sale("2027-01-13"),
-    priced("2027-01-06", 1500),
-    off_sale("2027-01-01"),
+  var account = Account(tariff_with([
+    week_pass([off_sale("2027-01-13"), priced("2027-01-06", 1500), off_sale("2027-01-01")]),
   ]))
 
   days = ["02", "07", "14", "21"].map(day => daily("2027-01-{day}", 1, 1000))
@@ -69,8 +68,9 @@ test "a fixed window inside a longer one is assumed while it's the cheaper" {
   spring = between("2027-03-01 00:00", "2027-06-01 00:00")
   april = between("2027-04-01 00:00", "2027-05-01 00:00")
   changes = [priced("2027-03-15", 3000)]
-  var account =
-    account_with(Pass { name: "Term", price: 5000, period: :fixed([spring, april]), changes })
+  var account = Account(tariff_with([
+    Pass { name: "Term", price: 5000, period: :fixed([spring, april]), changes },
+  ]))
   expect bills(edit account, daily("2027-04-10", 2, 2000)) == [2000, 1000]
   expect account.passes().map(pass => (Int(pass.price), pass.window)) == [(3000, april)]
   expect bills(edit account, daily("2027-05-10", 2, 2000)) == [2000, 0]
@@ -90,27 +90,27 @@ test "two changes on one date are refused, even if they agree or are outside the
 test "changes may be dated outside the calendar, however far" {
   changes = [priced("2020-06-01", 2200), priced("2026-06-01", 2400), priced("2030-01-01", 100)]
   extremes = [off_sale("0000-01-01"), priced("9999-12-31", 0)]
-  var account = account_with(week_pass(each(changes, changes[..] + extremes)))
+  var account = Account(tariff_with([week_pass(each(changes, changes[..] + extremes))]))
   expect bills(edit account, two_weeks()).sum() == 4800
 }
 
 test "a window that starts before the first date has that date's price" {
   period = each(Period.calendar_week, :fixed([between("2026-06-01 00:00", "2027-06-01 00:00")]))
   changes = [priced(each("2026-12-30", "2027-01-01"), 2400), priced("2027-01-02", 100)]
-  var account = account_with(Pass { ..week_pass(changes), period })
+  var account = Account(tariff_with([Pass { ..week_pass(changes), period }]))
   expect bills(edit account, daily("2027-01-01", 3, 1000)) == [1000, 1000, 400]
 }
 
 test "a rolling pass can't dodge a change on the first date by starting before it" {
   period = each(Period.rolling(168h), :rolling_days(7), :rolling_months(1))
   (change, total) = each((priced("2027-01-01", 2400), 2400), (off_sale("2027-01-01"), 3000))
-  var account = account_with(Pass { ..week_pass([change]), period })
+  var account = Account(tariff_with([Pass { ..week_pass([change]), period }]))
   expect bills(edit account, daily("2027-01-01", 3, 1000)).sum() == total
 }
 
 test "months that end together each have the price of their own first day" {
   changes = [priced("2027-01-31", 0), priced("2027-02-01", 2400)]
-  var account = account_with(Pass { ..week_pass(changes), period: :rolling_months(1) })
+  var account = Account(tariff_with([Pass { ..week_pass(changes), period: :rolling_months(1) }]))
   expect bills(edit account, daily("2027-02-01", 28, 1000)).sum() == 0
   expect prices_and_starts(account) == [(0, utc("2027-01-31 00:00"))]
 }

@@ -1,5 +1,5 @@
 import time { Date }
-import ./helpers { between, date, year_in }
+import ./helpers { between, date, day_pass, year_in }
 
 fn year() -> Calendar {
   Calendar { first: date("2027-01-01"), last: date("2027-12-31") }
@@ -70,7 +70,7 @@ test "a pass that outlasts the calendar is named" {
 }
 
 test "an error names the pass that's at fault, among good ones" {
-  good = Pass { name: "Day", price: 700, period: :calendar_day }
+  good = day_pass()
   empty = Pass { ..good, name: "Empty", period: :rolling_days(0) }
   endless = Pass { ..good, name: "Endless", period: :rolling_days(3_000_000) }
   expect Tariff(year(), [good, empty, good]) fails :empty_period("Empty")
