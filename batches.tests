@@ -1,23 +1,9 @@
 // Recording and withdrawing many uses at once, through the package's public calls.
 
 import random
-import tasks
-import ./helpers { account_with, amounts, expect_refused, ride, rides, tariff_with, utc }
-import ./hindsight { Account, Pass, RecordError, Tariff, Use }
+import ./helpers { account_with, amounts, expect_refused, ride, rides, utc }
+import ./hindsight { Account, Use }
 import ./model
-
-fn metered_tariff() -> Tariff {
-  tariff_with([
-    Pass { name: "24 hours", price: 700, period: :rolling(24h) },
-    Pass { name: "Week", price: 3000, period: :calendar_week },
-    Pass { name: "Month", price: 12_000, period: :rolling_months(1) },
-  ])
-}
-
-// One use every two minutes.
-fn readings(first: Moment, count: Size) -> List<Use> {
-  List.filled_by(count, i => Use { at: first + 2m * i, rate: 2 })
-}
 
 test "a batch is charged what its uses are on the statement, and corrects the others" {
   var account = account_with(rides(["12:00", "18:00"]))
@@ -129,69 +115,4 @@ test "withdrawing any batch is withdrawing its uses one by one" {
     expect account.statement() == singly.statement() and receipt.passes() == singly.passes()
     expect account.single_total == singly.single_total
   }
-}
-
-// The test fails if this takes more work than the limit. Under the metered tariff, a rebuild needs
-// about 2 ms for each thousand uses.
-fn within<T: Copy + Owned>(limit: Duration, work: fn() -> T fails RecordError) -> T {
-  tasks.isolated(limits: tasks.Limits { cpu: :total(limit) }, () => work())
-}
-
-test "a second meter's two weeks are billed quickly, in either order" {
-  tariff = metered_tariff()
-  late = readings(tariff.term.start + 1m, 10_080)
-  batch = each(copy late, late.reversed())
-  account = Account.resume(tariff, readings(tariff.term.start, 10_080))
-  expect account.total() == 7900
-
-  receipt = within(50ms, () => {
-    var billed = copy account
-    billed.record_batch(batch)
-  })
-
-  expect amounts(receipt) == (3950, -3950, 0, 7900)
-}
-
-test "a large account's first day is withdrawn quickly, in either order" {
-  set_time_limit(120s)
-  tariff = metered_tariff()
-  uses = readings(tariff.term.start, 200_000)
-  batch = each(copy uses[..720], uses[..720].reversed())
-  account = Account.resume(tariff, uses)
-  expect account.total() == 111_000
-
-  receipt = within(550ms, () => {
-    var billed = copy account
-    billed.withdraw_batch(batch)
-  })
-
-  expect amounts(receipt) == (0, -200, 700, 110_800)
-}
-
-test "any batch takes about the work of pricing the uses from its earliest on, just once" {
-  set_time_limit(120s)
-  tariff = metered_tariff()
-  var rng = random.new(each(0..12))
-  uses = if each(false, true) {
-    readings(tariff.term.start, 4000)
-  } else {
-    List.filled_by(4000, i => Use { at: tariff.term.start + 24h * (i / 2000), rate: 1 + i })
-  }
-
-  // The batch is some of the uses from `first` on, in any order.
-  first = rng.below(2) * 2000
-  share = 1 + rng.below(10)
-  var batch = uses[first..].filter(_ => rng.below(10) < share)
-  rng.shuffle(edit batch)
-
-  is_withdrawing = each(false, true)
-  account = Account.resume(tariff, uses)
-  priced_count = uses.size - first + if is_withdrawing { 0 } else { batch.size }
-  count = within(3us * priced_count, () => {
-    var billed = copy account
-    _ = if is_withdrawing { billed.withdraw_batch(batch) } else { billed.record_batch(batch) }
-    billed.uses().size
-  })
-
-  expect count == if is_withdrawing { uses.size - batch.size } else { uses.size + batch.size }
 }

@@ -3,36 +3,45 @@
 
 import random
 import tasks
-import ./helpers { between, date, priced, utc, year_in }
-import ./hindsight { Account, Calendar, Pass, Period, Tariff, Use }
+import ./helpers { account_with, amounts, between, priced, tariff_with, utc, year_in }
+import ./hindsight { Account, Pass, Period, RecordError, Tariff, Use }
 
-// Each level has all of these passes, at a multiple of their price. That rises by 5% on 3 March, in
-// each of the first `rises` years.
-fn tariff_for(prices: [(Int, Period)], levels: Int, rises: Size = 0) -> Tariff {
+// The test fails if this takes more work than the limit, or more than 500 MB.
+fn within<T: Copy + Owned>(limit: Duration, work: fn() -> T fails RecordError) -> T {
+  tasks.isolated(limits: tasks.Limits { cpu: :total(limit), memory: 500 << 20 }, () => work())
+}
+
+// The default limit is twice what's needed, or more.
+fn quickly_billed(tariff: Tariff, uses: [Use], limit: Duration = 500ms) -> Int {
+  within(limit, () => account_with(uses, tariff).total())
+}
+
+// Each level has all of these passes, and adds `markup` percent of their price to the level
+// below's. On 3 March of each year from 2027, a pass changes by the next percentage of its first
+// price.
+fn decade_tariff(
+  prices: [(Int, Period)],
+  levels: Int,
+  percentages: [Int] = [],
+  markup: Int = 100,
+) -> Tariff {
   var passes = List<Pass>()
   for level in 0..levels {
     for (price, period) in prices {
-      plain = price * (1 + level)
-      changes = List.filled_by(rises, i => priced("{2027 + i}-03-03", plain * (21 + i) / 20))
+      plain = price * (100 + markup * level) / 100
+      changes = List.filled_by(percentages.size, i => {
+        priced("{2027 + i}-03-03", plain + plain * percentages[..i + 1].sum() / 100)
+      })
+
       passes.push(Pass { name: "Pass", price: plain, level, period, changes })
     }
   }
 
-  Tariff(Calendar { first: date("2027-01-01"), last: date("2036-12-31") }, passes)
-}
-
-// The test fails if this takes more work than the limit, or more than 500 MB. The default is twice
-// what's needed, or more.
-fn quickly_billed(tariff: Tariff, uses: [Use], limit: Duration = 500ms) -> Int {
-  tasks.isolated(limits: tasks.Limits { cpu: :total(limit), memory: 500 << 20 }, () => {
-    var account = Account(tariff)
-    for use in uses { _ = account.record(use) }
-    account.total()
-  })
+  tariff_with(passes, last: "2036-12-31")
 }
 
 test "a month of calls at three levels, too cheap for any pass, is billed quickly" {
-  tariff = tariff_for([(12_000, :calendar_month)], 3)
+  tariff = decade_tariff([(12_000, :calendar_month)], 3)
   uses = List.filled_by(2400, i => Use { at: tariff.term.start + 15m * i, level: i % 3, rate: 1 })
   expect quickly_billed(tariff, uses) == 2400
 }
@@ -47,7 +56,7 @@ const price_lists: List<List<(Int, Period)>> = [
 // The rates should run from those at which no pass pays to those at which every one does.
 fn expect_quick(count: Size, gap: Duration, rate: Int) {
   levels = each(1, 2, 4)
-  tariff = tariff_for(each(price_lists), levels)
+  tariff = decade_tariff(each(price_lists), levels)
   var rng = random.new(1)
   uses = List.filled_by(count, i => {
     Use { at: tariff.term.start + gap * i, level: rng.below(levels), rate: rate + rng.below(rate) }
@@ -70,29 +79,14 @@ test "a long account is billed quickly, since a use only looks as far back as a 
 test "ten years of commuting take at most three times the work, if every price changes yearly" {
   set_time_limit(120s)
   (prices, levels, limit) = each((price_lists[2], 1, 28ms), (price_lists[3], 3, 205ms))
-  plain = tariff_for(prices, levels)
+  plain = decade_tariff(prices, levels)
   var rng = random.new(1)
   uses = List.filled_by(7300, i => {
     Use { at: plain.term.start + 12h * i, level: rng.below(levels), rate: 400 + rng.below(400) }
   })
 
-  expect quickly_billed(tariff_for(prices, levels, rises: 10), uses, limit)
+  expect quickly_billed(decade_tariff(prices, levels, List.filled(10, 5)), uses, limit)
     > quickly_billed(plain, uses, limit / 2)
-}
-
-// Three levels have a pass of this period, whose price changes by each of these percentages of its
-// first one in turn, on 3 March of every year.
-fn commuter_tariff(price: Int, period: Period, percentages: [Int]) -> Tariff {
-  passes = List.filled_by(3, level => {
-    plain = price * (2 + level) / 2
-    changes = List.filled_by(percentages.size, i => {
-      priced("{2027 + i}-03-03", plain + plain * percentages[..i + 1].sum() / 100)
-    })
-
-    Pass { name: "Pass", price: plain, level, period, changes }
-  })
-
-  Tariff(Calendar { first: date("2027-01-01"), last: date("2036-12-31") }, passes)
 }
 
 fn commutes(count: Size, gap: Duration) -> List<Use> {
@@ -106,7 +100,7 @@ fn commutes(count: Size, gap: Duration) -> List<Use> {
 test "with five-year passes, yearly rises take at most three times the work of none" {
   set_time_limit(120s)
   (rises, limit, total) = each((0, 700ms, 2_182_140), (10, 1700ms, 2_269_140))
-  tariff = commuter_tariff(580_000, :rolling_months(60), List.filled(rises, 3))
+  tariff = decade_tariff([(580_000, :rolling_months(60))], 3, List.filled(rises, 3), markup: 50)
   expect quickly_billed(tariff, commutes(7300, 12h), limit) == total
 }
 
@@ -120,22 +114,23 @@ test "yearly changes take at most three times the work, for any long pass and in
   )
 
   uses = commutes(1825, 48h)
-  plain_total = quickly_billed(commuter_tariff(price, period, []), uses, work * 5 / 4)
+  plain_total = quickly_billed(decade_tariff([(price, period)], 3, markup: 50), uses, work * 5 / 4)
   var rng = random.new(1)
   (least, most) = each((1, 5), (-5, -1), (-5, 5))
   percentages = List.filled_by(10, _ => least + rng.below(most - least + 1))
-  total = quickly_billed(commuter_tariff(price, period, percentages), uses, work * 3)
+  dated = decade_tariff([(price, period)], 3, percentages, markup: 50)
+  total = quickly_billed(dated, uses, work * 3)
   expect (least < 0 or total >= plain_total) and (most > 0 or total <= plain_total)
 }
 
 // Reporting them late needs about half of the limit.
 test "withdrawing uses takes about as much work as reporting them late, whether old or recent" {
   set_time_limit(120s)
-  tariff = tariff_for(price_lists[2], 2)
+  tariff = decade_tariff(price_lists[2], 2)
   uses = List.filled_by(2000, i => Use { at: tariff.term.start + 12h * i, level: i % 2, rate: 500 })
   chosen = each(uses[..10], uses[1800..])
   is_withdrawing = each(false, true)
-  count = tasks.isolated(limits: tasks.Limits { cpu: :total(110ms) }, () => {
+  count = within(110ms, () => {
     var account = Account.resume(tariff, uses)
     for use in chosen {
       _ = if is_withdrawing { account.withdraw(use) } else { account.record(use) }
@@ -217,8 +212,81 @@ test "a year under calendar or fixed passes is billed quickly, whatever short pa
   }
 
   // The hire may begin late in one year, so that a short pass can run on into the next.
-  tariff = Tariff(Calendar { first: date("2027-01-01"), last: date("2028-12-31") }, passes)
+  tariff = tariff_with(passes, last: "2028-12-31")
   first = utc(if rng.below(2) == 0 { "2027-01-01 00:00" } else { "2027-12-01 00:00" })
   uses = hire(first, 8760, List.filled_by(23, _ => rng.below(4)))
   expect quickly_billed(tariff, uses, 3s) <= uses.sum(use => use.rate)
+}
+
+// Under this, a rebuild needs about 2 ms for each thousand uses.
+fn metered_tariff() -> Tariff {
+  tariff_with([
+    Pass { name: "24 hours", price: 700, period: :rolling(24h) },
+    Pass { name: "Week", price: 3000, period: :calendar_week },
+    Pass { name: "Month", price: 12_000, period: :rolling_months(1) },
+  ])
+}
+
+// One use every two minutes.
+fn readings(first: Moment, count: Size) -> List<Use> {
+  List.filled_by(count, i => Use { at: first + 2m * i, rate: 2 })
+}
+
+test "a second meter's two weeks are billed quickly, in either order" {
+  tariff = metered_tariff()
+  late = readings(tariff.term.start + 1m, 10_080)
+  batch = each(copy late, late.reversed())
+  account = Account.resume(tariff, readings(tariff.term.start, 10_080))
+  expect account.total() == 7900
+
+  receipt = within(50ms, () => {
+    var billed = copy account
+    billed.record_batch(batch)
+  })
+
+  expect amounts(receipt) == (3950, -3950, 0, 7900)
+}
+
+test "a large account's first day is withdrawn quickly, in either order" {
+  set_time_limit(120s)
+  tariff = metered_tariff()
+  uses = readings(tariff.term.start, 200_000)
+  batch = each(copy uses[..720], uses[..720].reversed())
+  account = Account.resume(tariff, uses)
+  expect account.total() == 111_000
+
+  receipt = within(550ms, () => {
+    var billed = copy account
+    billed.withdraw_batch(batch)
+  })
+
+  expect amounts(receipt) == (0, -200, 700, 110_800)
+}
+
+test "any batch takes about the work of pricing the uses from its earliest on, just once" {
+  set_time_limit(120s)
+  tariff = metered_tariff()
+  var rng = random.new(each(0..12))
+  uses = if each(false, true) {
+    readings(tariff.term.start, 4000)
+  } else {
+    List.filled_by(4000, i => Use { at: tariff.term.start + 24h * (i / 2000), rate: 1 + i })
+  }
+
+  // The batch is some of the uses from `first` on, in any order.
+  first = rng.below(2) * 2000
+  share = 1 + rng.below(10)
+  var batch = uses[first..].filter(_ => rng.below(10) < share)
+  rng.shuffle(edit batch)
+
+  is_withdrawing = each(false, true)
+  account = Account.resume(tariff, uses)
+  priced_count = uses.size - first + if is_withdrawing { 0 } else { batch.size }
+  count = within(3us * priced_count, () => {
+    var billed = copy account
+    _ = if is_withdrawing { billed.withdraw_batch(batch) } else { billed.record_batch(batch) }
+    billed.uses().size
+  })
+
+  expect count == if is_withdrawing { uses.size - batch.size } else { uses.size + batch.size }
 }
