@@ -145,7 +145,7 @@ pub fn Account.record(edit self, use: Use) -> Receipt fails RecordError {
   spec before = @search
   position = @search.insert(use)
   @single_total = single_total
-  proof one_more_use(before, @search, position)
+  proof more_uses(before, @search, [use])
   proof earlier_uses_come_first(before.uses, use, position)
 
   @receipt(total_before, @charge_at(position))
@@ -218,7 +218,7 @@ pub fn Account.withdraw(edit self, use: Use) -> Receipt fails RecordError {
   spec before = @search
   @search.remove(position)
   @single_total -= use.rate
-  proof one_more_use(@search, before, position)
+  proof more_uses(@search, before, [use])
 
   // Refunding just the use's charge could leave the receipts out of step with the total, since the
   // later uses may now have to make up the price of a pass.

@@ -1,45 +1,11 @@
+// How an account's total and charges follow from its uses.
+
 part of account
 
-// One more use raises the cheapest cover by no more than its rate, both at its own time and in all.
-proof fn one_more_use(before: Search, after: Search, position: Size) {
-  require identical(before.tariff, after.tariff),
-    position <= before.uses.size,
-    after.uses.size == before.uses.size + 1
-
-  spec use = after.uses[position]
-
-  require after.uses == before.uses[..position] + [use] + before.uses[position..]
-
-  claim 0 <= after.cheapest(position + 1).cost - after.cheapest(position).cost <= use.rate
-  claim 0
-    <= after.cheapest(after.uses.size).cost - before.cheapest(before.uses.size).cost
-    <= use.rate
-  claim if position == before.uses.size {
-    after.cheapest(position).cost == before.cheapest(position).cost
-  }
-
-  (early, with_use) = (after.cheapest(position), after.cheapest(position + 1))
-  (was, now) = (before.cheapest(before.uses.size), after.cheapest(after.uses.size))
-  totals.more(
-    after.tariff,
-    contents(early.plan),
-    after.uses[..position],
-    early.cost,
-    contents(with_use.plan),
-    after.uses[..position + 1],
-    with_use.cost,
-    [use],
-  )
-  totals.more(
-    after.tariff,
-    contents(was.plan),
-    before.uses,
-    was.cost,
-    contents(now.plan),
-    after.uses,
-    now.cost,
-    [use],
-  )
+// The total depends only on the tariff and the uses.
+internal proof fn same_total(a: Account, b: Account) {
+  require identical(a.tariff(), b.tariff()), a.uses() == b.uses()
+  claim a.total() == b.total()
 }
 
 // More uses raise the cheapest cover by no more than their rates.
@@ -61,11 +27,7 @@ proof fn more_uses(before: Search, after: Search, batch: [Use]) {
   )
 }
 
-proof fn earlier_uses_come_first(uses: [Use], use: Use, count: Int) {
-  require 0 <= count <= uses.size, every i, other in uses { (i < count) == (other.at <= use.at) }
-  claim uses.filter(other => other.at <= use.at) == uses[..count]
-}
-
+// A use's charge is what it adds to those before it, which is no more than its rate.
 proof fn next_use_adds(search: Search, position: Size) {
   require position < search.uses.size
 
@@ -98,7 +60,7 @@ proof fn charges_add_up(search: Search, lines: [Line], count: Int) {
   }
 }
 
-internal proof fn same_total(a: Account, b: Account) {
-  require identical(a.tariff(), b.tariff()), a.uses() == b.uses()
-  claim a.total() == b.total()
+proof fn earlier_uses_come_first(uses: [Use], use: Use, count: Int) {
+  require 0 <= count <= uses.size, every i, other in uses { (i < count) == (other.at <= use.at) }
+  claim uses.filter(other => other.at <= use.at) == uses[..count]
 }

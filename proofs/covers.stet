@@ -54,11 +54,6 @@ pub proof fn owes_no_more(
     <= owed(b, uses, b_level, to) - owed(b, uses, b_level, from)
 }
 
-pub proof fn owed_is_bill(passes: [AssumedPass], uses: [Use], count: Int) {
-  require 0 <= count <= uses.size
-  claim part_bill(passes, uses, all_levels, 0, count) == bill(passes, uses[..count])
-}
-
 // No sum that the search keeps is more than the single rates, so none overflows if they don't.
 pub spec fn rates_fit(uses: [Use]) -> Bool { uses.sum(use => use.rate) <= Int.max_value() }
 
