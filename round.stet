@@ -201,20 +201,21 @@ fn Round.stairs_above(self, tier: Size, endings: [Step], horizon: Size) -> Stair
   all
 }
 
-// The corners before an ending that reach back past the start of its pass. Any other would only
-// make a longer ending with the same pass, and the best of those are known already.
+// The corners before an ending that reach back past the start of its pass. Any other is *enclosed*
+// by that pass. It would only make a longer ending with it, and the best of those are known
+// already.
 fn Round.outer_corners(self, ending: Step, tier: Size, horizon: Size) -> [Step] {
   proved require tier < @tariff.levels.size and horizon < @uses.size and @is_ending(ending)
   spec all = @columns[ending.from].above[tier].corners
   claim in_cost_order(result) and every corner in result { all.has(corner) }
-  claim every corner in all { result.has(corner) or @is_inner(corner, ending, horizon) }
+  claim every corner in all { result.has(corner) or @is_enclosed(corner, ending, horizon) }
 
   corners = @columns[ending.from].above[tier].corners
   pass = plan.newest(ending.payment.plan) else return corners
   if pass.window.start <= @uses[horizon].at { return [] }  // This saves a slow search.
-  inner_count =
+  enclosed_count =
     corners.partition_point(corner => pass.window.start <= @uses[max(corner.from, horizon)].at)
-  corners[inner_count..]
+  corners[enclosed_count..]
 }
 
 // Picks the corners out of the stairs, by keeping each step that saves more on the single rates

@@ -143,6 +143,7 @@ pub spec fn split(passes: [AssumedPass], uses: [Use], from: Int) -> Split {
   }
 }
 
+// Whether the pass is one of those that pay for the uses above `last`, from the use `first` on.
 spec fn is_inner(pass: AssumedPass, last: AssumedPass, first: Use) -> Bool {
   pass.level > last.level and last.window.start <= pass.window.start and first.at < pass.window.end
 }

@@ -323,22 +323,23 @@ proof fn lower_use_changes_nothing(above: Above, tariff: Tariff, uses: [Use], le
 }
 
 // The ending's pass lasts as far back as this corner reaches.
-spec fn Round.is_inner(self, corner: Step, ending: Step, horizon: Int) -> Bool {
+spec fn Round.is_enclosed(self, corner: Step, ending: Step, horizon: Int) -> Bool {
   pass = contents(ending.payment.plan).last() else return false
   @holds(pass.window, max(corner.from, horizon))
 }
 
-// The stairs do as well as this ending does with each corner before it, but for the inner ones.
+// The stairs do as well as this ending does with each corner before it, but for enclosed ones.
 spec fn Round.has_joined_outer(self, steps: [Step], tier: Int, ending: Step, horizon: Int) -> Bool {
   ending.from < @columns.size
     and 0 <= tier < @columns[ending.from].above.size
     and every corner in @columns[ending.from].above[tier].corners {
-      @is_inner(corner, ending, horizon) or stairs.is_merged(steps, corner, ending.payment, horizon)
+      @is_enclosed(corner, ending, horizon)
+        or stairs.is_merged(steps, corner, ending.payment, horizon)
     }
 }
 
-// An ending with an inner corner is just another ending, so the best ones do as well.
-proof fn inner_corner_ends(
+// An ending with an enclosed corner is just another ending, so the best ones do as well.
+proof fn enclosed_corner_ends(
   round: Round,
   level: Int,
   endings: [Step],
@@ -352,7 +353,7 @@ proof fn inner_corner_ends(
   require round.are_best_endings(endings), round.is_ending(ending)
   require 0 <= level < uses[uses.size - 1].level,
     takes_over(round.tariff, uses, level, from, uses.size)
-  require round.is_inner(corner, ending, from)
+  require round.is_enclosed(corner, ending, from)
   require pays(corner.payment, round.tariff, uses, level, corner.from, ending.from)
 
   claim cost > Int.max_value() or serves(endings, uses, level, from, cost)
@@ -497,8 +498,8 @@ proof fn corners_answer(
 
   // The two were joined, or else make a longer ending, and whatever displaced them is as good.
   prove anchors.has(from)
-  if round.is_inner(corner, ending, horizon) {
-    inner_corner_ends(round, level, endings, ending, corner, from)
+  if round.is_enclosed(corner, ending, horizon) {
+    enclosed_corner_ends(round, level, endings, ending, corner, from)
     longer = endings.first_where(each => stretched(each, uses, level, from) <= budget) else return
     reach_serves(steps, uses, level, longer.from, longer.payment.cost, horizon, from)
   } else {
