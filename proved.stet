@@ -249,49 +249,54 @@ fn are_billed_alike(a: Account, b: Account) -> ProofOnly<Bool> {
   )
 }
 
-// An account can always be resumed from its own uses, and then has the same uses and totals.
-pub fn resuming_loses_nothing(saved: Account) -> Bool {
+// Whether two accounts give the next use the same charge and correction, however late it is, and
+// are then billed alike.
+fn charge_next_alike(take a: Account, take b: Account, use: Use) -> ProofOnly<Bool> {
+  proved require identical(a.tariff(), b.tariff()) and a.uses() == b.uses()
+  claim if succeeds { result }
+
+  proof same_total(a, b)
+  (ours, theirs) = (a.record(use), b.record(use))
+  proof same_total(a, b)
+  are_alike = are_billed_alike(a, b)
+  proof_only(ours.charge == theirs.charge and ours.correction == theirs.correction and are_alike)
+}
+
+// An account can always be resumed from its own uses, and is then billed just as it was.
+pub fn resuming_loses_nothing(saved: Account) -> ProofOnly<Bool> {
   claim succeeds and result
 
-  resumed = Account.resume(saved.tariff(), saved.uses())
-  resumed.uses() == saved.uses()
-    and resumed.total() == saved.total()
-    and resumed.single_total == saved.single_total
+  are_billed_alike(Account.resume(saved.tariff(), saved.uses()), saved)
 }
 
 // The next use is billed the same, whether or not the account was saved and resumed before it.
-pub fn resuming_changes_no_receipt(take saved: Account, use: Use) -> Bool {
+pub fn resuming_changes_no_receipt(take saved: Account, use: Use) -> ProofOnly<Bool> {
   claim if succeeds { result }
 
-  var resumed = Account.resume(saved.tariff(), saved.uses())
-  proof same_total(saved, resumed)
-  (a, b) = (saved.record(use), resumed.record(use))
-  proof same_total(saved, resumed)
-  a.charge == b.charge and a.correction == b.correction
+  resumed = Account.resume(saved.tariff(), saved.uses())
+  charge_next_alike(saved, resumed, use)
 }
 
-// A moved account has the total and charges of any other with the same uses and its new tariff.
+// A moved account is billed like any other with the same uses and its new tariff.
 pub fn moving_is_as_if_all_along(take moved: Account, other: Account) -> ProofOnly<Bool> {
   require moved.uses() == other.uses()
   claim succeeds and result
 
   _ = moved.move_to(other.tariff())
-  (a, b) = (moved.statement(), other.statement())
-  proof same_total(moved, other)
-
-  proof_only(moved.total() == other.total() and every i, line in a { line.charge == b[i].charge })
+  are_billed_alike(moved, other)
 }
 
-// They're billed the same for the next use too, however late it is, and again have the same uses.
-pub fn moving_changes_no_later_receipt(take moved: Account, take other: Account, use: Use) -> Bool {
+// They're billed the same for the next use too.
+pub fn moving_changes_no_later_receipt(
+  take moved: Account,
+  take other: Account,
+  use: Use,
+) -> ProofOnly<Bool> {
   require moved.uses() == other.uses()
   claim if succeeds { result }
 
   _ = moved.move_to(other.tariff())
-  proof same_total(moved, other)
-  (a, b) = (moved.record(use), other.record(use))
-  proof same_total(moved, other)
-  a.charge == b.charge and a.correction == b.correction and moved.uses() == other.uses()
+  charge_next_alike(moved, other, use)
 }
 
 // ---- Withdrawing ----
