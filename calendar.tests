@@ -41,7 +41,7 @@ test "rolling days and months start with the day of the use" {
 }
 
 // Samoa skipped 30 December 2011, and Sao Paulo changed its clocks at midnight.
-test "fixed periods fill the term, with no gap or overlap" {
+test "calendar periods fill the term, with no gap or overlap" {
   calendar = Calendar {
     ..year_in(each("Pacific/Apia", "America/Sao_Paulo"), each("00:00", "23:30")),
     first: date("2010-05-19"),

@@ -1,4 +1,4 @@
-// The cases that the owner gave for dated prices, and some at their edges.
+// Passes whose prices change, or that go on or off sale, through the package's public calls.
 
 import zone { Offset, Zone }
 import ./helpers {
@@ -53,7 +53,7 @@ test "a rolling pass may start just before it rises or goes off sale, by the cal
   expect Account.resume(tariff, [noon, Use { at: next_day, rate: 500 }]).total() == later_total
 }
 
-test "a pass is only assumed for the windows that start between its launch and its withdrawal" {
+test "a pass is only assumed for the windows that start while it's on sale" {
   var account = Account(tariff_with([
     week_pass([off_sale("2027-01-13"), priced("2027-01-06", 1500), off_sale("2027-01-01")]),
   ]))

@@ -18,7 +18,7 @@ test "a calendar has to have a day, and an end" {
   expect Tariff(Calendar { ..year(), last: date("9999-12-31") }, []) fails :dates_out_of_range
 }
 
-test "a pass that could never cover anything is refused, and not ignored" {
+test "a period that lasts for no time is refused" {
   period = each(
     Period.rolling(0s),
     :rolling(-1h),

@@ -7,7 +7,7 @@ import ./helpers {
 import ./hindsight { Account, Pass, Use }
 import ./model
 
-test "a withdrawal refunds the use's charge, and the use can be recorded again" {
+test "a withdrawal refunds the fall in the total, and the use can be recorded again" {
   var account = account_with(rides(["08:00", "12:00"]))
   original = account.record(ride("18:00"))
   expect charges(account) == [280, 280, 140]
@@ -20,7 +20,7 @@ test "a withdrawal refunds the use's charge, and the use can be recorded again" 
   expect amounts(account.record(ride("18:00"))) == (140, 0, 0, 700)
 }
 
-test "withdrawing a use that was free refunds nothing" {
+test "a withdrawal that leaves the total as it was refunds nothing" {
   var account = account_with(rides(["08:00", "12:00", "18:00", "20:00", "22:00"]))
   expect account.total() == 700
 
@@ -62,7 +62,7 @@ test "of several uses that match, the one that was recorded last is withdrawn" {
   expect account.statement().map(line => line.use) == [ride("08:00", 300), ride("08:00", 200)]
 }
 
-test "the refund is the charge as corrected by a late record, even after a resume" {
+test "the withdrawn charge is as corrected by a late record, even after a resume" {
   var account = account_with(rides(["12:00", "18:00"]))
   expect charges(account) == [280, 280]
   expect account.record(ride("08:00")).total == 700
@@ -71,7 +71,7 @@ test "the refund is the charge as corrected by a late record, even after a resum
   expect amounts(account.withdraw(ride("18:00"))) == (0, -140, 140, 560)
 }
 
-test "the refund is the charge as corrected by a move" {
+test "the withdrawn charge is as corrected by a move" {
   var account = account_with(rides(["08:00", "12:00", "18:00"]))
   expect account.move_to(tariff_with([day_pass([priced("2027-01-04", 600)])])).total == 600
   expect amounts(account.withdraw(ride("18:00"))) == (0, -40, 40, 560)
