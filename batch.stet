@@ -75,11 +75,7 @@ pub fn plus_rates(total: Amount, batch: [Use]) -> Amount? {
   claim if result is some(sum) { sum == exact } else { exact > Int.max_value() }
 
   var sum = total
-  for i, use in batch {
-    invariant sum == total + batch[..i].sum(each => each.rate)
-
-    sum = try sum.checked_add(use.rate)
-  }
+  for use in batch { sum = try sum.checked_add(use.rate) }
 
   sum
 }

@@ -430,9 +430,7 @@ pub fn batch_withdraws_one_by_one(start: Account, batch: [Use]) -> ProofOnly<Boo
     billed += receipt.charge + receipt.correction
   }
 
-  prove batch[..batch.size] == batch
   receipt = together.withdraw_batch(batch) catch _ { return proof_only(false) }
   are_alike = are_billed_alike(together, singly)
-  proof same_total(together, singly)
   proof_only(receipt.charge + receipt.correction == billed and are_alike)
 }

@@ -157,6 +157,8 @@ fn reprice(
   claim columns.size == uses.size + 1 and are_right(columns, tariff, uses)
 
   columns.truncate(first + 1)
+
+  // The columns that are left only depend on the uses that haven't changed.
   proof column.stay_right(columns, tariff, before, uses)
   for last in first..uses.size {
     // Each column is worked out from those before it, which are already right.

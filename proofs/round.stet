@@ -487,6 +487,8 @@ proof fn corners_answer(
   first = min(from, ending.from)
   earlier = round.columns[ending.from].above[tier]
   prove earlier.is_right(round.tariff, uses, level, ending.from)
+
+  // It was kept, since `from` was an anchor in that column too.
   was_an_anchor(round.tariff, uses, level, ending.from)
   prove answers(earlier.corners, round.tariff, uses, level, first, ending.from, parts.before)
   covers.owed_grows(parts.before, uses, level, ending.from, parts.from)
