@@ -85,7 +85,7 @@ pub fn minus_rates(total: Amount, batch: [Use]) -> Amount {
   proved require exact >= 0
   claim result == exact
 
-  var left = total
+  var left: Amount = total
   for i, use in batch {
     invariant left == exact + batch[i..].sum(each => each.rate)
 

@@ -75,6 +75,7 @@ pub fn Search.insert(edit self, use: Use) -> Size {
 pub fn Search.insert_batch(edit self, batch: [Use]) -> Placement {
   proved require rates_fit(@uses + batch)
   claim @uses == with_each(old @uses, batch) and is_permutation(@uses, old @uses + batch)
+  claim @uses.sum(use => use.rate) == (old @uses).sum(use => use.rate) + batch.sum(use => use.rate)
   claim result.first + result.entries.size == @uses.size
   claim identical(@tariff, old @tariff)
 
@@ -124,6 +125,7 @@ pub fn Search.remove_batch(edit self, batch: [Use], placement: Placement) {
   proved require placement.marks_matches(@uses, batch) and not lacks_match(@uses, batch)
   proved require rates_fit(@uses)
   claim @uses == without_each(old @uses, batch) and is_permutation(@uses + batch, old @uses)
+  claim @uses.sum(use => use.rate) + batch.sum(use => use.rate) == (old @uses).sum(use => use.rate)
   claim identical(@tariff, old @tariff)
 
   others = placement.entries.filter(entry => not entry.is_in_batch).map(entry => entry.use)
